@@ -1,0 +1,19 @@
+fn index_of(rows: [Str]) -> Index<u8> {
+  Index<u8>.new(rows.map(row => copy row.bytes), rows[0].size)
+}
+
+test "rows are sorted at each position by the symbols before it, nearest first" {
+  index = index_of(["cab", "abb", "bac", "aab"])
+  expect index.orders == [[0, 1, 2, 3], [1, 3, 2, 0], [3, 2, 0, 1], [3, 0, 1, 2]]
+}
+
+type Letter = u8 where it < 3
+
+test "each order is that of the reversed prefixes, with ties by row number" (cells: [[Letter; 5]]) {
+  rows = cells.map(row => row.map(letter => u8(letter)))
+  index = Index<u8>.new(rows, 5)
+  numbers = List.filled_by(rows.size, row => u32(row))
+  for end in 0..=5 {
+    expect index.orders[end] == numbers.sorted_by(row => rows[row][..end].reversed())
+  }
+}
