@@ -33,3 +33,51 @@ fn next_order<Symbol: Ordered + Key + Copy + Owned>(
   next.sort_with((a, b) => column[a] < column[b])
   next
 }
+
+// An index with no rows has no width, so a query of any size fits it.
+pub fn Index.fits(self, query: [Symbol]) -> Bool { @rows.is_empty() or @rows[0].size == query.size }
+
+// Returns the rows that agree with the query over `start..end`, in ascending order.
+pub fn Index.rows_sharing(self, query: [Symbol], start: Size, end: Size) -> List<Size> {
+  require @fits(query), start <= end <= query.size
+
+  order = @order(end)
+  first = @rank(query, start, end)
+  last = order.partition_point(row => not precedes(query, @rows[row], start, end))
+  var sharing = order[first..last].map(row => Size(row))
+  sharing.sort_by_int(row => row)
+  sharing
+}
+
+// Returns the start of the longest stretch up to `end` that some row shares with the query. That's
+// `end` itself if no row has the symbol before it.
+pub fn Index.earliest_start(self, query: [Symbol], end: Size) -> Size {
+  require @fits(query), end <= query.size
+
+  // No row shares more with the query than the two that it would be sorted between.
+  order = @order(end)
+  rank = @rank(query, 0, end)
+  above = if rank > 0 { shared_from(@rows[order[rank - 1]], query, 0, end) } else { end }
+  below = if rank < order.size { shared_from(@rows[order[rank]], query, 0, end) } else { end }
+  min(above, below)
+}
+
+fn Index.order(self, end: Size) -> [u32] {
+  if @rows.is_empty() { [] } else { @orders[end] }
+}
+
+// Returns how many rows sort before the query, going by `start..end` alone.
+fn Index.rank(self, query: [Symbol], start: Size, end: Size) -> Size {
+  @order(end).partition_point(row => precedes(@rows[row], query, start, end))
+}
+
+// Whether `a` sorts before `b`, when `start..end` of each is read from right to left.
+fn precedes<Symbol: Ordered + Key>(a: [Symbol], b: [Symbol], start: Size, end: Size) -> Bool {
+  at = shared_from(a, b, start, end)
+  at > start and a[at - 1] < b[at - 1]
+}
+
+// Returns the first position in `start..=end` from which `a` and `b` agree up to `end`.
+fn shared_from<Symbol: Ordered + Key>(a: [Symbol], b: [Symbol], start: Size, end: Size) -> Size {
+  end - a[start..end].common_suffix(b[start..end]).size
+}
