@@ -7,6 +7,13 @@ import ./pbwt
 // Stored rows of one length, indexed for searching. Rows and positions are numbered from 0.
 pub type Panel<Symbol: Ordered + Key + Copy + Owned> { index: pbwt.Index<Symbol> }
 
+// The positions `start..end` of a query, and where their symbols came from.
+pub data Piece { start: Size, end: Size, source: Source }
+
+// A copied piece names every row that has its symbols, in ascending order. A new piece is a single
+// symbol that no row has at that position.
+pub type Source = copied(List<Size>) | new
+
 // Why some rows can't be made into a panel. `expected` is the size of the first row.
 pub type RowsError = uneven(row: Size, size: Size, expected: Size) | too_many
 
@@ -17,6 +24,15 @@ RowsError is Shown {
         "row {row} has {size.with_noun("symbol", "symbols")}, but row 0 has {expected}"
       :too_many => "a panel can't hold more than {pbwt.max_rows} rows"
     }
+  }
+}
+
+// The query isn't as long as the panel's rows.
+pub data WrongSize { size: Size, expected: Size }
+
+WrongSize is Shown {
+  fn text(self) -> Text {
+    "the query has {@size.with_noun("symbol", "symbols")}, but each row has {@expected}"
   }
 }
 
@@ -32,3 +48,32 @@ pub fn Panel.new(take rows: List<List<Symbol>>) -> Panel<Symbol> fails RowsError
 
 // The stored rows, in the order that they were given.
 pub fn Panel.rows(self) -> [List<Symbol>] { @index.rows }
+
+// Covers the query from left to right with the fewest pieces possible. Where that leaves a choice,
+// each cut is as far to the left as it can be.
+pub fn Panel.explain(self, query: [Symbol]) -> List<Piece> fails WrongSize {
+  @check_size(query)
+
+  // The index is sorted for looking backward, so this starts from the right.
+  var pieces = List<Piece>(), end = query.size
+  while end > 0 {
+    piece = @longest_piece_up_to(query, end)
+    end = piece.start
+    pieces.push(piece)
+  }
+
+  pieces.reverse()
+  pieces
+}
+
+fn Panel.longest_piece_up_to(self, query: [Symbol], end: Size) -> Piece {
+  start = @index.earliest_start(query, end)
+  if start == end { return Piece { start: end - 1, end, source: :new } }
+  Piece { start, end, source: :copied(@index.rows_sharing(query, start, end)) }
+}
+
+fn Panel.check_size(self, query: [Symbol]) fails WrongSize {
+  if not @index.fits(query) {
+    fail WrongSize { size: query.size, expected: @rows()[0].size }
+  }
+}

@@ -1,3 +1,6 @@
+import random
+import ./model
+
 fn panel_of(rows: [Str]) -> Panel<u8> { Panel<u8>.new(rows.map(row => copy row.bytes)) }
 
 test "a panel keeps its rows in order, with any repeats" {
@@ -8,4 +11,93 @@ test "the first row of another length is refused" {
   expect panel_of(["abc", "abc", "ab", "a"]) fails :uneven(2, 2, 3)
   expect panel_of(["", "a"]) fails :uneven(1, 1, 0)
   expect "{RowsError.uneven(1, 1, 0)}" == "row 1 has 1 symbol, but row 0 has 0"
+}
+
+fn copied(start: Size, end: Size, take rows: List<Size>) -> Piece {
+  Piece { start, end, source: :copied(rows) }
+}
+
+fn new_at(position: Size) -> Piece { Piece { start: position, end: position + 1, source: :new } }
+
+test "a stored row is one piece, which names its duplicates too" {
+  expect panel_of(["abc", "abd", "abc"]).explain("abc") == [copied(0, 3, [0, 2])]
+}
+
+test "a cut that could go in several places goes in the leftmost" {
+  expect panel_of(["abcd..", "..cdef"]).explain("abcdef") == [copied(0, 2, [0]), copied(2, 6, [1])]
+}
+
+test "a piece that was cut short names the rows that only fit what's left of it" {
+  panel = panel_of(["abcd..", "..cdef", "ab...."])
+  expect panel.explain("abcdef") == [copied(0, 2, [0, 2]), copied(2, 6, [1])]
+}
+
+test "a symbol is new if rows only have it at other positions" {
+  expect panel_of(["abc"]).explain("bbb") == [new_at(0), copied(1, 2, [0]), new_at(2)]
+}
+
+test "each new symbol is a piece of its own" {
+  expect panel_of(["abcd"]).explain("axyd")
+    == [copied(0, 1, [0]), new_at(1), new_at(2), copied(3, 4, [0])]
+}
+
+test "with no rows, a query of any length is all new" {
+  expect panel_of([]).explain("ab") == [new_at(0), new_at(1)]
+  expect panel_of([]).explain("") == []
+}
+
+test "empty rows explain an empty query with no pieces" {
+  expect panel_of(["", ""]).explain("") == []
+}
+
+test "a query of another length is refused" {
+  panel = panel_of(["abc"])
+  expect panel.explain("ab") fails WrongSize { size: 2, expected: 3 }
+  expect panel.explain("abcd") fails WrongSize { size: 4, expected: 3 }
+  expect "{WrongSize { size: 1, expected: 3 }}" == "the query has 1 symbol, but each row has 3"
+}
+
+test "symbols can be text" {
+  panel = Panel<Text>.new([["debug", "ipv4", "utc"], ["quiet", "ipv6", "local"]])
+  expect panel.explain(["debug", "ipv6", "local"]) == [copied(0, 1, [0]), copied(1, 3, [1])]
+}
+
+fn expect_same_as_model(rows: [List<Int>], query: [Int]) {
+  panel = Panel<Int>.new(rows)
+  expect panel.explain(query) == model.mosaic(rows, query)
+}
+
+fn bits(number: Int, count: Size) -> List<Int> { List.filled_by(count, at => (number >> at) & 1) }
+
+test "every set of three-bit rows agrees with the model on every query" {
+  for set in 0..256 {
+    var rows = List<List<Int>>()
+    for number, is_chosen in bits(set, 8) {
+      if is_chosen == 1 { rows.push(bits(number, 3)) }
+    }
+
+    for number in 0..8 { expect_same_as_model(rows, bits(number, 3)) }
+  }
+}
+
+test "any symbols agree with the model" (rows: [[Int; 4]], query: [Int; 4]) {
+  expect_same_as_model(rows.map(row => row.list()), query)
+}
+
+// Unrelated rows would only share short stretches, so each is made from those before it.
+fn descendant(rows: [List<Int>], width: Size, symbols: Int, edit rng: random.Rng) -> List<Int> {
+  if rows.is_empty() { return List.filled_by(width, _ => rng.below(symbols)) }
+  var parent = rng.below(rows.size)
+  List.filled_by(width, position => {
+    if rng.below(8) == 0 { parent = rng.below(rows.size) }
+    if rng.below(12) == 0 { rng.below(symbols) } else { rows[parent][position] }
+  })
+}
+
+test "related rows agree with the model" (seed: u32) {
+  var rng = random.new(seed), rows = List<List<Int>>()
+  width = rng.below(50)
+  symbols = 2 + rng.below(4)
+  for _ in 0..rng.below(50) { rows.push(descendant(rows, width, symbols, edit rng)) }
+  expect_same_as_model(rows, descendant(rows, width, symbols, edit rng))
 }
