@@ -1,5 +1,5 @@
 // Slow, plain answers, written from SPEC.md, for the tests to compare the package with.
-import ./mosaic { Piece }
+import ./mosaic { Match, Piece }
 
 fn rows_with(rows: [List<Int>], query: [Int], start: Int, end: Int) -> List<Size> {
   var found = List<Size>()
@@ -8,6 +8,23 @@ fn rows_with(rows: [List<Int>], query: [Int], start: Int, end: Int) -> List<Size
   }
 
   found
+}
+
+// Lists every shared stretch, and keeps those that no other contains.
+pub fn longest_matches(rows: [List<Int>], query: [Int]) -> List<Match> {
+  var shared = List<Match>()
+  for start in 0..query.size {
+    for end in start + 1..=query.size {
+      found = rows_with(rows, query, start, end)
+      if not found.is_empty() { shared.push(Match { start, end, rows: found }) }
+    }
+  }
+
+  shared.filter(inner => not shared.any(outer => is_strictly_inside(inner, outer)))
+}
+
+fn is_strictly_inside(inner: Match, outer: Match) -> Bool {
+  outer.start <= inner.start and inner.end <= outer.end and outer != inner
 }
 
 // Tries every last piece for every prefix of the query, so it doesn't assume that greed is best.

@@ -7,6 +7,10 @@ import ./pbwt
 // Stored rows of one length, indexed for searching. Rows and positions are numbered from 0.
 pub type Panel<Symbol: Ordered + Key + Copy + Owned> { index: pbwt.Index<Symbol> }
 
+// The positions `start..end` of a query, and every row that has the same symbols there, in
+// ascending order.
+pub data Match { start: Size, end: Size, rows: List<Size> }
+
 // The positions `start..end` of a query, and where their symbols came from.
 pub data Piece { start: Size, end: Size, source: Source }
 
@@ -48,6 +52,27 @@ pub fn Panel.new(take rows: List<List<Symbol>>) -> Panel<Symbol> fails RowsError
 
 // The stored rows, in the order that they were given.
 pub fn Panel.rows(self) -> [List<Symbol>] { @index.rows }
+
+// Lists, from left to right, each stretch that the query shares with some row and that no row
+// extends in either direction. They may overlap. Those shorter than `min_size` are left out.
+pub fn Panel.longest_matches(self, query: [Symbol], min_size: Size = 1) -> List<Match>
+    fails WrongSize {
+  @check_size(query)
+
+  // No match contains another, so the next one starts as early as any that reaches past the last.
+  var matches = List<Match>(), end: Size = 0
+  while end < query.size {
+    end += 1
+    start = @index.earliest_start(query, end)
+    if start == end { continue }
+    end = @index.latest_end(query, start, end)
+    if end - start >= min_size {
+      matches.push(Match { start, end, rows: @index.rows_sharing(query, start, end) })
+    }
+  }
+
+  matches
+}
 
 // Covers the query from left to right with the fewest pieces possible. Where that leaves a choice,
 // each cut is as far to the left as it can be.

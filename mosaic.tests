@@ -54,6 +54,8 @@ test "a query of another length is refused" {
   panel = panel_of(["abc"])
   expect panel.explain("ab") fails WrongSize { size: 2, expected: 3 }
   expect panel.explain("abcd") fails WrongSize { size: 4, expected: 3 }
+  expect panel.longest_matches("") fails WrongSize { size: 0, expected: 3 }
+  expect panel.longest_matches("abcd") fails WrongSize { size: 4, expected: 3 }
   expect "{WrongSize { size: 1, expected: 3 }}" == "the query has 1 symbol, but each row has 3"
 }
 
@@ -62,9 +64,45 @@ test "symbols can be text" {
   expect panel.explain(["debug", "ipv6", "local"]) == [copied(0, 1, [0]), copied(1, 3, [1])]
 }
 
+fn stretch(start: Size, end: Size, take rows: List<Size>) -> Match { Match { start, end, rows } }
+
+test "matches overlap, and one that lies inside another isn't listed" {
+  panel = panel_of(["abcd..", "..cdef", "ab....", "..cdef"])
+  expect panel.longest_matches("abcdef") == [stretch(0, 4, [0]), stretch(2, 6, [1, 3])]
+}
+
+test "a match is listed even if the mosaic has no use for it" {
+  panel = panel_of(["abc...", "..cd..", "...def"])
+  expect panel.longest_matches("abcdef").has(stretch(2, 4, [1]))
+  expect panel.explain("abcdef") == [copied(0, 3, [0]), copied(3, 6, [2])]
+}
+
+test "a match of just the least size is kept" {
+  panel = panel_of(["a.cd.fgh"])
+  expect panel.longest_matches("abcdefgh", min_size: 2) == [stretch(2, 4, [0]), stretch(5, 8, [0])]
+  expect panel.longest_matches("abcdefgh", min_size: 9) == []
+  expect panel.longest_matches("abcdefgh", min_size: 0) == panel.longest_matches("abcdefgh")
+}
+
+test "nothing matches if there are no rows, no positions or no shared symbols" {
+  expect panel_of([]).longest_matches("ab") == []
+  expect panel_of([""]).longest_matches("") == []
+  expect panel_of(["ba"]).longest_matches("ab") == []
+}
+
+test "the longest match is found when rows drop out one at a time" {
+  rows = List.filled_by(100, row => List.filled_by(120, position => Int(position == row + 1)))
+  matches = Panel<Int>.new(rows).longest_matches(List.filled(120, 0))
+  expect matches == [stretch(0, 100, [99]), stretch(2, 120, [0])]
+}
+
 fn expect_same_as_model(rows: [List<Int>], query: [Int]) {
   panel = Panel<Int>.new(rows)
   expect panel.explain(query) == model.mosaic(rows, query)
+
+  matches = model.longest_matches(rows, query)
+  expect panel.longest_matches(query) == matches
+  expect panel.longest_matches(query, 3) == matches.filter(found => found.end - found.start >= 3)
 }
 
 fn bits(number: Int, count: Size) -> List<Int> { List.filled_by(count, at => (number >> at) & 1) }

@@ -62,6 +62,36 @@ pub fn Index.earliest_start(self, query: [Symbol], end: Size) -> Size {
   min(above, below)
 }
 
+// Returns the end of the longest stretch from `start` that some row shares with the query, given
+// that one shares it as far as `known_end`.
+pub fn Index.latest_end(self, query: [Symbol], start: Size, known_end: Size) -> Size {
+  require @fits(query), start <= known_end <= query.size
+
+  // Following one row at a time could take a search for each position. Doubling the step, and then
+  // halving the gap to a probe that failed, keeps their number logarithmic in the stretch's size.
+  var end = known_end, limit = query.size, step = 1
+  while end < limit {
+    step = min(step, (limit - end + 1) / 2)
+    probe = end + step
+    if @row_sharing(query, start, probe) is some(row) {
+      end = probe + row[probe..].common_prefix(query[probe..]).size
+      step *= 2
+    } else {
+      limit = probe - 1
+    }
+  }
+
+  end
+}
+
+// Returns one of the rows that agree with the query over `start..end`.
+fn Index.row_sharing(self, query: [Symbol], start: Size, end: Size) -> [Symbol]? {
+  from self
+
+  row = @rows[try @order(end).get(@rank(query, start, end))]
+  if shared_from(row, query, start, end) == start { row } else { none }
+}
+
 fn Index.order(self, end: Size) -> [u32] {
   if @rows.is_empty() { [] } else { @orders[end] }
 }

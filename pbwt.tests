@@ -35,7 +35,11 @@ test "searches agree with a scan of every row" (cells: [[Letter; 5]], letters: [
     for start in 0..=end {
       sharing = numbers.filter(row => rows[row][start..end] == query[start..end])
       expect index.rows_sharing(query, start, end) == sharing
-      if not sharing.is_empty() { earliest = min(earliest, start) }
+      if not sharing.is_empty() {
+        earliest = min(earliest, start)
+        reach = sharing.map(row => rows[row][start..].common_prefix(query[start..]).size)
+        expect index.latest_end(query, start, end) - start == reach.max()
+      }
     }
 
     expect index.earliest_start(query, end) == earliest
