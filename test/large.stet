@@ -1,0 +1,107 @@
+// Searches panels of 20 million symbols, checks the answers against a scan of every row, and prints
+// how long each job took.
+import mosaic { Match, Panel, Piece }
+import random
+
+type Rows = List<List<u8>>
+
+// Each row copies long stretches of earlier ones, with a few changes, as relatives do.
+fn related(count: Size, width: Size, edit rng: random.Rng) -> Rows {
+  var rows = unrelated(20, width, 2, edit rng)
+  while rows.size < count {
+    var parent = rng.below(rows.size)
+    row = List.filled_by(width, position => {
+      if rng.below(1000) == 0 { parent = rng.below(rows.size) }
+      rows[parent][position] ^ u8(Int(rng.below(2000) == 0))
+    })
+
+    rows.push(row)
+  }
+
+  rows
+}
+
+fn unrelated(count: Size, width: Size, symbols: Int, edit rng: random.Rng) -> Rows {
+  List.filled_by(count, _ => List.filled_by(width, _ => u8(rng.below(symbols))))
+}
+
+// Each row but the last has one run of 0s, a step to the right of the one before. The last is all
+// 0s, so as a query it has thousands of long matches that overlap.
+fn staircase(count: Size) -> Rows {
+  List.filled_by(count, row => List.filled_by(2 * count, position => {
+    u8(Int(row < count - 1 and not (row <= position < row + count)))
+  }))
+}
+
+// For each end, scans for the longest shared stretch up to it. That's empty after a new symbol.
+fn longest_by_end(rows: [List<u8>], query: [u8]) -> List<Match> {
+  var longest = List.filled_by(query.size + 1, end => Match { start: end, end, rows: [] })
+  for number, row in rows {
+    var start: Size = 0
+    for position, symbol in row {
+      if symbol != query[position] {
+        start = position + 1
+        continue
+      }
+
+      edit best = longest[position + 1]
+      if start < best.start { best = Match { start, end: best.end, rows: [] } }
+      if start == best.start { best.rows.push(number) }
+    }
+  }
+
+  longest
+}
+
+fn check_by_scan(rows: [List<u8>], query: [u8], matches: [Match], pieces: [Piece]) {
+  longest = longest_by_end(rows, query)
+  expected = longest.filter(found => {
+    found.start < found.end
+      and (found.end == query.size or longest[found.end + 1].start > found.start)
+  })
+
+  if matches != expected { panic("the matches differ from the scan's") }
+
+  var end = query.size
+  for piece in reverse pieces {
+    found = longest[end]
+    expected_piece = if found.rows.is_empty() {
+      Piece { start: end - 1, end, source: :new }
+    } else {
+      Piece { start: found.start, end, source: :copied(found.rows) }
+    }
+
+    if piece != expected_piece { panic("a piece differs from the scan's") }
+    end = piece.start
+  }
+
+  if end != 0 { panic("the mosaic leaves out the query's start") }
+}
+
+// The last row is the query.
+fn measure(name: Str, take rows: Rows) {
+  query = rows.pop() else panic("every sample has rows")
+  began = Clock.monotonic()
+  panel = Panel<u8>.new(rows)
+  built = Clock.monotonic()
+  matches = panel.longest_matches(query)
+  matched = Clock.monotonic()
+  pieces = panel.explain(query)
+  explained = Clock.monotonic()
+  check_by_scan(panel.rows(), query, matches, pieces)
+
+  Console.print("{name}, {panel.rows().size} rows of {query.size}: built in {built - began}")
+  Console.print("  {matches.size} matches in {matched - built}")
+  Console.print("  {pieces.size} pieces in {explained - matched}")
+}
+
+fn main() {
+  var rng = random.new(1)
+  measure("related", related(2001, 10_000, edit rng))
+  measure("tall", related(100_001, 200, edit rng))
+  measure("wide", related(41, 500_000, edit rng))
+  measure("random bits", unrelated(2001, 10_000, 2, edit rng))
+  measure("random bytes", unrelated(201, 100_000, 256, edit rng))
+  measure("identical", unrelated(2001, 10_000, 1, edit rng))
+  measure("staircase", staircase(3163))
+}
