@@ -3,6 +3,8 @@
 // At each position, the rows are sorted by the symbols before it, read from right to left. Rows
 // that share a stretch which ends at that position are then side by side.
 
+part proofs/pbwt
+
 // The orders take most of an index's memory, so they number the rows in 32 bits.
 pub const max_rows = 1 << 32
 
@@ -11,13 +13,23 @@ pub type Index<Symbol: Ordered + Key + Copy + Owned> {
   pub readonly rows: List<List<Symbol>>,
   orders: List<List<u32>>,
 }
+  claim every row in @rows { row.size == @orders.size - 1 }
+  claim every end, order in @orders { is_order(order, @rows, end) }
 
 pub fn Index.new(take rows: List<List<Symbol>>, width: Size) -> Index<Symbol> {
   require rows.size <= max_rows
   require every row in rows { row.size == width }
+  claim identical(result.rows, old rows)
 
   var orders: List<List<u32>> = [List.filled_by(rows.size, row => u32(row))]
-  for position in 0..width { orders.push(next_order(rows, orders[position], position)) }
+  prove every row in 0..rows.size { orders[0][row] == row }
+  for position in 0..width {
+    invariant orders.size == position + 1
+    invariant every end, order in orders { is_order(order, rows, end) }
+
+    orders.push(next_order(rows, orders[position], position))
+  }
+
   Index { rows, orders }
 }
 
@@ -27,10 +39,23 @@ fn next_order<Symbol: Ordered + Key + Copy + Owned>(
   order: [u32],
   position: Size,
 ) -> List<u32> {
+  proved require every row in rows { position < row.size }
+  proved require is_order(order, rows, position)
+  claim is_order(result, rows, position + 1)
+
   // The sort reads each symbol several times, which is faster if they're together in memory.
   column = rows.map(row => row[position])
   var next = copy order
   next.sort_with((a, b) => column[a] < column[b])
+  prove lists_each_row(next, rows.size) by { reordering_keeps_rows(next, order, rows.size) }
+  prove every j in 0..next.size {
+    every i in 0..j {
+      not sorts_before(rows[next[j]], rows[next[i]], 0, position + 1)
+    }
+  } by {
+    tied_items_kept_order(next, order, i, j, (a, b) => column[a] < column[b])
+  }
+
   next
 }
 
