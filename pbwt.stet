@@ -5,6 +5,8 @@
 
 part proofs/pbwt
 
+import ./sharing { agree, is_shared, names_sharers }
+
 // The orders take most of an index's memory, so they number the rows in 32 bits.
 pub const max_rows = 1 << 32
 
@@ -60,30 +62,65 @@ fn next_order<Symbol: Ordered + Key + Copy + Owned>(
 }
 
 // An index with no rows has no width, so a query of any size fits it.
-pub fn Index.fits(self, query: [Symbol]) -> Bool { @rows.is_empty() or @rows[0].size == query.size }
+pub fn Index.fits(self, query: [Symbol]) -> Bool {
+  claim result == every row in @rows { row.size == query.size }
+
+  @rows.is_empty() or @rows[0].size == query.size
+}
 
 // Returns the rows that agree with the query over `start..end`, in ascending order.
 pub fn Index.rows_sharing(self, query: [Symbol], start: Size, end: Size) -> List<Size> {
   require @fits(query), start <= end <= query.size
+  claim names_sharers(result, @rows, query, start, end)
 
   order = @order(end)
   first = @rank(query, start, end)
-  last = order.partition_point(row => not precedes(query, @rows[row], start, end))
-  var sharing = order[first..last].map(row => Size(row))
-  sharing.sort_by_int(row => row)
-  sharing
+  last = @rank_past(query, start, end)
+  prove every i, row in order { agree(@rows[row], query, start, end) == (first <= i < last) } by {
+    ties_agree(@rows[row], query, start, end)
+  }
+
+  prove every i, row in order { not (last <= i < first) } by {
+    ties_agree(@rows[row], query, start, end)
+  }
+
+  var numbers = order[first..last].map(row => Size(row))
+  spec unsorted = numbers
+  prove every i in first..last { unsorted[i - first] == order[i] }
+  prove unsorted.all_distinct(row => row)
+  prove every number, row in @rows {
+    if agree(row, query, start, end) { unsorted.has(number) }
+  }
+
+  numbers.sort_by_int(row => row)
+  proof permutation_distinct(numbers, unsorted, row => row)
+  proof permutation_has_same_items(numbers, unsorted)
+  numbers
 }
 
 // Returns the start of the longest stretch up to `end` that some row shares with the query. That's
 // `end` itself if no row has the symbol before it.
 pub fn Index.earliest_start(self, query: [Symbol], end: Size) -> Size {
   require @fits(query), end <= query.size
+  claim result <= end
+  claim result == end or is_shared(@rows, query, result, end)
+  claim not is_shared(@rows, query, result - 1, end)
 
   // No row shares more with the query than the two that it would be sorted between.
   order = @order(end)
   rank = @rank(query, 0, end)
   above = if rank > 0 { shared_from(@rows[order[rank - 1]], query, 0, end) } else { end }
   below = if rank < order.size { shared_from(@rows[order[rank]], query, 0, end) } else { end }
+  spec start = min(above, below)
+  prove every i in 0..rank { not agree(@rows[order[i]], query, start - 1, end) } by {
+    ties_agree(@rows[order[rank - 1]], query, 0, end)
+    agreement_is_contiguous(@rows[order[i]], @rows[order[rank - 1]], query, start - 1, end)
+  }
+
+  prove every i in rank..order.size { not agree(@rows[order[i]], query, start - 1, end) } by {
+    agreement_is_contiguous(query, @rows[order[rank]], @rows[order[i]], start - 1, end)
+  }
+
   min(above, below)
 }
 
@@ -91,15 +128,24 @@ pub fn Index.earliest_start(self, query: [Symbol], end: Size) -> Size {
 // that one shares it as far as `known_end`.
 pub fn Index.latest_end(self, query: [Symbol], start: Size, known_end: Size) -> Size {
   require @fits(query), start <= known_end <= query.size
+  proved require is_shared(@rows, query, start, known_end)
+  claim known_end <= result <= query.size
+  claim is_shared(@rows, query, start, result) and not is_shared(@rows, query, start, result + 1)
 
   // Following one row at a time could take a search for each position. Doubling the step, and then
   // halving the gap to a probe that failed, keeps their number logarithmic in the stretch's size.
   var end = known_end, limit = query.size, step = 1
   while end < limit {
+    invariant known_end <= end <= limit <= query.size and step >= 1
+    invariant is_shared(@rows, query, start, end) and not is_shared(@rows, query, start, limit + 1)
+    decreases limit - end
+
     step = min(step, (limit - end + 1) / 2)
     probe = end + step
     if @row_sharing(query, start, probe) is some(row) {
       end = probe + row[probe..].common_prefix(query[probe..]).size
+      prove agree(row, query, start, end)
+      prove if end > limit { agree(row, query, start, limit + 1) }
       step *= 2
     } else {
       limit = probe - 1
@@ -112,27 +158,104 @@ pub fn Index.latest_end(self, query: [Symbol], start: Size, known_end: Size) -> 
 // Returns one of the rows that agree with the query over `start..end`.
 fn Index.row_sharing(self, query: [Symbol], start: Size, end: Size) -> [Symbol]? {
   from self
+  require @fits(query), start <= end <= query.size
+  claim (result is not none) == is_shared(@rows, query, start, end)
+  claim if result is some(row) {
+    agree(row, query, start, end) and any stored in @rows { stored == row }
+  }
 
-  row = @rows[try @order(end).get(@rank(query, start, end))]
+  order = @order(end)
+  rank = @rank(query, start, end)
+  prove every i in 0..rank { not agree(@rows[order[i]], query, start, end) } by {
+    ties_agree(@rows[order[i]], query, start, end)
+  }
+
+  prove every i in rank..order.size {
+    if agree(@rows[order[i]], query, start, end) { agree(@rows[order[rank]], query, start, end) }
+  } by {
+    ties_agree(@rows[order[i]], query, start, end)
+    ties_agree(@rows[order[rank]], query, start, end)
+    window_keeps_order(@rows[order[rank]], @rows[order[i]], query, start, end)
+  }
+
+  row = @rows[try order.get(rank)]
   if shared_from(row, query, start, end) == start { row } else { none }
 }
 
 fn Index.order(self, end: Size) -> [u32] {
+  require @rows.is_empty() or end < @orders.size
+  claim is_order(result, @rows, end)
+
   if @rows.is_empty() { [] } else { @orders[end] }
 }
 
 // Returns how many rows sort before the query, going by `start..end` alone.
 fn Index.rank(self, query: [Symbol], start: Size, end: Size) -> Size {
-  @order(end).partition_point(row => precedes(@rows[row], query, start, end))
+  require @fits(query), start <= end <= query.size
+  claim result <= @order(end).size
+  claim every i, row in @order(end) { sorts_before(@rows[row], query, start, end) == (i < result) }
+
+  order = @order(end)
+  prove every j in 0..order.size {
+    every i in 0..j {
+      if sorts_before(@rows[order[j]], query, start, end) {
+        sorts_before(@rows[order[i]], query, start, end)
+      }
+    }
+  } by {
+    window_keeps_order(@rows[order[i]], @rows[order[j]], query, start, end)
+  }
+
+  prove every row in order {
+    precedes(@rows[row], query, start, end) == sorts_before(@rows[row], query, start, end)
+  }
+
+  prove order.is_partitioned(row => precedes(@rows[row], query, start, end))
+  order.partition_point(row => precedes(@rows[row], query, start, end))
+}
+
+// Returns how many rows sort before the query or tie with it, going by `start..end` alone.
+fn Index.rank_past(self, query: [Symbol], start: Size, end: Size) -> Size {
+  require @fits(query), start <= end <= query.size
+  claim result <= @order(end).size
+  claim every i, row in @order(end) { sorts_before(query, @rows[row], start, end) == (i >= result) }
+
+  order = @order(end)
+  prove every j in 0..order.size {
+    every i in 0..j {
+      if sorts_before(query, @rows[order[i]], start, end) {
+        sorts_before(query, @rows[order[j]], start, end)
+      }
+    }
+  } by {
+    window_keeps_order(@rows[order[i]], @rows[order[j]], query, start, end)
+  }
+
+  prove every row in order {
+    precedes(query, @rows[row], start, end) == sorts_before(query, @rows[row], start, end)
+  }
+
+  prove order.is_partitioned(row => not precedes(query, @rows[row], start, end))
+  order.partition_point(row => not precedes(query, @rows[row], start, end))
 }
 
 // Whether `a` sorts before `b`, when `start..end` of each is read from right to left.
 fn precedes<Symbol: Ordered + Key>(a: [Symbol], b: [Symbol], start: Size, end: Size) -> Bool {
+  require start <= end <= min(a.size, b.size)
+  claim result == sorts_before(a, b, start, end)
+  claim never panics
+  claim terminates
+
   at = shared_from(a, b, start, end)
+  proof shared_end_is_skipped(a, b, start, at, end)
   at > start and a[at - 1] < b[at - 1]
 }
 
 // Returns the first position in `start..=end` from which `a` and `b` agree up to `end`.
 fn shared_from<Symbol: Ordered + Key>(a: [Symbol], b: [Symbol], start: Size, end: Size) -> Size {
+  require start <= end <= min(a.size, b.size)
+  claim start <= result <= end and agree(a, b, result, end)
+  claim result == start or a[result - 1] != b[result - 1]
+
   end - a[start..end].common_suffix(b[start..end]).size
 }

@@ -41,3 +41,69 @@ proof fn reordering_keeps_rows(after: [u32], before: [u32], count: Int) {
   permutation_has_same_items(after, before)
   permutation_distinct(after, before, row => row)
 }
+
+proof fn shared_end_is_skipped<Symbol: Exact + Ordered>(
+  a: [Symbol],
+  b: [Symbol],
+  start: Int,
+  at: Int,
+  end: Int,
+) {
+  require 0 <= start <= at, agree(a, b, at, end)
+  claim sorts_before(a, b, start, end) == sorts_before(a, b, start, at)
+  decreases end
+
+  if at < end { shared_end_is_skipped(a, b, start, at, end - 1) }
+}
+
+// Of any two sequences, one sorts first, or else they agree.
+proof fn ties_agree<Symbol: Exact + Ordered>(a: [Symbol], b: [Symbol], start: Int, end: Int) {
+  require 0 <= start <= end <= min(a.size, b.size)
+  claim agree(a, b, start, end)
+    == not (sorts_before(a, b, start, end) or sorts_before(b, a, start, end))
+  claim not (sorts_before(a, b, start, end) and sorts_before(b, a, start, end))
+  decreases end
+
+  if start < end { ties_agree(a, b, start, end - 1) }
+}
+
+// Rows that are sorted by all their symbols before `end` are also sorted by the last few, so a
+// binary search can look for any stretch that ends there.
+proof fn window_keeps_order<Symbol: Exact + Ordered>(
+  low: [Symbol],
+  high: [Symbol],
+  query: [Symbol],
+  start: Int,
+  end: Int,
+) {
+  require 0 <= start <= end <= min(low.size, min(high.size, query.size))
+  require not sorts_before(high, low, 0, end)
+  claim if sorts_before(high, query, start, end) { sorts_before(low, query, start, end) }
+  claim if sorts_before(query, low, start, end) { sorts_before(query, high, start, end) }
+  decreases end
+
+  if start < end and low[end - 1] == high[end - 1] {
+    window_keeps_order(low, high, query, start, end - 1)
+  }
+}
+
+// Whatever is sorted between two sequences shares every stretch up to `end` that they do.
+proof fn agreement_is_contiguous<Symbol: Exact + Ordered>(
+  low: [Symbol],
+  middle: [Symbol],
+  high: [Symbol],
+  start: Int,
+  end: Int,
+) {
+  require 0 <= end <= min(low.size, min(middle.size, high.size))
+  require not sorts_before(middle, low, 0, end), not sorts_before(high, middle, 0, end)
+  claim if agree(low, high, start, end) {
+    agree(low, middle, start, end) and agree(middle, high, start, end)
+  }
+
+  decreases end
+
+  if 0 <= start < end and agree(low, high, start, end) {
+    agreement_is_contiguous(low, middle, high, start, end - 1)
+  }
+}
