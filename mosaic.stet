@@ -3,6 +3,7 @@
 pub module
 
 import ./pbwt
+import ./sharing { is_longest, is_shared, longest_is_outermost, names_sharers, parts_are_shared }
 
 // Stored rows of one length, indexed for searching. Rows and positions are numbered from 0.
 pub type Panel<Symbol: Ordered + Key + Copy + Owned> { index: pbwt.Index<Symbol> }
@@ -41,6 +42,10 @@ WrongSize is Shown {
 }
 
 pub fn Panel.new(take rows: List<List<Symbol>>) -> Panel<Symbol> fails RowsError {
+  spec given = old rows
+  claim fails == (given.size > 1 << 32 or any row in given { row.size != given[0].size })
+  claim if succeeds { identical(result.rows(), given) }
+
   if rows.size > pbwt.max_rows { fail :too_many }
   width = if rows.is_empty() { 0 } else { rows[0].size }
   if rows.find_where(row => row.size != width) is some(row) {
@@ -57,15 +62,64 @@ pub fn Panel.rows(self) -> [List<Symbol>] { @index.rows }
 // extends in either direction. They may overlap. Those shorter than `min_size` are left out.
 pub fn Panel.longest_matches(self, query: [Symbol], min_size: Size = 1) -> List<Match>
     fails WrongSize {
+  spec rows = @rows()
+  claim fails == any row in rows { row.size != query.size }
+  claim if succeeds {
+    every found in result {
+      is_longest(rows, query, found.start, found.end)
+        and found.end - found.start >= min_size
+        and names_sharers(found.rows, rows, query, found.start, found.end)
+    }
+  }
+
+  claim if succeeds {
+    lists_longest_up_to(result, rows, query, min_size, query.size)
+  }
+
+  claim if succeeds { is_left_to_right(result) }
+
   @check_size(query)
 
   // No match contains another, so the next one starts as early as any that reaches past the last.
   var matches = List<Match>(), end: Size = 0
   while end < query.size {
+    invariant end <= query.size
+    invariant every found in matches {
+      found.end <= end
+        and is_longest(rows, query, found.start, found.end)
+        and found.end - found.start >= min_size
+        and names_sharers(found.rows, rows, query, found.start, found.end)
+    }
+
+    invariant lists_longest_up_to(matches, rows, query, min_size, end)
+    invariant is_left_to_right(matches)
+    decreases query.size - end
+
     end += 1
+    spec first_end = end
     start = @index.earliest_start(query, end)
+    prove every other in 0..start {
+      every other_end in end..=query.size { not is_shared(rows, query, other, other_end) }
+    } by {
+      parts_are_shared(rows, query, other, other_end, start - 1, end)
+    }
+
     if start == end { continue }
     end = @index.latest_end(query, start, end)
+    proof parts_are_shared(rows, query, start - 1, end, start - 1, first_end)
+    prove is_longest(rows, query, start, end)
+    prove every other_end in first_end..=end {
+      every other in 0..other_end {
+        if is_longest(rows, query, other, other_end) { other == start and other_end == end }
+      }
+    } by {
+      longest_is_outermost(rows, query, other, other_end, start, end)
+    }
+
+    prove every found in matches { found.start < start } by {
+      longest_is_outermost(rows, query, found.start, found.end, start, end)
+    }
+
     if end - start >= min_size {
       matches.push(Match { start, end, rows: @index.rows_sharing(query, start, end) })
     }
@@ -100,5 +154,29 @@ fn Panel.longest_piece_up_to(self, query: [Symbol], end: Size) -> Piece {
 fn Panel.check_size(self, query: [Symbol]) fails WrongSize {
   if not @index.fits(query) {
     fail WrongSize { size: query.size, expected: @rows()[0].size }
+  }
+}
+
+// The claims above use these definitions, and those in sharing.stet. None of them is compiled.
+
+spec fn lists_longest_up_to<Symbol: Exact + Equal>(
+  matches: [Match],
+  rows: [List<Symbol>],
+  query: [Symbol],
+  min_size: Int,
+  last_end: Int,
+) -> Bool {
+  every end in 0..=last_end {
+    every start in 0..end {
+      if is_longest(rows, query, start, end) and end - start >= min_size {
+        any found in matches { found.start == start and found.end == end }
+      }
+    }
+  }
+}
+
+spec fn is_left_to_right(matches: [Match]) -> Bool {
+  every i in 1..matches.size {
+    matches[i - 1].start < matches[i].start and matches[i - 1].end < matches[i].end
   }
 }

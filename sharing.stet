@@ -33,3 +33,49 @@ pub spec fn names_sharers<Symbol: Exact + Equal>(
     })
     and every i in 1..named.size { named[i - 1] < named[i] }
 }
+
+// Whether `start..end` is shared, and no row extends it in either direction.
+pub spec fn is_longest<Symbol: Exact + Equal>(
+  rows: [List<Symbol>],
+  query: [Symbol],
+  start: Int,
+  end: Int,
+) -> Bool {
+  start < end
+    and is_shared(rows, query, start, end)
+    and not is_shared(rows, query, start - 1, end)
+    and not is_shared(rows, query, start, end + 1)
+}
+
+pub proof fn parts_are_shared<Symbol: Exact + Equal>(
+  rows: [List<Symbol>],
+  query: [Symbol],
+  start: Int,
+  end: Int,
+  part_start: Int,
+  part_end: Int,
+) {
+  claim if is_shared(rows, query, start, end) and start <= part_start <= part_end <= end {
+    is_shared(rows, query, part_start, part_end)
+  }
+}
+
+// A longest stretch lies inside no other shared one.
+pub proof fn longest_is_outermost<Symbol: Exact + Equal>(
+  rows: [List<Symbol>],
+  query: [Symbol],
+  start: Int,
+  end: Int,
+  outer_start: Int,
+  outer_end: Int,
+) {
+  claim if is_longest(rows, query, start, end)
+      and is_shared(rows, query, outer_start, outer_end)
+      and outer_start <= start
+      and end <= outer_end {
+    start == outer_start and end == outer_end
+  }
+
+  parts_are_shared(rows, query, outer_start, outer_end, start - 1, end)
+  parts_are_shared(rows, query, outer_start, outer_end, start, end + 1)
+}
