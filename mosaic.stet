@@ -2,6 +2,8 @@
 
 pub module
 
+part proofs/mosaic
+
 import ./pbwt
 import ./sharing { is_longest, is_shared, longest_is_outermost, names_sharers, parts_are_shared }
 
@@ -131,22 +133,84 @@ pub fn Panel.longest_matches(self, query: [Symbol], min_size: Size = 1) -> List<
 // Covers the query from left to right with the fewest pieces possible. Where that leaves a choice,
 // each cut is as far to the left as it can be.
 pub fn Panel.explain(self, query: [Symbol]) -> List<Piece> fails WrongSize {
+  spec rows = @rows()
+  claim fails == any row in rows { row.size != query.size }
+  claim if succeeds { covers(result, query.size) }
+  claim if succeeds {
+    every piece in result { has_true_source(piece, rows, query) }
+  }
+
+  // A rival may have any pieces that are shared or are one symbol long, whatever their sources say.
+  claim if succeeds {
+    every rival: List<Piece> {
+      if covers(rival, query.size) and are_allowed(rival, rows, query) { result.size <= rival.size }
+    }
+  }
+
+  // No position is lost or doubled, and no symbol is wrongly called new or wrongly called copied.
+  claim if succeeds {
+    every at in 0..query.size { result.count(piece => piece.start <= at < piece.end) == 1 }
+  }
+
+  claim if succeeds {
+    every piece in result {
+      every at in piece.start..piece.end {
+        (piece.source is :new) == every row in rows { row[at] != query[at] }
+      }
+    }
+  }
+
   @check_size(query)
 
   // The index is sorted for looking backward, so this starts from the right.
   var pieces = List<Piece>(), end = query.size
   while end > 0 {
+    invariant end <= query.size
+      and end == if pieces.is_empty() { query.size } else { pieces[pieces.size - 1].start }
+    invariant pieces.is_empty() or pieces[0].end == query.size
+    invariant every i in 1..pieces.size { pieces[i].end == pieces[i - 1].start }
+    invariant every piece in pieces {
+      piece.start < piece.end <= query.size and has_true_source(piece, rows, query)
+    }
+
+    invariant start_early(pieces, rows, query)
+    decreases end
+
     piece = @longest_piece_up_to(query, end)
     end = piece.start
     pieces.push(piece)
   }
 
   pieces.reverse()
+  prove covers(pieces, query.size) and start_early(pieces, rows, query)
+  prove every rival: List<Piece> {
+    if covers(rival, query.size) and are_allowed(rival, rows, query) { pieces.size <= rival.size }
+  } by {
+    greed_is_best(pieces, query.size, rival, query.size, rows, query)
+  }
+
+  prove every at in 0..query.size { pieces.count(piece => piece.start <= at < piece.end) == 1 } by {
+    covered_once(pieces, query.size, at)
+  }
+
+  prove every piece in pieces {
+    every at in piece.start..piece.end {
+      (piece.source is :new) == every row in rows { row[at] != query[at] }
+    }
+  } by {
+    new_means_unseen(piece, rows, query, at)
+  }
+
   pieces
 }
 
 fn Panel.longest_piece_up_to(self, query: [Symbol], end: Size) -> Piece {
+  require @index.fits(query), 0 < end <= query.size
+  claim result.start < result.end == end and has_true_source(result, @rows(), query)
+  claim not is_shared(@rows(), query, result.start - 1, end)
+
   start = @index.earliest_start(query, end)
+  proof parts_are_shared(@rows(), query, end - 2, end, end - 1, end)
   if start == end { return Piece { start: end - 1, end, source: :new } }
   Piece { start, end, source: :copied(@index.rows_sharing(query, start, end)) }
 }
@@ -178,5 +242,35 @@ spec fn lists_longest_up_to<Symbol: Exact + Equal>(
 spec fn is_left_to_right(matches: [Match]) -> Bool {
   every i in 1..matches.size {
     matches[i - 1].start < matches[i].start and matches[i - 1].end < matches[i].end
+  }
+}
+
+// Whether the pieces run from 0 to `size`, each starting where the one before it ends.
+spec fn covers(pieces: [Piece], size: Int) -> Bool {
+  if pieces.size == 0 { return size == 0 }
+  pieces[0].start == 0
+    and pieces[pieces.size - 1].end == size
+    and (every piece in pieces { piece.start < piece.end })
+    and every i in 1..pieces.size { pieces[i - 1].end == pieces[i].start }
+}
+
+spec fn has_true_source<Symbol: Exact + Equal>(
+  piece: Piece,
+  rows: [List<Symbol>],
+  query: [Symbol],
+) -> Bool {
+  match piece.source {
+    :copied(named) => named.size > 0 and names_sharers(named, rows, query, piece.start, piece.end)
+    :new => piece.end == piece.start + 1 and not is_shared(rows, query, piece.start, piece.end)
+  }
+}
+
+spec fn are_allowed<Symbol: Exact + Equal>(
+  pieces: [Piece],
+  rows: [List<Symbol>],
+  query: [Symbol],
+) -> Bool {
+  every piece in pieces {
+    piece.end == piece.start + 1 or is_shared(rows, query, piece.start, piece.end)
   }
 }
