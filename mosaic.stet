@@ -4,6 +4,8 @@ pub module
 
 part proofs/mosaic
 
+must only panic explicitly
+
 import ./pbwt
 import ./sharing { is_longest, is_shared, longest_is_outermost, names_sharers, parts_are_shared }
 
@@ -45,6 +47,8 @@ WrongSize is Shown {
 
 pub fn Panel.new(take rows: List<List<Symbol>>) -> Panel<Symbol> fails RowsError {
   spec given = old rows
+  claim never panics
+  claim terminates
   claim fails == (given.size > 1 << 32 or any row in given { row.size != given[0].size })
   claim if succeeds { identical(result.rows(), given) }
 
@@ -65,6 +69,8 @@ pub fn Panel.rows(self) -> [List<Symbol>] { @index.rows }
 pub fn Panel.longest_matches(self, query: [Symbol], min_size: Size = 1) -> List<Match>
     fails WrongSize {
   spec rows = @rows()
+  claim never panics
+  claim terminates
   claim fails == any row in rows { row.size != query.size }
   claim if succeeds {
     every found in result {
@@ -134,6 +140,8 @@ pub fn Panel.longest_matches(self, query: [Symbol], min_size: Size = 1) -> List<
 // each cut is as far to the left as it can be.
 pub fn Panel.explain(self, query: [Symbol]) -> List<Piece> fails WrongSize {
   spec rows = @rows()
+  claim never panics
+  claim terminates
   claim fails == any row in rows { row.size != query.size }
   claim if succeeds { covers(result, query.size) }
   claim if succeeds {
