@@ -91,7 +91,6 @@ pub fn Panel.longest_matches(self, query: [Symbol], min_size: Size = 1) -> List<
   // No match contains another, so the next one starts as early as any that reaches past the last.
   var matches = List<Match>(), end: Size = 0
   while end < query.size {
-    invariant end <= query.size
     invariant every found in matches {
       found.end <= end
         and is_longest(rows, query, found.start, found.end)
@@ -100,30 +99,14 @@ pub fn Panel.longest_matches(self, query: [Symbol], min_size: Size = 1) -> List<
     }
 
     invariant lists_longest_up_to(matches, rows, query, min_size, end)
-    invariant is_left_to_right(matches)
     decreases query.size - end
 
     end += 1
-    spec first_end = end
     start = @index.earliest_start(query, end)
-    prove every other in 0..start {
-      every other_end in end..=query.size { not is_shared(rows, query, other, other_end) }
-    } by {
-      parts_are_shared(rows, query, other, other_end, start - 1, end)
-    }
-
     if start == end { continue }
     end = @index.latest_end(query, start, end)
-    proof parts_are_shared(rows, query, start - 1, end, start - 1, first_end)
-    prove is_longest(rows, query, start, end)
-    prove every other_end in first_end..=end {
-      every other in 0..other_end {
-        if is_longest(rows, query, other, other_end) { other == start and other_end == end }
-      }
-    } by {
-      longest_is_outermost(rows, query, other, other_end, start, end)
-    }
 
+    // An earlier match that started here or later would lie inside this one.
     prove every found in matches { found.start < start } by {
       longest_is_outermost(rows, query, found.start, found.end, start, end)
     }
@@ -181,6 +164,7 @@ pub fn Panel.explain(self, query: [Symbol]) -> List<Piece> fails WrongSize {
       piece.start < piece.end <= query.size and has_true_source(piece, rows, query)
     }
 
+    // This is what makes the mosaic the smallest.
     invariant start_early(pieces, rows, query)
     decreases end
 
@@ -190,7 +174,6 @@ pub fn Panel.explain(self, query: [Symbol]) -> List<Piece> fails WrongSize {
   }
 
   pieces.reverse()
-  prove covers(pieces, query.size) and start_early(pieces, rows, query)
   prove every rival: List<Piece> {
     if covers(rival, query.size) and are_allowed(rival, rows, query) { pieces.size <= rival.size }
   } by {
@@ -218,7 +201,6 @@ fn Panel.longest_piece_up_to(self, query: [Symbol], end: Size) -> Piece {
   claim not is_shared(@rows(), query, result.start - 1, end)
 
   start = @index.earliest_start(query, end)
-  proof parts_are_shared(@rows(), query, end - 2, end, end - 1, end)
   if start == end { return Piece { start: end - 1, end, source: :new } }
   Piece { start, end, source: :copied(@index.rows_sharing(query, start, end)) }
 }

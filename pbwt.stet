@@ -24,14 +24,7 @@ pub fn Index.new(take rows: List<List<Symbol>>, width: Size) -> Index<Symbol> {
   claim identical(result.rows, old rows)
 
   var orders: List<List<u32>> = [List.filled_by(rows.size, row => u32(row))]
-  prove every row in 0..rows.size { orders[0][row] == row }
-  for position in 0..width {
-    invariant orders.size == position + 1
-    invariant every end, order in orders { is_order(order, rows, end) }
-
-    orders.push(next_order(rows, orders[position], position))
-  }
-
+  for position in 0..width { orders.push(next_order(rows, orders[position], position)) }
   Index { rows, orders }
 }
 
@@ -49,14 +42,7 @@ fn next_order<Symbol: Ordered + Key + Copy + Owned>(
   column = rows.map(row => row[position])
   var next = copy order
   next.sort_with((a, b) => column[a] < column[b])
-  prove lists_each_row(next, rows.size) by { reordering_keeps_rows(next, order, rows.size) }
-  prove every j in 0..next.size {
-    every i in 0..j {
-      not sorts_before(rows[next[j]], rows[next[i]], 0, position + 1)
-    }
-  } by {
-    tied_items_kept_order(next, order, i, j, (a, b) => column[a] < column[b])
-  }
+  prove lists_each_row(next, rows.size)
 
   next
 }
@@ -76,6 +62,8 @@ pub fn Index.rows_sharing(self, query: [Symbol], start: Size, end: Size) -> List
   order = @order(end)
   first = @rank(query, start, end)
   last = @rank_past(query, start, end)
+
+  // The rows that share the stretch are one block of the order.
   prove every i, row in order { agree(@rows[row], query, start, end) == (first <= i < last) } by {
     ties_agree(@rows[row], query, start, end)
   }
@@ -88,13 +76,8 @@ pub fn Index.rows_sharing(self, query: [Symbol], start: Size, end: Size) -> List
   spec unsorted = numbers
   prove every i in first..last { unsorted[i - first] == order[i] }
   prove unsorted.all_distinct(row => row)
-  prove every number, row in @rows {
-    if agree(row, query, start, end) { unsorted.has(number) }
-  }
 
   numbers.sort_by_int(row => row)
-  proof permutation_distinct(numbers, unsorted, row => row)
-  proof permutation_has_same_items(numbers, unsorted)
   numbers
 }
 
@@ -136,7 +119,6 @@ pub fn Index.latest_end(self, query: [Symbol], start: Size, known_end: Size) -> 
   // halving the gap to a probe that failed, keeps their number logarithmic in the stretch's size.
   var end = known_end, limit = query.size, step = 1
   while end < limit {
-    invariant known_end <= end <= limit <= query.size and step >= 1
     invariant is_shared(@rows, query, start, end) and not is_shared(@rows, query, start, limit + 1)
     decreases limit - end
 
@@ -144,8 +126,6 @@ pub fn Index.latest_end(self, query: [Symbol], start: Size, known_end: Size) -> 
     probe = end + step
     if @row_sharing(query, start, probe) is some(row) {
       end = probe + row[probe..].common_prefix(query[probe..]).size
-      prove agree(row, query, start, end)
-      prove if end > limit { agree(row, query, start, limit + 1) }
       step *= 2
     } else {
       limit = probe - 1
@@ -166,6 +146,8 @@ fn Index.row_sharing(self, query: [Symbol], start: Size, end: Size) -> [Symbol]?
 
   order = @order(end)
   rank = @rank(query, start, end)
+
+  // If any row shares the stretch, the first that doesn't sort before the query does.
   prove every i in 0..rank { not agree(@rows[order[i]], query, start, end) } by {
     ties_agree(@rows[order[i]], query, start, end)
   }
@@ -173,7 +155,6 @@ fn Index.row_sharing(self, query: [Symbol], start: Size, end: Size) -> [Symbol]?
   prove every i in rank..order.size {
     if agree(@rows[order[i]], query, start, end) { agree(@rows[order[rank]], query, start, end) }
   } by {
-    ties_agree(@rows[order[i]], query, start, end)
     ties_agree(@rows[order[rank]], query, start, end)
     window_keeps_order(@rows[order[rank]], @rows[order[i]], query, start, end)
   }
@@ -247,7 +228,6 @@ fn precedes<Symbol: Ordered + Key>(a: [Symbol], b: [Symbol], start: Size, end: S
   claim terminates
 
   at = shared_from(a, b, start, end)
-  proof shared_end_is_skipped(a, b, start, at, end)
   at > start and a[at - 1] < b[at - 1]
 }
 

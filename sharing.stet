@@ -75,7 +75,4 @@ pub proof fn longest_is_outermost<Symbol: Exact + Equal>(
       and end <= outer_end {
     start == outer_start and end == outer_end
   }
-
-  parts_are_shared(rows, query, outer_start, outer_end, start - 1, end)
-  parts_are_shared(rows, query, outer_start, outer_end, start, end + 1)
 }

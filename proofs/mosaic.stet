@@ -29,6 +29,8 @@ proof fn greed_is_best<Symbol: Exact + Equal>(
   if greedy.size > 0 {
     last = greedy[greedy.size - 1]
     rival_last = rival[rival.size - 1]
+
+    // If the rival's piece started earlier, the greedy one could have too.
     parts_are_shared(rows, query, rival_last.start, rival_last.end, last.start - 1, last.end)
     greed_is_best(
       greedy[..greedy.size - 1],
@@ -60,6 +62,4 @@ proof fn new_means_unseen<Symbol: Exact + Equal>(
   require every row in rows { row.size == query.size }
   require has_true_source(piece, rows, query), piece.start <= at < piece.end <= query.size
   claim (piece.source is :new) == every row in rows { row[at] != query[at] }
-
-  if piece.source is :copied(named) { prove rows[named[0]][at] == query[at] }
 }

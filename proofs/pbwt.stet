@@ -34,28 +34,6 @@ spec fn is_order<Symbol: Exact + Ordered>(order: [u32], rows: [List<Symbol>], en
   }
 }
 
-proof fn reordering_keeps_rows(after: [u32], before: [u32], count: Int) {
-  require is_permutation(after, before), lists_each_row(before, count)
-  claim lists_each_row(after, count)
-
-  permutation_has_same_items(after, before)
-  permutation_distinct(after, before, row => row)
-}
-
-proof fn shared_end_is_skipped<Symbol: Exact + Ordered>(
-  a: [Symbol],
-  b: [Symbol],
-  start: Int,
-  at: Int,
-  end: Int,
-) {
-  require 0 <= start <= at, agree(a, b, at, end)
-  claim sorts_before(a, b, start, end) == sorts_before(a, b, start, at)
-  decreases end
-
-  if at < end { shared_end_is_skipped(a, b, start, at, end - 1) }
-}
-
 // Of any two sequences, one sorts first, or else they agree.
 proof fn ties_agree<Symbol: Exact + Ordered>(a: [Symbol], b: [Symbol], start: Int, end: Int) {
   require 0 <= start <= end <= min(a.size, b.size)
