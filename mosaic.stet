@@ -16,12 +16,25 @@ pub type Panel<Symbol: Ordered + Key + Copy + Owned> { index: pbwt.Index<Symbol>
 // ascending order.
 pub data Match { start: Size, end: Size, rows: List<Size> }
 
+Match is Shown {
+  fn text(self) -> Text { "{@start}..{@end} shared with {@rows}" }
+}
+
 // The positions `start..end` of a query, and where their symbols came from.
 pub data Piece { start: Size, end: Size, source: Source }
 
 // A copied piece names every row that has its symbols, in ascending order. A new piece is a single
 // symbol that no row has at that position.
 pub type Source = copied(List<Size>) | new
+
+Piece is Shown {
+  fn text(self) -> Text {
+    match @source {
+      :copied(rows) => "{@start}..{@end} copied from {rows}"
+      :new => "{@start}..{@end} new"
+    }
+  }
+}
 
 // Why some rows can't be made into a panel. `expected` is the size of the first row.
 pub type RowsError = uneven(row: Size, size: Size, expected: Size) | too_many

@@ -64,6 +64,22 @@ test "symbols can be text" {
   expect panel.explain(["debug", "ipv6", "local"]) == [copied(0, 1, [0]), copied(1, 3, [1])]
 }
 
+data Version { major: Int, minor: Int }
+Version is Ordered
+
+test "symbols can be records" {
+  first = Version { major: 1, minor: 9 }
+  second = Version { major: 2, minor: 0 }
+  panel = Panel<Version>.new([[second, second, first], [first, first, first]])
+  expect panel.explain([second, first, second]) == [copied(0, 1, [0]), copied(1, 2, [1]), new_at(2)]
+}
+
+test "matches and pieces can be printed" {
+  panel = panel_of(["abc", "abd"])
+  expect "{panel.longest_matches("abx")}" == "[0..2 shared with [0, 1]]"
+  expect "{panel.explain("abx")}" == "[0..2 copied from [0, 1], 2..3 new]"
+}
+
 fn stretch(start: Size, end: Size, take rows: List<Size>) -> Match { Match { start, end, rows } }
 
 test "matches overlap, and one that lies inside another isn't listed" {
