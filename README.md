@@ -40,7 +40,7 @@ Rows and positions are numbered from 0, and `start..end` leaves out `end`. Rows 
 - A query that isn't as long as the rows fails with `WrongSize`. A panel with no rows takes any query, and calls all of it new.
 - Each new symbol is a piece of its own.
 - Where several mosaics are equally small, each cut is as far to the left as it can be. So a piece may be just the first part of a match, and name more rows than the match does.
-- A symbol is any value that has `<` and can be a Map's key: an integer, a Bool, a Char, a Text, a tuple of those, or a record that `is Ordered`. For a variant's case, use `Int(case)`. There's no wildcard, so a "missing" symbol only matches itself.
+- A symbol is any value that has `<` and can be a Map's key: an integer, a Bool, a Char, a Text, a tuple or list of those, or a record that `is Ordered`. For a variant's case, use `Int(case)`. There's no wildcard, so a "missing" symbol only matches itself.
 - A panel doesn't change. To add a row, make a new one.
 
 ## Time and memory
@@ -63,4 +63,4 @@ These hold for all rows and queries whose symbols are `u8`, `Int` or `Text`, giv
 - Rows and queries are refused in just the cases above. Building and searching always end, and never panic, unless memory runs out.
 
 ## What's only tested
-Which of the equally small mosaics you get is compared with a slow model, and with a scan of large panels. The details in a failure, the printed forms, and records as symbols have example tests. The times above are only measured.
+Which of the equally small mosaics you get is compared with a slow model, and with a scan of large panels. The details in a failure, the printed forms, and records and lists as symbols have example tests. The times above are only measured.

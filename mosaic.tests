@@ -74,6 +74,11 @@ test "symbols can be records" {
   expect panel.explain([second, first, second]) == [copied(0, 1, [0]), copied(1, 2, [1]), new_at(2)]
 }
 
+test "symbols can be lists" {
+  panel = Panel<List<Text>>.new([[["a", "b"], []], [["a"], ["b"]]])
+  expect panel.explain([["a"], []]) == [copied(0, 1, [1]), copied(1, 2, [0])]
+}
+
 test "matches and pieces can be printed" {
   panel = panel_of(["abc", "abd"])
   expect "{panel.longest_matches("abx")}" == "[0..2 shared with [0, 1]]"

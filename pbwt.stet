@@ -24,7 +24,14 @@ pub fn Index.new(take rows: List<List<Symbol>>, width: Size) -> Index<Symbol> {
   claim identical(result.rows, old rows)
 
   var orders: List<List<u32>> = [List.filled_by(rows.size, row => u32(row))]
-  for position in 0..width { orders.push(next_order(rows, orders[position], position)) }
+  for position in 0..width {
+    // Each order is made from the one before it, starting from the rows as they were given.
+    invariant orders.size == position + 1
+      and every end, order in orders { is_order(order, rows, end) }
+
+    orders.push(next_order(rows, orders[position], position))
+  }
+
   Index { rows, orders }
 }
 
@@ -34,15 +41,17 @@ fn next_order<Symbol: Ordered + Key + Copy + Owned>(
   order: [u32],
   position: Size,
 ) -> List<u32> {
-  proved require every row in rows { position < row.size }
-  proved require is_order(order, rows, position)
-  claim is_order(result, rows, position + 1)
+  // A `proved require` would save a quick pass over the rows, but every importer would have to
+  // prove it again for its own symbols, and the prover can't if those are lists of text.
+  require every row in rows { position < row.size }
+  require every row in order { row < rows.size }
+  claim if is_order(order, rows, position) { is_order(result, rows, position + 1) }
 
   // The sort reads each symbol several times, which is faster if they're together in memory.
   column = rows.map(row => row[position])
   var next = copy order
   next.sort_with((a, b) => column[a] < column[b])
-  prove lists_each_row(next, rows.size)
+  prove if is_order(order, rows, position) { lists_each_row(next, rows.size) }
 
   next
 }
@@ -111,15 +120,16 @@ pub fn Index.earliest_start(self, query: [Symbol], end: Size) -> Size {
 // that one shares it as far as `known_end`.
 pub fn Index.latest_end(self, query: [Symbol], start: Size, known_end: Size) -> Size {
   require @fits(query), start <= known_end <= query.size
-  proved require is_shared(@rows, query, start, known_end)
   claim known_end <= result <= query.size
-  claim is_shared(@rows, query, start, result) and not is_shared(@rows, query, start, result + 1)
+  claim if is_shared(@rows, query, start, known_end) { is_shared(@rows, query, start, result) }
+  claim not is_shared(@rows, query, start, result + 1)
 
   // Following one row at a time could take a search for each position. Doubling the step, and then
   // halving the gap to a probe that failed, keeps their number logarithmic in the stretch's size.
   var end = known_end, limit = query.size, step = 1
   while end < limit {
-    invariant is_shared(@rows, query, start, end) and not is_shared(@rows, query, start, limit + 1)
+    invariant end == known_end or is_shared(@rows, query, start, end)
+    invariant not is_shared(@rows, query, start, limit + 1)
     decreases limit - end
 
     step = min(step, (limit - end + 1) / 2)
