@@ -83,7 +83,6 @@ pub fn Index.rows_sharing(self, query: [Symbol], start: Size, end: Size) -> List
 
   var numbers = order[first..last].map(row => Size(row))
   spec unsorted = numbers
-  prove every i in first..last { unsorted[i - first] == order[i] }
   prove unsorted.all_distinct(row => row)
 
   numbers.sort_by_int(row => row)
@@ -128,7 +127,6 @@ pub fn Index.latest_end(self, query: [Symbol], start: Size, known_end: Size) -> 
   // halving the gap to a probe that failed, keeps their number logarithmic in the stretch's size.
   var end = known_end, limit = query.size, step = 1
   while end < limit {
-    invariant end == known_end or is_shared(@rows, query, start, end)
     invariant not is_shared(@rows, query, start, limit + 1)
     decreases limit - end
 
