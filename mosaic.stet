@@ -65,6 +65,16 @@ pub fn Panel.new(take rows: List<List<Symbol>>) -> Panel<Symbol> fails RowsError
   claim fails == (given.size > 1 << 32 or any row in given { row.size != given[0].size })
   claim if succeeds { identical(result.rows(), given) }
 
+  // A refusal gives a true reason, and names the first uneven row with the real sizes.
+  claim (fails :too_many) == (given.size > 1 << 32)
+  claim if fails :uneven(row, size, expected) {
+    row < given.size
+      and size == given[row].size
+      and expected == given[0].size
+      and size != expected
+      and every earlier in given[..row] { earlier.size == expected }
+  }
+
   if rows.size > pbwt.max_rows { fail :too_many }
   width = if rows.is_empty() { 0 } else { rows[0].size }
   if rows.find_where(row => row.size != width) is some(row) {
@@ -85,6 +95,7 @@ pub fn Panel.longest_matches(self, query: [Symbol], min_size: Size = 1) -> List<
   claim never panics
   claim terminates
   claim fails == any row in rows { row.size != query.size }
+  claim if fails WrongSize(refusal) { has_true_sizes(refusal, rows, query) }
   claim if succeeds {
     every found in result {
       is_longest(rows, query, found.start, found.end)
@@ -139,6 +150,7 @@ pub fn Panel.explain(self, query: [Symbol]) -> List<Piece> fails WrongSize {
   claim never panics
   claim terminates
   claim fails == any row in rows { row.size != query.size }
+  claim if fails WrongSize(refusal) { has_true_sizes(refusal, rows, query) }
   claim if succeeds { covers(result, query.size) }
   claim if succeeds {
     every piece in result { has_true_source(piece, rows, query) }
@@ -225,6 +237,14 @@ fn Panel.check_size(self, query: [Symbol]) fails WrongSize {
 }
 
 // The claims above use these definitions, and those in sharing.stet. None of them is compiled.
+
+spec fn has_true_sizes<Symbol: Exact>(
+  refusal: WrongSize,
+  rows: [List<Symbol>],
+  query: [Symbol],
+) -> Bool {
+  refusal.size == query.size and every row in rows { row.size == refusal.expected }
+}
 
 spec fn lists_longest_up_to<Symbol: Exact + Equal>(
   matches: [Match],

@@ -10,7 +10,12 @@ test "a panel keeps its rows in order, with any repeats" {
 test "the first row of another length is refused" {
   expect panel_of(["abc", "abc", "ab", "a"]) fails :uneven(2, 2, 3)
   expect panel_of(["", "a"]) fails :uneven(1, 1, 0)
+}
+
+test "a refusal of rows is printed with each number in its place" {
   expect "{RowsError.uneven(1, 1, 0)}" == "row 1 has 1 symbol, but row 0 has 0"
+  expect "{RowsError.uneven(7, 2, 3)}" == "row 7 has 2 symbols, but row 0 has 3"
+  expect "{RowsError.too_many}" == "a panel can't hold more than 4294967296 rows"
 }
 
 fn copied(start: Size, end: Size, take rows: List<Size>) -> Piece {
