@@ -163,6 +163,17 @@ pub fn Panel.explain(self, query: [Symbol]) -> List<Piece> fails WrongSize {
     }
   }
 
+  // No rival that's as small has any of its cuts further to the left.
+  claim if succeeds {
+    every rival: List<Piece> {
+      if covers(rival, query.size)
+          and are_allowed(rival, rows, query)
+          and rival.size == result.size {
+        cuts_no_later(result, rival)
+      }
+    }
+  }
+
   // No position is lost or doubled, and no symbol is wrongly called new or wrongly called copied.
   claim if succeeds {
     every at in 0..query.size { result.count(piece => piece.start <= at < piece.end) == 1 }
@@ -189,7 +200,7 @@ pub fn Panel.explain(self, query: [Symbol]) -> List<Piece> fails WrongSize {
       piece.start < piece.end <= query.size and has_true_source(piece, rows, query)
     }
 
-    // This is what makes the mosaic the smallest.
+    // This is what makes the mosaic the smallest, and puts its cuts furthest to the left.
     invariant start_early(pieces, rows, query)
     decreases end
 
@@ -201,6 +212,14 @@ pub fn Panel.explain(self, query: [Symbol]) -> List<Piece> fails WrongSize {
   pieces.reverse()
   prove every rival: List<Piece> {
     if covers(rival, query.size) and are_allowed(rival, rows, query) { pieces.size <= rival.size }
+  } by {
+    greed_is_best(pieces, query.size, rival, query.size, rows, query)
+  }
+
+  prove every rival: List<Piece> {
+    if covers(rival, query.size) and are_allowed(rival, rows, query) and rival.size == pieces.size {
+      cuts_no_later(pieces, rival)
+    }
   } by {
     greed_is_best(pieces, query.size, rival, query.size, rows, query)
   }
@@ -296,4 +315,9 @@ spec fn are_allowed<Symbol: Exact + Equal>(
   every piece in pieces {
     piece.end == piece.start + 1 or is_shared(rows, query, piece.start, piece.end)
   }
+}
+
+// Whether the two have as many pieces, and each of ours starts no later than the rival's does.
+spec fn cuts_no_later(ours: [Piece], rival: [Piece]) -> Bool {
+  ours.size == rival.size and every i, piece in ours { piece.start <= rival[i].start }
 }

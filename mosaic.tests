@@ -32,6 +32,11 @@ test "a cut that could go in several places goes in the leftmost" {
   expect panel_of(["abcd..", "..cdef"]).explain("abcdef") == [copied(0, 2, [0]), copied(2, 6, [1])]
 }
 
+test "each of several free cuts goes in its leftmost place" {
+  expect panel_of(["abcd.....", "..cdefg..", ".....fghi"]).explain("abcdefghi")
+    == [copied(0, 2, [0]), copied(2, 5, [1]), copied(5, 9, [2])]
+}
+
 test "a piece that was cut short names the rows that only fit what's left of it" {
   panel = panel_of(["abcd..", "..cdef", "ab...."])
   expect panel.explain("abcdef") == [copied(0, 2, [0, 2]), copied(2, 6, [1])]

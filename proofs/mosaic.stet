@@ -24,6 +24,7 @@ proof fn greed_is_best<Symbol: Exact + Equal>(
   require covers(greedy, size), start_early(greedy, rows, query)
   require covers(rival, rival_size), are_allowed(rival, rows, query), size <= rival_size
   claim greedy.size <= rival.size
+  claim if greedy.size == rival.size { cuts_no_later(greedy, rival) }
   decreases greedy.size
 
   if greedy.size > 0 {
