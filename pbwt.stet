@@ -49,6 +49,10 @@ fn next_order<Symbol: Ordered + Key + Copy + Owned>(
 
   // The sort reads each symbol several times, which is faster if they're together in memory.
   column = rows.map(row => row[position])
+
+  // The prover needs to be told this if the symbols are lists.
+  prove is_strict_weak_order(order, (a, b) => column[a] < column[b])
+
   var next = copy order
   next.sort_with((a, b) => column[a] < column[b])
   prove if is_order(order, rows, position) { lists_each_row(next, rows.size) }

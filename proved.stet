@@ -1,30 +1,27 @@
 // A generic function is only proved for the types that it's used with, so this file uses the
-// package with bytes, integers and text. The package's users can't import it.
+// package with each kind of symbol that README.md offers. The package's users can't import it.
 import ./mosaic { Match, Panel, Piece }
 
-pub fn with_bytes(
-  take rows: List<List<u8>>,
-  query: [u8],
-  min_size: Size,
-) -> (List<Match>, List<Piece>) {
-  panel = Panel<u8>.new(rows)
-  (panel.longest_matches(query, min_size), panel.explain(query))
+pub data Job<Symbol> { rows: List<List<Symbol>>, query: List<Symbol>, min_size: Size }
+pub data Answers { matches: List<Match>, pieces: List<Piece> }
+
+fn answer<Symbol: Ordered + Key + Copy + Owned>(job: Job<Symbol>) -> Answers {
+  panel = Panel<Symbol>.new(job.rows)
+  Answers {
+    matches: panel.longest_matches(job.query, job.min_size),
+    pieces: panel.explain(job.query),
+  }
 }
 
-pub fn with_integers(
-  take rows: List<List<Int>>,
-  query: [Int],
-  min_size: Size,
-) -> (List<Match>, List<Piece>) {
-  panel = Panel<Int>.new(rows)
-  (panel.longest_matches(query, min_size), panel.explain(query))
-}
+pub data Version { major: Int, minor: Int }
+Version is Ordered
 
-pub fn with_text(
-  take rows: List<List<Text>>,
-  query: [Text],
-  min_size: Size,
-) -> (List<Match>, List<Piece>) {
-  panel = Panel<Text>.new(rows)
-  (panel.longest_matches(query, min_size), panel.explain(query))
-}
+pub fn with_bytes(job: Job<u8>) -> Answers { answer(job) }
+pub fn with_integers(job: Job<Int>) -> Answers { answer(job) }
+pub fn with_bools(job: Job<Bool>) -> Answers { answer(job) }
+pub fn with_chars(job: Job<Char>) -> Answers { answer(job) }
+pub fn with_text(job: Job<Text>) -> Answers { answer(job) }
+pub fn with_tuples(job: Job<(Int, Text)>) -> Answers { answer(job) }
+pub fn with_records(job: Job<Version>) -> Answers { answer(job) }
+pub fn with_integer_lists(job: Job<List<Int>>) -> Answers { answer(job) }
+pub fn with_text_lists(job: Job<List<Text>>) -> Answers { answer(job) }
