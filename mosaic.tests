@@ -170,3 +170,63 @@ test "related rows agree with the model" (seed: u32) {
   for _ in 0..rng.below(50) { rows.push(descendant(rows, width, symbols, edit rng)) }
   expect_same_as_model(rows, descendant(rows, width, symbols, edit rng))
 }
+
+// Spells related rows in an alphabet of distinct symbols. The model only sees the symbols' numbers,
+// so it doesn't depend on how they're compared or sorted.
+fn expect_alphabet_works<Symbol: Ordered + Key + Copy + Owned>(alphabet: [Symbol], seed: u32) {
+  var rng = random.new(seed), rows = List<List<Int>>()
+  width = rng.below(40)
+  for _ in 0..rng.below(50) { rows.push(descendant(rows, width, alphabet.size, edit rng)) }
+  query = descendant(rows, width, alphabet.size, edit rng)
+
+  panel = Panel<Symbol>.new(rows.map(row => row.map(number => alphabet[number])))
+  spelled = query.map(number => alphabet[number])
+  expect panel.explain(spelled) == model.mosaic(rows, query)
+  expect panel.longest_matches(spelled) == model.longest_matches(rows, query)
+}
+
+test "Bool symbols agree with the model" (seed: u32) {
+  expect_alphabet_works<Bool>([true, false], seed)
+}
+
+test "Char symbols agree with the model" (seed: u32) {
+  expect_alphabet_works<Char>(['a', 'A', '\u{0}', 'é', '\u{161}', '\u{10FFFF}'], seed)
+}
+
+test "integer symbols at the ends of their ranges agree with the model" (seed: u32) {
+  expect_alphabet_works<u8>([255, 0, 128, 127], seed)
+  expect_alphabet_works<i16>([-1, 255, 256, -32768, 32767], seed)
+  expect_alphabet_works<u64>([1 << 63, 0, 1 << 32, 0xffff_ffff_ffff_ffff], seed)
+  expect_alphabet_works<Int>([Int.max_value(), 0, -1, Int.min_value()], seed)
+}
+
+test "text symbols agree with the model" (seed: u32) {
+  long = "a".repeat(40)
+  expect_alphabet_works<Text>(["a", "", "a\u{0}", "é", "e\u{301}", long + "b", long + "a"], seed)
+}
+
+test "tuple symbols agree with the model" (seed: u32) {
+  expect_alphabet_works<(Int, Text)>([(1, "a"), (0, "b"), (1, ""), (0, "a"), (-1, "b")], seed)
+
+  // These have padding between their parts, which mustn't be compared.
+  expect_alphabet_works<(Bool, Int)>([(true, 0), (false, 1), (true, 1), (false, -1)], seed)
+}
+
+data Allele { name: Text, copies: u8 }
+Allele is Ordered
+
+test "record symbols agree with the model" (seed: u32) {
+  versions = [(2, 0), (1, 9), (1, 0), (0, 1)].map(((major, minor)) => Version { major, minor })
+  expect_alphabet_works(versions, seed)
+
+  alleles = [("b", 1), ("a", 2), ("b", 0), ("", 2)].map(((name, copies)) => {
+    Allele { name, copies: u8(copies) }
+  })
+
+  expect_alphabet_works(alleles, seed)
+}
+
+test "list symbols agree with the model" (seed: u32) {
+  expect_alphabet_works<List<Int>>([[1], [], [0, 2], [0], [1, 0], [-1]], seed)
+  expect_alphabet_works<List<Text>>([["ab"], ["a", "b"], [""], [], ["a"], ["", "ab"]], seed)
+}
