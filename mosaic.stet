@@ -187,6 +187,8 @@ pub fn Panel.explain(self, query: [Symbol]) -> List<Piece> fails WrongSize {
     }
   }
 
+  claim if succeeds { pbwt.searches() <= 3 * result.size }
+
   @check_size(query)
 
   // The index is sorted for looking backward, so this starts from the right.
@@ -202,6 +204,7 @@ pub fn Panel.explain(self, query: [Symbol]) -> List<Piece> fails WrongSize {
 
     // This is what makes the mosaic the smallest, and puts its cuts furthest to the left.
     invariant start_early(pieces, rows, query)
+    invariant pbwt.searches() <= 3 * pieces.size
     decreases end
 
     piece = @longest_piece_up_to(query, end)

@@ -71,6 +71,7 @@ pub fn Index.fits(self, query: [Symbol]) -> Bool {
 pub fn Index.rows_sharing(self, query: [Symbol], start: Size, end: Size) -> List<Size> {
   require @fits(query), start <= end <= query.size
   claim names_sharers(result, @rows, query, start, end)
+  claim searches() <= 2
 
   order = @order(end)
   first = @rank(query, start, end)
@@ -100,6 +101,7 @@ pub fn Index.earliest_start(self, query: [Symbol], end: Size) -> Size {
   claim result <= end
   claim result == end or is_shared(@rows, query, result, end)
   claim not is_shared(@rows, query, result - 1, end)
+  claim searches() <= 1
 
   // No row shares more with the query than the two that it would be sorted between.
   order = @order(end)
@@ -187,6 +189,7 @@ fn Index.rank(self, query: [Symbol], start: Size, end: Size) -> Size {
   require @fits(query), start <= end <= query.size
   claim result <= @order(end).size
   claim every i, row in @order(end) { sorts_before(@rows[row], query, start, end) == (i < result) }
+  claim precedes.calls.size <= halvings(@rows.size)
 
   order = @order(end)
   prove every j in 0..order.size {
@@ -212,6 +215,7 @@ fn Index.rank_past(self, query: [Symbol], start: Size, end: Size) -> Size {
   require @fits(query), start <= end <= query.size
   claim result <= @order(end).size
   claim every i, row in @order(end) { sorts_before(query, @rows[row], start, end) == (i >= result) }
+  claim precedes.calls.size <= halvings(@rows.size)
 
   order = @order(end)
   prove every j in 0..order.size {
@@ -250,4 +254,16 @@ fn shared_from<Symbol: Ordered + Key>(a: [Symbol], b: [Symbol], start: Size, end
   claim result == start or a[result - 1] != b[result - 1]
 
   end - a[start..end].common_suffix(b[start..end]).size
+}
+
+// The claims about cost use these definitions, which aren't compiled.
+
+// How many binary searches a call has made so far. A new kind of search has to be added here.
+pub spec fn searches() -> Int { Index.rank.calls.size + Index.rank_past.calls.size }
+
+// How many halvings take a number to 0. That's its base-2 logarithm, rounded down, plus 1.
+pub spec fn halvings(number: Int) -> Int {
+  claim result >= 0
+
+  if number <= 0 { 0 } else { 1 + halvings(number / 2) }
 }

@@ -21,7 +21,8 @@ spec fn sorts_before<Symbol: Exact + Ordered>(
 
 // Whether `order` has each number below `count` once, and no others.
 spec fn lists_each_row(order: [u32], count: Int) -> Bool {
-  (every row in order { row < count })
+  order.size == count
+    and (every row in order { row < count })
     and (every row in 0..count {
       any listed in order { listed == row }
     })
