@@ -128,14 +128,23 @@ pub fn Index.latest_end(self, query: [Symbol], start: Size, known_end: Size) -> 
   claim known_end <= result <= query.size
   claim if is_shared(@rows, query, start, known_end) { is_shared(@rows, query, start, result) }
   claim not is_shared(@rows, query, start, result + 1)
+  claim searches() <= 2 * halvings(result - known_end + 1)
 
   // Following one row at a time could take a search for each position. Doubling the step, and then
   // halving the gap to a probe that failed, keeps their number logarithmic in the stretch's size.
   var end = known_end, limit = query.size, step = 1
   while end < limit {
     invariant not is_shared(@rows, query, start, limit + 1)
+    invariant is_on_course(Progress {
+      probes: searches(),
+      gain: end - known_end,
+      gap: limit - end,
+      step,
+    })
+
     decreases limit - end
 
+    spec before = Progress { probes: searches(), gain: end - known_end, gap: limit - end, step }
     step = min(step, (limit - end + 1) / 2)
     probe = end + step
     if @row_sharing(query, start, probe) is some(row) {
@@ -144,8 +153,12 @@ pub fn Index.latest_end(self, query: [Symbol], start: Size, known_end: Size) -> 
     } else {
       limit = probe - 1
     }
+
+    spec after = Progress { probes: searches(), gain: end - known_end, gap: limit - end, step }
+    proof stays_on_course(before, after)
   }
 
+  proof halvings_grow(step, end - known_end + 1)
   end
 }
 
@@ -157,6 +170,8 @@ fn Index.row_sharing(self, query: [Symbol], start: Size, end: Size) -> [Symbol]?
   claim if result is some(row) {
     agree(row, query, start, end) and any stored in @rows { stored == row }
   }
+
+  claim searches() <= 1
 
   order = @order(end)
   rank = @rank(query, start, end)

@@ -86,3 +86,41 @@ proof fn agreement_is_contiguous<Symbol: Exact + Ordered>(
     agreement_is_contiguous(low, middle, high, start, end - 1)
   }
 }
+
+// The rest is why `latest_end` takes a logarithmic number of probes.
+
+// How many probes it has made, how many positions they've gained, and how many are still in doubt.
+spec data Progress { probes: Int, gain: Int, gap: Int, step: Int }
+
+// At first each probe doubles the step. Once two steps span the gap, each probe halves the gap.
+spec fn is_on_course(now: Progress) -> Bool {
+  (now.probes < halvings(now.step) and now.step <= now.gain + 1)
+    or (now.gap <= 2 * now.step and now.probes + halvings(now.gap) <= 2 * halvings(now.gain + 1))
+}
+
+// A probe keeps the search on course, whether it misses or hits.
+proof fn stays_on_course(before: Progress, after: Progress) {
+  spec stride = min(before.step, (before.gap + 1) / 2)
+  spec missed = after.gain == before.gain and after.gap < stride and after.step == stride
+  spec hit = after.gain >= before.gain + stride
+    and after.gap <= before.gap - stride
+    and after.step == 2 * stride
+
+  require is_on_course(before), before.gap > 0, before.step > 0, before.gain >= 0
+  require after.probes <= before.probes + 1, missed or hit
+
+  claim is_on_course(after)
+
+  halvings_grow(before.gain + 1, after.gain + 1)
+  halvings_grow(before.step, before.gain + 1)
+  halvings_grow(before.gap, 2 * before.step)
+  halvings_grow(after.gap, before.gap / 2)
+  halvings_grow(after.gap, before.step)
+}
+
+pub proof fn halvings_grow(low: Int, high: Int) {
+  claim if low <= high { halvings(low) <= halvings(high) }
+  decreases low
+
+  if 0 < low <= high { halvings_grow(low / 2, high / 2) }
+}
