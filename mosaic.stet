@@ -109,6 +109,7 @@ pub fn Panel.longest_matches(self, query: [Symbol], min_size: Size = 1) -> List<
   }
 
   claim if succeeds { is_left_to_right(result) }
+  claim if succeeds { pbwt.searches() <= search_limit(rows, query, query.size) }
 
   @check_size(query)
 
@@ -123,12 +124,18 @@ pub fn Panel.longest_matches(self, query: [Symbol], min_size: Size = 1) -> List<
     }
 
     invariant lists_longest_up_to(matches, rows, query, min_size, end)
+    invariant pbwt.searches() <= search_limit(rows, query, end)
     decreases query.size - end
 
+    spec done = end
     end += 1
     start = @index.earliest_start(query, end)
+    proof limit_covers_new(rows, query, done)
     if start == end { continue }
     end = @index.latest_end(query, start, end)
+
+    proof limit_covers_match(rows, query, done, start, end)
+    proof pbwt.halvings_grow(end - done, end - start)
 
     // An earlier match that started here or later would lie inside this one.
     prove every found in matches { found.start < start } by {
@@ -288,6 +295,22 @@ spec fn is_left_to_right(matches: [Match]) -> Bool {
   every i in 1..matches.size {
     matches[i - 1].start < matches[i].start and matches[i - 1].end < matches[i].end
   }
+}
+
+// How many searches it may take to find the matches that end by `end`. Each new symbol gets one.
+// Each longest stretch gets three, and two for each halving of its size, even if it isn't listed.
+spec fn search_limit<Symbol: Exact + Equal>(
+  rows: [List<Symbol>],
+  query: [Symbol],
+  end: Int,
+) -> Int {
+  if end <= 0 { return 0 }
+  for_new = Int(not is_shared(rows, query, end - 1, end))
+  for_match = range_list(0, end).sum(start => {
+    if is_longest(rows, query, start, end) { 3 + 2 * pbwt.halvings(end - start) } else { 0 }
+  })
+
+  search_limit(rows, query, end - 1) + for_new + for_match
 }
 
 // Whether the pieces run from 0 to `size`, each starting where the one before it ends.

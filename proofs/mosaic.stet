@@ -1,4 +1,5 @@
-// Why taking the longest piece each time gives the best mosaic.
+// Why taking the longest piece each time gives the best mosaic, and why listing the matches keeps
+// to its limit of searches.
 
 part of mosaic
 
@@ -63,4 +64,40 @@ proof fn new_means_unseen<Symbol: Exact + Equal>(
   require every row in rows { row.size == query.size }
   require has_true_source(piece, rows, query), piece.start <= at < piece.end <= query.size
   claim (piece.source is :new) == every row in rows { row[at] != query[at] }
+}
+
+proof fn limit_covers_new<Symbol: Exact + Equal>(rows: [List<Symbol>], query: [Symbol], at: Int) {
+  require at >= 0
+  claim search_limit(rows, query, at + 1)
+    >= search_limit(rows, query, at) + Int(not is_shared(rows, query, at, at + 1))
+}
+
+proof fn limit_grows<Symbol: Exact + Equal>(
+  rows: [List<Symbol>],
+  query: [Symbol],
+  low: Int,
+  high: Int,
+) {
+  require 0 <= low <= high
+  claim search_limit(rows, query, low) <= search_limit(rows, query, high)
+  decreases high
+
+  if low < high {
+    limit_grows(rows, query, low, high - 1)
+    limit_covers_new(rows, query, high - 1)
+  }
+}
+
+proof fn limit_covers_match<Symbol: Exact + Equal>(
+  rows: [List<Symbol>],
+  query: [Symbol],
+  done: Int,
+  start: Int,
+  end: Int,
+) {
+  require 0 <= done < end, is_longest(rows, query, start, end)
+  claim search_limit(rows, query, end)
+    >= search_limit(rows, query, done) + 3 + 2 * pbwt.halvings(end - start)
+
+  limit_grows(rows, query, done, end - 1)
 }
