@@ -1,0 +1,39 @@
+// Panels of any size whose answers are known, for work.py to measure.
+import mosaic { Panel }
+import random
+
+pub data Sample { panel: Panel<u8>, query: List<u8> }
+
+const block = 16
+
+// Each donor shares two blocks with the query, starting a block after the one before it, and the
+// query ends with a new symbol. The other rows are donors with a change in every block. So they're
+// sorted in among the donors, but adding more of them changes no answer.
+pub fn relatives(count: Size, blocks: Size) -> Sample {
+  var rng = random.new(1)
+  stem = List.filled_by(blocks * block, _ => u8(rng.below(4)))
+
+  // Four donors take turns, so that a longer query needs no more rows.
+  rows = List.filled_by(count, number => {
+    var row = List.filled_by(stem.size, at => {
+      if (at / block - number).floor_mod(4) < 2 { stem[at] } else { stem[at] ^ 1 }
+    })
+
+    if number >= 4 {
+      for i in 0..blocks { row[i * block + rng.below(block)] = u8(4 + rng.below(4)) }
+    }
+
+    row + [0]
+  })
+
+  Sample { panel: Panel<u8>.new(rows), query: stem + [255] }
+}
+
+// Every row starts as the query does, and each stays with it one position longer than the last.
+pub fn dropouts(count: Size) -> Sample {
+  rows = List.filled_by(count, number => List.filled_by(count, at => u8(Int(at > number))))
+  Sample { panel: Panel<u8>.new(rows), query: List.filled(count, u8(0)) }
+}
+
+pub fn Sample.match_count(self) -> Size { @panel.longest_matches(@query).size }
+pub fn Sample.piece_count(self) -> Size { @panel.explain(@query).size }

@@ -1,0 +1,77 @@
+#!/usr/bin/env python3
+"""Checks how the package's work and memory grow with the size of a panel.
+
+The claims count searches, and can't see a loop that was added beside them. `stet eval --cost`
+counts all of a call's work, and gives the same count on every run, however busy the machine is.
+"""
+import json
+import subprocess
+import sys
+from typing import NamedTuple
+
+
+class Cost(NamedTuple):
+    build: int
+    matches: int
+    explain: int
+    peak_bytes: int
+
+
+def measure(sample, match_count, piece_count):
+    """Measures one of samples.stet's samples, which has to give the answers that it's made for."""
+    calls = {"query.size > 0": "true", "match_count()": match_count, "piece_count()": piece_count}
+    lines = [f"{sample}.{call}" for call in calls]
+    command = ["stet", "eval", "test/samples.stet", "--cost", "--json", "--for", "5m", *lines]
+    run = subprocess.run(command, stdout=subprocess.PIPE, text=True)
+    if run.returncode != 0:
+        sys.exit(f"couldn't run {sample}: {run.stdout}")
+
+    cases = [line["cases"][0] for line in json.loads(run.stdout)["lines"]]
+    for line, case, expected in zip(lines, cases, calls.values(), strict=True):
+        if case["results"] != [str(expected)]:
+            sys.exit(f"{line} gave {case['results']}, and not {expected}")
+
+    # Every line builds the sample, so a query's work is what it adds to the first line's.
+    build, matches, explain = (case["work"] for case in cases)
+    return Cost(build, matches - build, explain - build, cases[0]["peak_bytes"])
+
+
+def relatives(rows, blocks):
+    return measure(f"relatives({rows}, {blocks})", blocks - 1, blocks // 2 + 1)
+
+
+def dropouts(rows):
+    return measure(f"dropouts({rows})", 1, 1)
+
+
+def is_within(what, value, limit):
+    is_ok = 0 < value <= limit
+    print(f"{'ok' if is_ok else 'FAILED'}: {what} {value:.1f}, and the limit is {limit}")
+    return is_ok
+
+
+def main():
+    small, tall, wide = relatives(64, 8), relatives(64 * 128, 8), relatives(64, 8 * 16)
+    short, long = dropouts(64), dropouts(64 * 16)
+    checks = [
+        # A search compares 14 rows in place of 7. A scan would read 128 times as many.
+        ("128 times the rows multiply longest_matches by", tall.matches / small.matches, 3),
+        ("128 times the rows multiply explain by", tall.explain / small.explain, 3),
+        # There are 13 to 18 times as many answers, and each should cost what it did.
+        ("16 times the positions multiply longest_matches by", wide.matches / small.matches, 24),
+        ("16 times the positions multiply explain by", wide.explain / small.explain, 20),
+        # Comparisons are 16 times as long, and two logarithms grow from 7 to 11, which makes 40.
+        # Following one row at a time would make over 256.
+        ("16 times the dropouts multiply longest_matches by", long.matches / short.matches, 48),
+        ("16 times the dropouts multiply explain by", long.explain / short.explain, 28),
+        # Building sorts the rows once at each position.
+        ("128 times the rows multiply building by", tall.build / small.build, 256),
+        ("16 times the positions multiply building by", wide.build / small.build, 20),
+        # That's 1 for the symbol and 4 for the index, with a little for each row and position.
+        ("the bytes for each stored symbol are", long.peak_bytes / 1024**2, 5.2),
+    ]
+
+    sys.exit(0 if all([is_within(*check) for check in checks]) else 1)
+
+
+main()
