@@ -123,14 +123,16 @@ pub fn Panel.longest_matches(self, query: [Symbol], min_size: Size = 1) -> List<
         and names_sharers(found.rows, rows, query, found.start, found.end)
     }
 
+    // No match that ends by here has been missed.
     invariant lists_longest_up_to(matches, rows, query, min_size, end)
+
+    // Each pass gets past a new symbol or a whole match, which pays for its searches.
     invariant pbwt.searches() <= search_limit(rows, query, end)
     decreases query.size - end
 
     spec done = end
     end += 1
     start = @index.earliest_start(query, end)
-    proof limit_covers_new(rows, query, done)
     if start == end { continue }
     end = @index.latest_end(query, start, end)
 

@@ -134,7 +134,10 @@ pub fn Index.latest_end(self, query: [Symbol], start: Size, known_end: Size) -> 
   // halving the gap to a probe that failed, keeps their number logarithmic in the stretch's size.
   var end = known_end, limit = query.size, step = 1
   while end < limit {
+    // No row shares the stretch past the limit.
     invariant not is_shared(@rows, query, start, limit + 1)
+
+    // The probes so far, and those that the gap may still take, are within the claim.
     invariant is_on_course(Progress {
       probes: searches(),
       gain: end - known_end,

@@ -66,12 +66,6 @@ proof fn new_means_unseen<Symbol: Exact + Equal>(
   claim (piece.source is :new) == every row in rows { row[at] != query[at] }
 }
 
-proof fn limit_covers_new<Symbol: Exact + Equal>(rows: [List<Symbol>], query: [Symbol], at: Int) {
-  require at >= 0
-  claim search_limit(rows, query, at + 1)
-    >= search_limit(rows, query, at) + Int(not is_shared(rows, query, at, at + 1))
-}
-
 proof fn limit_grows<Symbol: Exact + Equal>(
   rows: [List<Symbol>],
   query: [Symbol],
@@ -82,10 +76,7 @@ proof fn limit_grows<Symbol: Exact + Equal>(
   claim search_limit(rows, query, low) <= search_limit(rows, query, high)
   decreases high
 
-  if low < high {
-    limit_grows(rows, query, low, high - 1)
-    limit_covers_new(rows, query, high - 1)
-  }
+  if low < high { limit_grows(rows, query, low, high - 1) }
 }
 
 proof fn limit_covers_match<Symbol: Exact + Equal>(

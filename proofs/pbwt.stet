@@ -113,7 +113,6 @@ proof fn stays_on_course(before: Progress, after: Progress) {
 
   halvings_grow(before.gain + 1, after.gain + 1)
   halvings_grow(before.step, before.gain + 1)
-  halvings_grow(before.gap, 2 * before.step)
   halvings_grow(after.gap, before.gap / 2)
   halvings_grow(after.gap, before.step)
 }
