@@ -46,7 +46,12 @@ Rows and positions are numbered from 0, and `start..end` leaves out `end`. Rows 
 ## Time and memory
 The index is the positional Burrows-Wheeler transform. At each position it keeps the rows sorted by their preceding symbols, so a binary search finds the ones that share a stretch. That takes 4 bytes for each stored symbol, beside the rows themselves, and a small list for each position.
 
-`explain` makes up to three searches for each piece. `longest_matches` makes a few for each match, and their number grows at most with the logarithm of its length. test/large.stet measured these on panels of 20 million bytes:
+Below, log(n) is the number of binary digits in n, so log(1,000) is 10.
+- A search compares the query with at most log(rows) rows. A comparison reads back as far as the two agree.
+- `explain` makes up to three searches for each piece.
+- `longest_matches` makes up to 3 + 2 log(length) for each match, and one for each new symbol. A match that's shorter than `min_size` counts too, since it has to be found before it's left out.
+
+test/large.stet measured these times on panels of 20 million bytes:
 
 | Rows × positions | Building | `longest_matches` | `explain` |
 |-|-|-|-|
@@ -55,12 +60,19 @@ The index is the positional Burrows-Wheeler transform. At each position it keeps
 | 40 × 500,000, related | 210 ms | 4 ms for 1,525 | 1 ms for 884 |
 
 ## What's proved
-These hold for all rows and queries whose symbols are `u8`, `Int` or `Text`, given that Stet's own library is right.
+These hold for all rows and queries, given that Stet's own library is right. A proof is for one type of symbol, and proved.stet has them made for `u8`, `Int`, `Bool`, `Char`, `Text`, `(Int, Text)`, `List<Int>`, `List<Text>` and a record of two `Int`s.
 - Every match is exact, and no row extends it in either direction. Every such stretch of at least `min_size` is listed once, from left to right, and no shorter one is.
-- A mosaic covers each position once, in order, and no mosaic has fewer pieces.
-- A match or a copied piece names every row that has its symbols, and no other.
-- A symbol is marked as new exactly when no stored row has it at that position.
-- Rows and queries are refused in just the cases above. Building and searching always end, and never panic, unless memory runs out.
+- A mosaic covers each position once, in order, and no mosaic has fewer pieces. None that has as few puts any of its cuts further to the left.
+- A match or a copied piece names every row that has its symbols, in ascending order, and no other.
+- A symbol is marked as new exactly when no stored row has it at that position, and is then a piece of its own.
+- Rows and queries are refused in just the cases above. Over 2^32 rows are refused as too many. Otherwise a refusal of rows names the first one that isn't as long as row 0, with both of their sizes. A refusal of a query has its size and the rows'.
+- Building and searching always end, and never panic, unless memory runs out.
+- A query that's answered keeps to the numbers of searches above, and each search to its number of comparisons. These proofs only count calls of the index's two binary searches, and of their comparison. They don't limit any other work.
 
 ## What's only tested
-Which of the equally small mosaics you get is compared with a slow model, and with a scan of large panels. The details in a failure, the printed forms, and records and lists as symbols have example tests. The times above are only measured.
+- **All of the work, and the memory.** test/work.py counts the work of building and of each query, on panels of bytes. It fails if 128 times the rows make a query over 3 times as costly, or if a longer query or a longer match costs much more than the limits above suggest. It also checks the 4 bytes for each symbol. The times in the table are only measured.
+- **Other types of symbol.** `i16`, `u64`, `(Bool, Int)` and a record that holds text are compared with a slow model, as the proved types are. Other tuples, lists and records run the same code, but nothing here tries them.
+- **The printed forms** of matches, pieces and refusals have example tests.
+
+## What's checked at run time
+As it sorts each position, building checks that every row has that position and that every row's number is in range. For the proved types, that check is proved never to fail.

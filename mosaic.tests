@@ -95,6 +95,18 @@ test "matches and pieces can be printed" {
   expect "{panel.explain("abx")}" == "[0..2 copied from [0, 1], 2..3 new]"
 }
 
+test "README's example prints what it shows" {
+  panel = Panel<Text>.new([
+    ["debug", "ipv4", "utc", "gzip"],
+    ["quiet", "ipv6", "local", "gzip"],
+    ["debug", "ipv6", "utc", "none"],
+  ])
+
+  query: List<Text> = ["debug", "ipv6", "local", "zstd"]
+  expect "{panel.longest_matches(query)}" == "[0..2 shared with [2], 1..3 shared with [1]]"
+  expect "{panel.explain(query)}" == "[0..1 copied from [0, 2], 1..3 copied from [1], 3..4 new]"
+}
+
 fn stretch(start: Size, end: Size, take rows: List<Size>) -> Match { Match { start, end, rows } }
 
 test "matches overlap, and one that lies inside another isn't listed" {
