@@ -2,7 +2,7 @@
 import mosaic { Panel }
 import random
 
-pub data Sample { panel: Panel<u8>, query: List<u8> }
+pub data Sample { panel: Panel<u8>, query: List<u8>, min_size: Size = 1 }
 
 const block = 16
 
@@ -35,5 +35,13 @@ pub fn dropouts(count: Size) -> Sample {
   Sample { panel: Panel<u8>.new(rows), query: List.filled(count, u8(0)) }
 }
 
-pub fn Sample.match_count(self) -> Size { @panel.longest_matches(@query).size }
+// Every row shares one block with the query. The symbol before it shuffles them in the index.
+pub fn crowd(count: Size, min_size: Size) -> Sample {
+  var rng = random.new(1)
+  stem = List.filled(block, u8(0))
+  rows = List.filled_by(count, _ => [u8(rng.below(255))] + stem)
+  Sample { panel: Panel<u8>.new(rows), query: [u8(255)] + stem, min_size }
+}
+
+pub fn Sample.match_count(self) -> Size { @panel.longest_matches(@query, @min_size).size }
 pub fn Sample.piece_count(self) -> Size { @panel.explain(@query).size }

@@ -44,6 +44,10 @@ def dropouts(rows):
     return measure(f"dropouts({rows})", 1, 1)
 
 
+def crowd(rows, is_listed):
+    return measure(f"crowd({rows}, {1 if is_listed else 100})", int(is_listed), 2)
+
+
 def is_within(what, value, limit):
     is_ok = 0 < value <= limit
     print(f"{'ok' if is_ok else 'FAILED'}: {what} {value:.1f}, and the limit is {limit}")
@@ -53,6 +57,8 @@ def is_within(what, value, limit):
 def main():
     small, tall, wide = relatives(64, 8), relatives(64 * 128, 8), relatives(64, 8 * 16)
     short, long = dropouts(64), dropouts(64 * 16)
+    few, many = crowd(256, is_listed=True), crowd(256 * 16, is_listed=True)
+    unnamed = crowd(256 * 16, is_listed=False).matches / crowd(256, is_listed=False).matches
     checks = [
         # A search compares 14 rows in place of 7. A scan would read 128 times as many.
         ("128 times the rows multiply longest_matches by", tall.matches / small.matches, 3),
@@ -64,6 +70,11 @@ def main():
         # Following one row at a time would make over 256.
         ("16 times the dropouts multiply longest_matches by", long.matches / short.matches, 48),
         ("16 times the dropouts multiply explain by", long.explain / short.explain, 28),
+        # The rows that are named have to be sorted, so a logarithm grows from 9 to 13.
+        ("16 times the named rows multiply longest_matches by", many.matches / few.matches, 24),
+        ("16 times the named rows multiply explain by", many.explain / few.explain, 24),
+        # A match that's under min_size has to be found, but its rows don't.
+        ("16 times the unnamed rows multiply longest_matches by", unnamed, 2),
         # Building sorts the rows once at each position.
         ("128 times the rows multiply building by", tall.build / small.build, 256),
         ("16 times the positions multiply building by", wide.build / small.build, 20),
