@@ -43,5 +43,11 @@ pub fn crowd(count: Size, min_size: Size) -> Sample {
   Sample { panel: Panel<u8>.new(rows), query: [u8(255)] + stem, min_size }
 }
 
+// Every other symbol of the query is new, so it has as many pieces as a query can.
+pub fn speckled(size: Size) -> Sample {
+  panel = Panel<u8>.new([List.filled(size, u8(0))])
+  Sample { panel, query: List.filled_by(size, at => u8(at % 2)) }
+}
+
 pub fn Sample.match_count(self) -> Size { @panel.longest_matches(@query, @min_size).size }
 pub fn Sample.piece_count(self) -> Size { @panel.explain(@query).size }

@@ -48,6 +48,10 @@ def crowd(rows, is_listed):
     return measure(f"crowd({rows}, {1 if is_listed else 100})", int(is_listed), 2)
 
 
+def speckled(size):
+    return measure(f"speckled({size})", size // 2, size)
+
+
 def is_within(what, value, limit):
     is_ok = 0 < value <= limit
     print(f"{'ok' if is_ok else 'FAILED'}: {what} {value:.1f}, and the limit is {limit}")
@@ -59,6 +63,7 @@ def main():
     short, long = dropouts(64), dropouts(64 * 16)
     few, many = crowd(256, is_listed=True), crowd(256 * 16, is_listed=True)
     unnamed = crowd(256 * 16, is_listed=False).matches / crowd(256, is_listed=False).matches
+    brief, lengthy = speckled(256), speckled(256 * 16)
     checks = [
         # A search compares 14 rows in place of 7. A scan would read 128 times as many.
         ("128 times the rows multiply longest_matches by", tall.matches / small.matches, 3),
@@ -75,6 +80,9 @@ def main():
         ("16 times the named rows multiply explain by", many.explain / few.explain, 24),
         # A match that's under min_size has to be found, but its rows don't.
         ("16 times the unnamed rows multiply longest_matches by", unnamed, 2),
+        # An answer should cost the same however many came before it.
+        ("16 times the answers multiply longest_matches by", lengthy.matches / brief.matches, 18),
+        ("16 times the answers multiply explain by", lengthy.explain / brief.explain, 18),
         # Building sorts the rows once at each position.
         ("128 times the rows multiply building by", tall.build / small.build, 256),
         ("16 times the positions multiply building by", wide.build / small.build, 20),
