@@ -242,3 +242,25 @@ test "list symbols agree with the model" (seed: u32) {
   expect_alphabet_works<List<Int>>([[1], [], [0, 2], [0], [1, 0], [-1]], seed)
   expect_alphabet_works<List<Text>>([["ab"], ["a", "b"], [""], [], ["a"], ["", "ab"]], seed)
 }
+
+type Price = Decimal(2)
+
+test "wide integers, decimals and arrays agree with the model" (seed: u32) {
+  expect_alphabet_works<i128>([i128(1) << 100, 0, -1, i128(1) << 64], seed)
+  expect_alphabet_works<Price>([1.00, 0.01, -1.00], seed)
+  expect_alphabet_works<[u8; 3]>([[0, 0, 1], [1, 0, 0], [0, 1, 0], [255, 0, 0]], seed)
+}
+
+data Tree { value: Int, branches: List<Tree> }
+Tree is Ordered
+
+fn tree(value: Int, take branches: List<Tree> = []) -> Tree { Tree { value, branches } }
+
+test "symbols behind pointers are compared by what they hold" (seed: u32) {
+  expect_alphabet_works<Box<Int>>([Box.of(1), Box.of(0), Box.of(-1)], seed)
+  expect_alphabet_works<Frozen<Int>>([Frozen.of(1), Frozen.of(0), Frozen.of(-1)], seed)
+  expect_alphabet_works<Tree>([tree(1), tree(1, [tree(0)]), tree(0), tree(1, [tree(1)])], seed)
+
+  // Copies of a Frozen share one pointer, but these two don't.
+  expect Panel<Frozen<Int>>.new([[Frozen.of(1)]]).explain([Frozen.of(1)]) == [copied(0, 1, [0])]
+}
