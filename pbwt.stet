@@ -29,6 +29,7 @@ pub fn Index.new(take rows: List<List<Symbol>>, width: Size) -> Index<Symbol> {
     invariant orders.size == position + 1
       and every end, order in orders { is_order(order, rows, end) }
 
+    // allow(slow-guard): The sort goes through the rows anyway, and takes far longer.
     orders.push(next_order(rows, orders[position], position))
   }
 
