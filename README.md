@@ -44,12 +44,14 @@ Rows and positions are numbered from 0, and `start..end` leaves out `end`. Rows 
 - A panel doesn't change. To add a row, make a new one.
 
 ## Time and memory
-The index is the positional Burrows-Wheeler transform. At each position it keeps the rows sorted by their preceding symbols, so a binary search finds the ones that share a stretch. That takes 4 bytes for each stored symbol, beside the rows themselves, and a small list for each position.
+The index is the positional Burrows-Wheeler transform. At each position it keeps the rows sorted by their preceding symbols, so a binary search finds the ones that share a stretch. That takes 4 bytes for each stored symbol, beside the rows themselves, and about 32 bytes for each position, which is the larger part if there are under 8 rows.
 
 Below, log(n) is the number of binary digits in n, so log(1,000) is 10.
 - A search compares the query with at most log(rows) rows. A comparison reads back as far as the two agree.
 - `explain` makes up to three searches for each piece.
-- `longest_matches` makes up to 3 + 2 log(length) for each match, and one for each new symbol. A match that's shorter than `min_size` counts too, since it has to be found before it's left out.
+- `longest_matches` makes up to 3 + 2 log(its length) for each match, and one for each new symbol. A match that's shorter than `min_size` counts too, since it has to be found before it's left out.
+- The rows that an answer names are then sorted, and take 8 bytes each. At worst a query's answers name half the rows at every position, and are as large as the index.
+- Matches that overlap are each read in full. So thousands of long ones over the same positions make `longest_matches` slower than a plain scan of every row. With the last shape below, but `Text` symbols, it takes about 2 s, where a scan takes 0.1 s. `explain` isn't affected, since pieces don't overlap.
 
 test/large.stet measured these times on panels of 20 million bytes:
 
@@ -58,11 +60,12 @@ test/large.stet measured these times on panels of 20 million bytes:
 | 2,000 × 10,000, related | 200 ms | 0.5 ms for 44 | 0.1 ms for 26 |
 | 2,000 × 10,000, random bits | 150 ms | 17 ms for 4,149 | 2 ms for 893 |
 | 40 × 500,000, related | 210 ms | 4 ms for 1,525 | 1 ms for 884 |
+| 3,162 × 6,326, with every match overlapping the others | 160 ms | 21 ms for 3,162 | 0.02 ms for 4 |
 
 ## What's proved
 These hold for all rows and queries, given that Stet's own library is right. A proof is for one type of symbol, and proved.stet has them made for `u8`, `Int`, `Bool`, `Char`, `Text`, `(Int, Text)`, `List<Int>`, `List<Text>` and a record of two `Int`s.
 - Every match is exact, and no row extends it in either direction. Every such stretch of at least `min_size` is listed once, from left to right, and no shorter one is.
-- A mosaic covers each position once, in order, and no mosaic has fewer pieces. None that has as few puts any of its cuts further to the left.
+- A mosaic covers each position once, in order, and no mosaic has fewer pieces, counting each new symbol as one. None that has as few puts any of its cuts further to the left.
 - A match or a copied piece names every row that has its symbols, in ascending order, and no other.
 - A symbol is marked as new exactly when no stored row has it at that position, and is then a piece of its own.
 - Rows and queries are refused in just the cases above. Over 2^32 rows are refused as too many. Otherwise a refusal of rows names the first one that isn't as long as row 0, with both of their sizes. A refusal of a query has its size and the rows'.
@@ -70,8 +73,8 @@ These hold for all rows and queries, given that Stet's own library is right. A p
 - A query that's answered keeps to the numbers of searches above, and each search to its number of comparisons. These proofs only count calls of the index's two binary searches, and of their comparison. They don't limit any other work.
 
 ## What's only tested
-- **All of the work, and the memory.** test/work.py counts the work of building and of each query, on panels of bytes. It fails if 128 times the rows make a query over 3 times as costly, or if a longer query or a longer match costs much more than the limits above suggest. It also checks the 4 bytes for each symbol. The times in the table are only measured.
-- **Other types of symbol.** `i16`, `u64`, `(Bool, Int)` and a record that holds text are compared with a slow model, as the proved types are. Other tuples, lists and records run the same code, but nothing here tries them.
+- **The rest of the work, and the index's memory.** test/work.py counts the work of building and of each query, on four shapes of panel, all of bytes. It fails if 128 times the rows make the same answers over 3 times as costly, or if a longer query, a longer match, more answers or more named rows cost much more than the limits above suggest. It also checks the 4 bytes for each symbol. The times and the other sizes above are only measured.
+- **Other types of symbol.** `i16`, `u64`, `i128`, a `Decimal`, `(Bool, Int)`, an array, a `Box`, a `Frozen`, a record that holds text and one that holds itself are compared with a slow model, as the proved types are. Other tuples, lists and records run the same code, but nothing here tries them.
 - **The printed forms** of matches, pieces and refusals have example tests.
 
 ## What's checked at run time
