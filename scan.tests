@@ -1,0 +1,26 @@
+fn table_of(rows: [Str], gap_limit: Size) -> Table<u8> {
+  Table<u8>.new(rows.map(row => copy row.bytes), Unknown { symbol: '?', gap_limit })
+}
+
+// Draws each symbol of the row that's in a short gap as an x.
+fn marked(row: Str, gap_limit: Size) -> Text {
+  table_of([row], gap_limit).in_short_gap[0].map(mark => if mark { "x" } else { "." }).join("")
+}
+
+test "a gap is marked whole or not at all, wherever it is in the row" {
+  expect marked("?a??b???c?", 0) == ".........."
+  expect marked("?a??b???c?", 1) == "x........x"
+  expect marked("?a??b???c?", 2) == "x.xx.....x"
+  expect marked("?a??b???c?", 3) == "x.xx.xxx.x"
+  expect marked("???", 2) == "..."
+  expect marked("???", 1 << 56) == "xxx"
+  expect marked("", 1) == ""
+}
+
+test "a row agrees if the query is unknown, the two are the same, or a short gap stands in" {
+  panel = table_of(["abc", "a?c", "??c", "axc"], 1)
+  expect panel.agreement("a?c", 1) == [true, true, true, true]
+  expect panel.agreement("abc", 1) == [true, true, false, false]
+  expect panel.agreement("aqc", 1) == [false, false, false, false]
+  expect panel.agreement("abc", 3) == [false, false, false, false]
+}
