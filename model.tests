@@ -1,21 +1,49 @@
-// Slow, plain answers, written from SPEC.md, for the tests to compare the package with.
-import ./mosaic { Match, Piece }
+// Slow, plain answers, written from SPEC.md and NOTES.md, for the tests to compare the package
+// with.
+import ./mosaic { Match, Piece, Unknown }
 
-fn rows_with(rows: [List<Int>], query: [Int], start: Int, end: Int) -> List<Size> {
+fn gap_size(row: [Int], at: Int) -> Int {
+  var start = at, end = at
+  while start > 0 and row[start - 1] == row[at] { start -= 1 }
+  while end < row.size and row[end] == row[at] { end += 1 }
+  end - start
+}
+
+fn agrees(rows: [List<Int>], number: Int, query: [Int], at: Int, unknown: Unknown<Int>?) -> Bool {
+  row = rows[number]
+  Unknown { symbol, gap_limit } = unknown else return row[at] == query[at]
+  if query[at] == symbol { return true }
+  if row[at] != symbol { return row[at] == query[at] }
+  gap_size(row, at) <= gap_limit and rows.any(other => other[at] == query[at])
+}
+
+fn rows_with(
+  rows: [List<Int>],
+  query: [Int],
+  start: Int,
+  end: Int,
+  unknown: Unknown<Int>?,
+) -> List<Size> {
   var found = List<Size>()
-  for number, row in rows {
-    if row[start..end] == query[start..end] { found.push(number) }
+  for number in 0..rows.size {
+    var at = start
+    while at < end and agrees(rows, number, query, at, unknown) { at += 1 }
+    if at == end { found.push(number) }
   }
 
   found
 }
 
 // Lists every shared stretch, and keeps those that no other contains.
-pub fn longest_matches(rows: [List<Int>], query: [Int]) -> List<Match> {
+pub fn longest_matches(
+  rows: [List<Int>],
+  query: [Int],
+  unknown: Unknown<Int>? = none,
+) -> List<Match> {
   var shared = List<Match>()
   for start in 0..query.size {
     for end in start + 1..=query.size {
-      found = rows_with(rows, query, start, end)
+      found = rows_with(rows, query, start, end, unknown)
       if not found.is_empty() { shared.push(Match { start, end, rows: found }) }
     }
   }
@@ -28,12 +56,12 @@ fn is_strictly_inside(inner: Match, outer: Match) -> Bool {
 }
 
 // Tries every last piece for every prefix of the query, so it doesn't assume that greed is best.
-pub fn mosaic(rows: [List<Int>], query: [Int]) -> List<Piece> {
+pub fn mosaic(rows: [List<Int>], query: [Int], unknown: Unknown<Int>? = none) -> List<Piece> {
   var best: List<List<Piece>> = [[]]
   for end in 1..=query.size {
     var last_pieces = List<Piece>()
     for start in 0..end {
-      found = rows_with(rows, query, start, end)
+      found = rows_with(rows, query, start, end, unknown)
       if not found.is_empty() {
         last_pieces.push(Piece { start, end, source: :copied(found) })
       } else if start == end - 1 {

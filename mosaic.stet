@@ -7,13 +7,23 @@ part proofs/mosaic
 must only panic explicitly
 
 import ./pbwt
+import ./scan
 import ./sharing { is_longest, is_shared, longest_is_outermost, names_sharers, parts_are_shared }
 
-// Stored rows of one length, indexed for searching. Rows and positions are numbered from 0.
-pub type Panel<Symbol: Ordered + Key + Copy + Owned> { index: pbwt.Index<Symbol> }
+// Stored rows of one length, ready for searching. Rows and positions are numbered from 0.
+pub type Panel<Symbol: Ordered + Key + Copy + Owned> { store: Store<Symbol> }
 
-// The positions `start..end` of a query, and every row that has the same symbols there, in
-// ascending order.
+// The index only finds equal symbols, so a panel that has an unknown symbol is scanned.
+type Store<Symbol: Ordered + Key + Copy + Owned> =
+  | indexed(pbwt.Index<Symbol>)
+  | scanned(scan.Table<Symbol>)
+
+// The symbol that means "unknown", and the longest run of it in a row that can stand in for known
+// symbols, as in `Unknown { symbol: '?', gap_limit: 3 }`.
+pub type Unknown<Symbol> = scan.Unknown<Symbol>
+
+// The positions `start..end` of a query, and every row that agrees with it there, in ascending
+// order.
 pub data Match { start: Size, end: Size, rows: List<Size> }
 
 Match is Shown {
@@ -23,8 +33,8 @@ Match is Shown {
 // The positions `start..end` of a query, and where their symbols came from.
 pub data Piece { start: Size, end: Size, source: Source }
 
-// A copied piece names every row that has its symbols, in ascending order. A new piece is a single
-// symbol that no row has at that position.
+// A copied piece names every row that agrees with it, in ascending order. A new piece is a single
+// known symbol that no row has at that position, or any symbol if there are no rows.
 pub type Source = copied(List<Size>) | new
 
 Piece is Shown {
@@ -58,7 +68,13 @@ WrongSize is Shown {
   }
 }
 
-pub fn Panel.new(take rows: List<List<Symbol>>) -> Panel<Symbol> fails RowsError {
+// With no `unknown`, a row only agrees with a query where they have the same symbol. With one, it
+// also agrees where the query is unknown, and where it's in a gap that's within the limit and
+// another row has the query's symbol.
+pub fn Panel.new(
+  take rows: List<List<Symbol>>,
+  take unknown: Unknown<Symbol>? = none,
+) -> Panel<Symbol> fails RowsError {
   spec given = old rows
   claim never panics
   claim terminates
@@ -81,11 +97,19 @@ pub fn Panel.new(take rows: List<List<Symbol>>) -> Panel<Symbol> fails RowsError
     fail :uneven(row, rows[row].size, width)
   }
 
-  Panel { index: pbwt.Index<Symbol>.new(rows, width) }
+  match take unknown {
+    none => Panel { store: :indexed(pbwt.Index<Symbol>.new(rows, width)) }
+    some(given_unknown) => Panel { store: :scanned(scan.Table<Symbol>.new(rows, given_unknown)) }
+  }
 }
 
 // The stored rows, in the order that they were given.
-pub fn Panel.rows(self) -> [List<Symbol>] { @index.rows }
+pub fn Panel.rows(self) -> [List<Symbol>] {
+  match @store {
+    :indexed(index) => index.rows
+    :scanned(table) => table.rows
+  }
+}
 
 // Lists, from left to right, each stretch that the query shares with some row and that no row
 // extends in either direction. They may overlap. Those shorter than `min_size` are left out.
@@ -112,6 +136,28 @@ pub fn Panel.longest_matches(self, query: [Symbol], min_size: Size = 1) -> List<
   claim if succeeds { pbwt.searches() <= search_limit(rows, query, query.size) }
 
   @check_size(query)
+  match @store {
+    :indexed(index) => search_for_matches(index, query, min_size)
+    :scanned(table) => scan_for_matches(table, query, min_size)
+  }
+}
+
+fn search_for_matches<Symbol: Ordered + Key + Copy + Owned>(
+  index: pbwt.Index<Symbol>,
+  query: [Symbol],
+  min_size: Size,
+) -> List<Match> {
+  spec rows = index.rows
+  require index.fits(query)
+  claim every found in result {
+    is_longest(rows, query, found.start, found.end)
+      and found.end - found.start >= min_size
+      and names_sharers(found.rows, rows, query, found.start, found.end)
+  }
+
+  claim lists_longest_up_to(result, rows, query, min_size, query.size)
+  claim is_left_to_right(result)
+  claim pbwt.searches() <= search_limit(rows, query, query.size)
 
   // No match contains another, so the next one starts as early as any that reaches past the last.
   var matches = List<Match>(), end: Size = 0
@@ -132,9 +178,9 @@ pub fn Panel.longest_matches(self, query: [Symbol], min_size: Size = 1) -> List<
 
     spec done = end
     end += 1
-    start = @index.earliest_start(query, end)
+    start = index.earliest_start(query, end)
     if start == end { continue }
-    end = @index.latest_end(query, start, end)
+    end = index.latest_end(query, start, end)
 
     proof limit_covers_match(rows, query, done, start, end)
     proof pbwt.halvings_grow(end - done, end - start)
@@ -145,8 +191,30 @@ pub fn Panel.longest_matches(self, query: [Symbol], min_size: Size = 1) -> List<
     }
 
     if end - start >= min_size {
-      matches.push(Match { start, end, rows: @index.rows_sharing(query, start, end) })
+      matches.push(Match { start, end, rows: index.rows_sharing(query, start, end) })
     }
+  }
+
+  matches
+}
+
+// This reads each stored symbol once, however many matches overlap there.
+fn scan_for_matches<Symbol: Key + Copy + Owned>(
+  table: scan.Table<Symbol>,
+  query: [Symbol],
+  min_size: Size,
+) -> List<Match> {
+  // For each row, `starts` says how far back from `end` it agrees with the query.
+  var matches = List<Match>(), starts = List.filled(table.rows.size, Size(0))
+  numbers = List.filled_by(table.rows.size, row => Size(row))
+  for end in 0..query.size + 1 {
+    next_starts = table.advance(starts, query, end)
+    start = starts.min() else end
+    if start < end and end - start >= min_size and not next_starts.has(start) {
+      matches.push(Match { start, end, rows: numbers.filter(row => starts[row] == start) })
+    }
+
+    starts = next_starts
   }
 
   matches
@@ -252,17 +320,31 @@ pub fn Panel.explain(self, query: [Symbol]) -> List<Piece> fails WrongSize {
 }
 
 fn Panel.longest_piece_up_to(self, query: [Symbol], end: Size) -> Piece {
-  require @index.fits(query), 0 < end <= query.size
+  require @fits(query), 0 < end <= query.size
   claim result.start < result.end == end and has_true_source(result, @rows(), query)
   claim not is_shared(@rows(), query, result.start - 1, end)
 
-  start = @index.earliest_start(query, end)
-  if start == end { return Piece { start: end - 1, end, source: :new } }
-  Piece { start, end, source: :copied(@index.rows_sharing(query, start, end)) }
+  match @store {
+    :indexed(index) => {
+      start = index.earliest_start(query, end)
+      if start < end {
+        return Piece { start, end, source: :copied(index.rows_sharing(query, start, end)) }
+      }
+    }
+    :scanned(table) => {
+      (start, sharers) = table.longest_up_to(query, end)
+      if start < end { return Piece { start, end, source: :copied(sharers) } }
+    }
+  }
+
+  Piece { start: end - 1, end, source: :new }
 }
 
+// A panel with no rows has no width, so a query of any size fits it.
+fn Panel.fits(self, query: [Symbol]) -> Bool { @rows().is_empty() or @rows()[0].size == query.size }
+
 fn Panel.check_size(self, query: [Symbol]) fails WrongSize {
-  if not @index.fits(query) {
+  if not @fits(query) {
     fail WrongSize { size: query.size, expected: @rows()[0].size }
   }
 }

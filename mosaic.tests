@@ -139,11 +139,78 @@ test "the longest match is found when rows drop out one at a time" {
   expect matches == [stretch(0, 100, [99]), stretch(2, 120, [0])]
 }
 
-fn expect_same_as_model(rows: [List<Int>], query: [Int]) {
-  panel = Panel<Int>.new(rows)
-  expect panel.explain(query) == model.mosaic(rows, query)
+fn with_gaps(rows: [Str], gap_limit: Size = 1) -> Panel<u8> {
+  Panel<u8>.new(rows.map(row => copy row.bytes), Unknown { symbol: '?', gap_limit })
+}
 
-  matches = model.longest_matches(rows, query)
+test "a panel with an unknown symbol gives its rows back as they were given" {
+  expect with_gaps(["a?", "??", "ab"]).rows() == [['a', '?'], ['?', '?'], ['a', 'b']]
+}
+
+test "a panel with an unknown symbol refuses the same rows and queries" {
+  expect with_gaps(["a?c", "??"]) fails :uneven(1, 2, 3)
+  expect with_gaps(["abcd"]).explain("a?c") fails WrongSize { size: 3, expected: 4 }
+  expect with_gaps(["abcd"]).longest_matches("a?cd?") fails WrongSize { size: 5, expected: 4 }
+}
+
+test "an unknown in the query agrees with any row, and counts toward a match's size" {
+  panel = with_gaps(["abcd", "wxyz"])
+  expect panel.longest_matches("a?cd") == [stretch(0, 4, [0])]
+  expect panel.longest_matches("a?cd", min_size: 4) == [stretch(0, 4, [0])]
+  expect panel.explain("a?cd") == [copied(0, 4, [0])]
+}
+
+test "no symbol is unknown unless the panel was told so" {
+  expect panel_of(["abcd", "wxyz"]).explain("a?cd")
+    == [copied(0, 1, [0]), new_at(1), copied(2, 4, [0])]
+}
+
+test "a gap within the limit stands in for another row's symbol" {
+  expect with_gaps(["a?cd", "wbyz"]).explain("abcd") == [copied(0, 4, [0])]
+  expect with_gaps(["a?cd", "wbyz"], gap_limit: 0).explain("abcd")
+    == [copied(0, 1, [0]), copied(1, 2, [1]), copied(2, 4, [0])]
+}
+
+test "a gap doesn't stand in for a new symbol" {
+  panel = with_gaps(["a?cd", "wbyz"])
+  expect panel.longest_matches("aqcd") == [stretch(0, 1, [0]), stretch(2, 4, [0])]
+  expect panel.explain("aqcd") == [copied(0, 1, [0]), new_at(1), copied(2, 4, [0])]
+}
+
+test "no part of a gap that's over the limit agrees" {
+  strict = with_gaps(["aaabbb", "bbbaaa", "a????a"], gap_limit: 3)
+  expect strict.longest_matches("aaaaaa") == [stretch(0, 3, [0]), stretch(3, 6, [1])]
+  expect strict.explain("aaaaaa") == [copied(0, 3, [0]), copied(3, 6, [1])]
+
+  lenient = with_gaps(["aaabbb", "bbbaaa", "a????a"], gap_limit: 4)
+  expect lenient.longest_matches("aaaaaa") == [stretch(0, 6, [2])]
+  expect lenient.explain("aaaaaa") == [copied(0, 6, [2])]
+}
+
+test "matches overlap on the query's unknowns, and the cut goes in the leftmost place" {
+  panel = with_gaps(["aaca", "bbcb"])
+  expect panel.longest_matches("a??b") == [stretch(0, 3, [0]), stretch(1, 4, [1])]
+  expect panel.explain("a??b") == [copied(0, 1, [0]), copied(1, 4, [1])]
+}
+
+test "an unknown in the query agrees with a gap of any length" {
+  expect with_gaps(["a?cd", "abcd", "axyz"]).longest_matches("a?cd") == [stretch(0, 4, [0, 1])]
+  expect with_gaps(["a?cd", "axyz"]).longest_matches("a?cd") == [stretch(0, 4, [0])]
+  expect with_gaps(["a??d"], gap_limit: 0).longest_matches("a??d") == [stretch(0, 4, [0])]
+}
+
+test "an unknown is only new if there are no rows" {
+  expect with_gaps(["abcde"]).explain("a?cq?") == [copied(0, 3, [0]), new_at(3), copied(4, 5, [0])]
+  expect with_gaps(["ab", "ac"]).explain("??") == [copied(0, 2, [0, 1])]
+  expect with_gaps([]).explain("a?") == [new_at(0), new_at(1)]
+  expect with_gaps([]).longest_matches("a?") == []
+}
+
+fn expect_same_as_model(rows: [List<Int>], query: [Int], unknown: Unknown<Int>? = none) {
+  panel = Panel<Int>.new(rows, unknown)
+  expect panel.explain(query) == model.mosaic(rows, query, unknown)
+
+  matches = model.longest_matches(rows, query, unknown)
   expect panel.longest_matches(query) == matches
   expect panel.longest_matches(query, 3) == matches.filter(found => found.end - found.start >= 3)
 }
@@ -158,6 +225,20 @@ test "every set of three-bit rows agrees with the model on every query" {
     }
 
     for number in 0..8 { expect_same_as_model(rows, bits(number, 3)) }
+  }
+}
+
+// The digits of a number in base 3.
+fn trits(number: Int) -> List<Int> { [number % 3, number / 3 % 3, number / 9] }
+
+test "every two rows of three bits or unknowns agree with the model on every query" {
+  unknown = Unknown { symbol: 2, gap_limit: each(0..4) }
+  for first in 0..27 {
+    for second in first..27 {
+      for query in 0..27 {
+        expect_same_as_model([trits(first), trits(second)], trits(query), unknown)
+      }
+    }
   }
 }
 
@@ -183,6 +264,25 @@ test "related rows agree with the model" (seed: u32) {
   expect_same_as_model(rows, descendant(rows, width, symbols, edit rng))
 }
 
+// Replaces some runs of symbols, of any length, with 0.
+fn with_holes(row: [Int], edit rng: random.Rng) -> List<Int> {
+  var is_hole = false
+  row.map(symbol => {
+    is_hole = rng.below(10) < if is_hole { 6 } else { 1 }
+    if is_hole { 0 } else { symbol }
+  })
+}
+
+test "related rows with gaps agree with the model" (seed: u32) {
+  var rng = random.new(seed), rows = List<List<Int>>()
+  width = rng.below(40)
+  symbols = 3 + rng.below(4)
+  for _ in 0..1 + rng.below(20) { rows.push(descendant(rows, width, symbols, edit rng)) }
+  rows = rows.map(row => with_holes(row, edit rng))
+  query = rows.pop() else panic("there's at least one")
+  expect_same_as_model(rows, query, Unknown { symbol: 0, gap_limit: rng.below(6) })
+}
+
 // Spells related rows in an alphabet of distinct symbols. The model only sees the symbols' numbers,
 // so it doesn't depend on how they're compared or sorted.
 fn expect_alphabet_works<Symbol: Ordered + Key + Copy + Owned>(alphabet: [Symbol], seed: u32) {
@@ -195,6 +295,15 @@ fn expect_alphabet_works<Symbol: Ordered + Key + Copy + Owned>(alphabet: [Symbol
   spelled = query.map(number => alphabet[number])
   expect panel.explain(spelled) == model.mosaic(rows, query)
   expect panel.longest_matches(spelled) == model.longest_matches(rows, query)
+
+  unknown = Unknown { symbol: rng.below(alphabet.size), gap_limit: rng.below(4) }
+  gappy = Panel<Symbol>.new(panel.rows(), Unknown {
+    symbol: alphabet[unknown.symbol],
+    gap_limit: unknown.gap_limit,
+  })
+
+  expect gappy.explain(spelled) == model.mosaic(rows, query, unknown)
+  expect gappy.longest_matches(spelled) == model.longest_matches(rows, query, unknown)
 }
 
 test "Bool symbols agree with the model" (seed: u32) {

@@ -42,3 +42,24 @@ pub fn Table.agreement(self, query: [Symbol], at: Size) -> List<Bool> {
     row => is_seen and (@rows[row][at] == symbol or @in_short_gap[row][at]),
   )
 }
+
+// Given where each row's stretch of agreement up to `end` starts, returns the same for `end + 1`.
+pub fn Table.advance(self, starts: [Size], query: [Symbol], end: Size) -> List<Size> {
+  agrees = @agreement(query, end)
+  List.filled_by(starts.size, row => if agrees[row] { starts[row] } else { end + 1 })
+}
+
+// Returns the start of the longest stretch up to `end` that some row shares with the query, and
+// the rows that share it. The start is `end` itself if no row agrees just before it.
+pub fn Table.longest_up_to(self, query: [Symbol], end: Size) -> (Size, List<Size>) {
+  var start = end, sharers = List.filled_by(@rows.size, row => Size(row))
+  while start > 0 {
+    agrees = @agreement(query, start - 1)
+    remaining = sharers.filter(row => agrees[row])
+    if remaining.is_empty() { break }
+    sharers = remaining
+    start -= 1
+  }
+
+  (start, sharers)
+}
