@@ -76,3 +76,20 @@ pub fn mosaic(rows: [List<Int>], query: [Int], unknown: Unknown<Int>? = none) ->
 
   best[query.size]
 }
+
+// Goes through every match for each unknown, and collects the known symbols of the rows it names.
+pub fn fill(
+  rows: [List<Int>],
+  query: [Int],
+  unknown: Unknown<Int>?,
+  min_size: Size = 1,
+) -> List<Int> {
+  Unknown { symbol, .. } = unknown else return copy query
+  matches =
+    longest_matches(rows, query, unknown).filter(found => found.end - found.start >= min_size)
+  List.filled_by(query.size, at => {
+    named = matches.filter(found => found.start <= at < found.end).flat_map(found => found.rows)
+    offered = Set.of(named.map(number => rows[number][at]).filter(other => other != symbol)).keys()
+    if query[at] == symbol and offered.size == 1 { offered[0] } else { query[at] }
+  })
+}

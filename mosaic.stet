@@ -2,7 +2,7 @@
 
 pub module
 
-part proofs/mosaic
+part filling, proofs/mosaic
 
 must only panic explicitly
 

@@ -206,6 +206,53 @@ test "an unknown is only new if there are no rows" {
   expect with_gaps([]).longest_matches("a?") == []
 }
 
+fn filled(panel: Panel<u8>, query: Str, min_size: Size = 1) -> Text {
+  panel.fill(query, min_size).utf8_lossy()
+}
+
+test "an unknown is filled from the row that matches around it" {
+  expect filled(with_gaps(["abcd", "wxyz"]), "a?cd") == "abcd"
+}
+
+test "an unknown stays if the rows of its covering matches differ" {
+  expect filled(with_gaps(["aaca", "bbcb"]), "a??b") == "a?cb"
+  expect filled(with_gaps(["ab", "ac"]), "??") == "a?"
+  expect filled(with_gaps(["ab", "ac", "ab"]), "??") == "a?"
+}
+
+test "filling ignores rows that are unknown there, and those that no match names" {
+  expect filled(with_gaps(["a?cd", "abcd", "axyz"]), "a?cd") == "abcd"
+  expect filled(with_gaps(["a?cd", "axyz"]), "a?cd") == "a?cd"
+}
+
+test "filling keeps a new symbol, and only uses matches of the least size" {
+  panel = with_gaps(["abcde"])
+  expect panel.fill("a?cq?").utf8_lossy() == "abcqe"
+  expect filled(panel, "a?cq?", min_size: 0) == "abcqe"
+  expect filled(panel, "a?cq?", min_size: 2) == "abcq?"
+  expect filled(panel, "a?cq?", min_size: 3) == "abcq?"
+  expect filled(panel, "a?cq?", min_size: 4) == "a?cq?"
+}
+
+test "a symbol that's filled in doesn't help to decide another" {
+  // With its b filled in, the query would no longer match the second row, and get an x as well.
+  panel = with_gaps(["abcx", "a??y"], gap_limit: 1)
+  expect filled(panel, "a???") == "abc?"
+  expect filled(panel, "abc?") == "abcx"
+}
+
+test "with no rows or no unknown symbol, filling changes nothing" {
+  expect filled(with_gaps([]), "a?") == "a?"
+  expect filled(with_gaps([""]), "") == ""
+  expect filled(panel_of([]), "a?") == "a?"
+  expect filled(panel_of(["abcd", "wxyz"]), "a?cd") == "a?cd"
+}
+
+test "filling refuses a query of another length" {
+  expect with_gaps(["abcd", "wxyz"]).fill("a?c") fails WrongSize { size: 3, expected: 4 }
+  expect panel_of(["abcd", "wxyz"]).fill("a?c") fails WrongSize { size: 3, expected: 4 }
+}
+
 fn expect_same_as_model(rows: [List<Int>], query: [Int], unknown: Unknown<Int>? = none) {
   panel = Panel<Int>.new(rows, unknown)
   expect panel.explain(query) == model.mosaic(rows, query, unknown)
@@ -213,6 +260,8 @@ fn expect_same_as_model(rows: [List<Int>], query: [Int], unknown: Unknown<Int>? 
   matches = model.longest_matches(rows, query, unknown)
   expect panel.longest_matches(query) == matches
   expect panel.longest_matches(query, 3) == matches.filter(found => found.end - found.start >= 3)
+  expect panel.fill(query) == model.fill(rows, query, unknown)
+  expect panel.fill(query, 3) == model.fill(rows, query, unknown, 3)
 }
 
 fn bits(number: Int, count: Size) -> List<Int> { List.filled_by(count, at => (number >> at) & 1) }
@@ -304,6 +353,7 @@ fn expect_alphabet_works<Symbol: Ordered + Key + Copy + Owned>(alphabet: [Symbol
 
   expect gappy.explain(spelled) == model.mosaic(rows, query, unknown)
   expect gappy.longest_matches(spelled) == model.longest_matches(rows, query, unknown)
+  expect gappy.fill(spelled) == model.fill(rows, query, unknown).map(number => alphabet[number])
 }
 
 test "Bool symbols agree with the model" (seed: u32) {
