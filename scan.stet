@@ -37,10 +37,10 @@ pub fn Table.agreement(self, query: [Symbol], at: Size) -> List<Bool> {
 
   // A gap can't stand in for a new symbol.
   is_seen = @rows.any(row => row[at] == symbol)
-  List.filled_by(
-    @rows.size,
-    row => is_seen and (@rows[row][at] == symbol or @in_short_gap[row][at]),
-  )
+  List.filled_by(@rows.size, row => {
+    stored = @rows[row][at]
+    if stored == @unknown.symbol { is_seen and @in_short_gap[row][at] } else { stored == symbol }
+  })
 }
 
 // Given where each row's stretch of agreement up to `end` starts, returns the same for `end + 1`.
