@@ -1,6 +1,6 @@
 // Searches panels of 20 million symbols, checks the answers against a scan of every row, and prints
 // how long each job took.
-import mosaic { Match, Panel, Piece }
+import mosaic { Match, Panel, Piece, Unknown }
 import random
 
 type Rows = List<List<u8>>
@@ -95,6 +95,70 @@ fn measure(name: Str, take rows: Rows) {
   Console.print("  {pieces.size} pieces in {explained - matched}")
 }
 
+const unknown = Unknown<u8> { symbol: '?', gap_limit: 2 }
+
+// Gives each row the query's symbol wherever the two agree, so that a scan for equal symbols works.
+fn resolved(rows: [List<u8>], query: [u8]) -> Rows {
+  is_seen = List.filled_by(query.size, at => rows.any(row => row[at] == query[at]))
+  rows.map(row => {
+    var symbols = List<u8>()
+    for run in row.chunks_by(symbol => symbol) {
+      is_short_gap = run[0] == unknown.symbol and run.size <= unknown.gap_limit
+      for symbol in run {
+        at = symbols.size
+        agrees = query[at] == unknown.symbol or (is_short_gap and is_seen[at])
+        symbols.push(if agrees { query[at] } else { symbol })
+      }
+    }
+
+    symbols
+  })
+}
+
+fn check_filling(rows: [List<u8>], query: [u8], matches: [Match], filled: [u8]) {
+  var expected = copy query
+  for at, symbol in query {
+    if symbol != unknown.symbol { continue }
+    named = matches.filter(found => found.start <= at < found.end).flat_map(found => found.rows)
+    offered = Set.of(named.map(row => rows[row][at]).filter(other => other != symbol)).keys()
+    if offered.size == 1 { expected[at] = offered[0] }
+  }
+
+  if filled != expected { panic("the filled query differs from the matches' symbols") }
+}
+
+// The last row is the query. About 2% of its symbols and of the others' are made unknown.
+fn measure_with_unknowns(name: Str, take rows: Rows, edit rng: random.Rng) {
+  for edit row in rows {
+    for edit symbol in row {
+      if rng.below(50) == 0 { symbol = unknown.symbol }
+    }
+  }
+
+  query = rows.pop() else panic("every sample has rows")
+  began = Clock.monotonic()
+  panel = Panel<u8>.new(rows, unknown)
+  built = Clock.monotonic()
+  matches = panel.longest_matches(query)
+  matched = Clock.monotonic()
+  pieces = panel.explain(query)
+  explained = Clock.monotonic()
+  filled = panel.fill(query)
+  finished = Clock.monotonic()
+  check_by_scan(resolved(panel.rows(), query), query, matches, pieces)
+  check_filling(panel.rows(), query, matches, filled)
+
+  shape = "{panel.rows().size} rows of {query.size}"
+  Console.print("{name} with unknowns, {shape}: built in {built - began}")
+  Console.print("  {matches.size} matches in {matched - built}")
+  Console.print("  {pieces.size} pieces in {explained - matched}")
+  Console.print("  filled in {finished - explained}")
+
+  // The limit of a second is for this shape.
+  slowest = max(matched - built, max(explained - matched, finished - explained))
+  if shape == "2000 rows of 10000" and slowest > 1s { panic("a call took over a second") }
+}
+
 fn main() {
   var rng = random.new(1)
   measure("related", related(2001, 10_000, edit rng))
@@ -104,4 +168,11 @@ fn main() {
   measure("random bytes", unrelated(201, 100_000, 256, edit rng))
   measure("identical", unrelated(2001, 10_000, 1, edit rng))
   measure("staircase", staircase(3163))
+  measure_with_unknowns("related", related(2001, 10_000, edit rng), edit rng)
+  measure_with_unknowns("tall", related(100_001, 200, edit rng), edit rng)
+  measure_with_unknowns("wide", related(41, 500_000, edit rng), edit rng)
+  measure_with_unknowns("random bits", unrelated(2001, 10_000, 2, edit rng), edit rng)
+  measure_with_unknowns("random bytes", unrelated(2001, 10_000, 256, edit rng), edit rng)
+  measure_with_unknowns("identical", unrelated(2001, 10_000, 1, edit rng), edit rng)
+  measure_with_unknowns("staircase", staircase(3163), edit rng)
 }

@@ -1,5 +1,5 @@
 // Panels of any size whose answers are known, for work.py to measure.
-import mosaic { Panel }
+import mosaic { Panel, Unknown }
 import random
 
 pub data Sample { panel: Panel<u8>, query: List<u8>, min_size: Size = 1 }
@@ -49,5 +49,28 @@ pub fn speckled(size: Size) -> Sample {
   Sample { panel, query: List.filled_by(size, at => u8(at % 2)) }
 }
 
+const unknown = Unknown<u8> { symbol: '?', gap_limit: 1 << 32 }
+
+// Each row agrees with half of the query, starting a step to the right of the one before, so the
+// matches are long and overlap. Every other symbol of the query is unknown.
+pub fn holed_staircase(count: Size) -> Sample {
+  rows = List.filled_by(count, number => List.filled_by(2 * count, at => {
+    u8(Int(at % 2 == 0 and not (number <= at < number + count)))
+  }))
+
+  query = List.filled_by(2 * count, at => if at % 2 == 0 { u8(0) } else { unknown.symbol })
+  Sample { panel: Panel<u8>.new(rows, unknown), query }
+}
+
+// The query has many short matches, each with an unknown to fill. One row is a single long gap.
+pub fn holed_speckles(count: Size) -> Sample {
+  rows = [List.filled(3 * count, u8(0)), List.filled(3 * count, unknown.symbol)]
+  Sample { panel: Panel<u8>.new(rows, unknown), query: [u8(0), unknown.symbol, 1].repeat(count) }
+}
+
 pub fn Sample.match_count(self) -> Size { @panel.longest_matches(@query, @min_size).size }
 pub fn Sample.piece_count(self) -> Size { @panel.explain(@query).size }
+
+pub fn Sample.holes_left(self) -> Size {
+  @panel.fill(@query, @min_size).count(symbol => symbol == unknown.symbol)
+}

@@ -14,12 +14,18 @@ class Cost(NamedTuple):
     build: int
     matches: int
     explain: int
+    fill: int
     peak_bytes: int
 
 
 def measure(sample, match_count, piece_count):
     """Measures one of samples.stet's samples, which has to give the answers that it's made for."""
-    calls = {"query.size > 0": "true", "match_count()": match_count, "piece_count()": piece_count}
+    calls = {
+        "query.size > 0": "true",
+        "match_count()": match_count,
+        "piece_count()": piece_count,
+        "holes_left()": 0,
+    }
     lines = [f"{sample}.{call}" for call in calls]
     command = ["stet", "eval", "test/samples.stet", "--cost", "--json", "--for", "5m", *lines]
     run = subprocess.run(command, stdout=subprocess.PIPE, text=True)
@@ -32,8 +38,8 @@ def measure(sample, match_count, piece_count):
             sys.exit(f"{line} gave {case['results']}, and not {expected}")
 
     # Every line builds the sample, so a query's work is what it adds to the first line's.
-    build, matches, explain = (case["work"] for case in cases)
-    return Cost(build, matches - build, explain - build, cases[0]["peak_bytes"])
+    build, matches, explain, fill = (case["work"] for case in cases)
+    return Cost(build, matches - build, explain - build, fill - build, cases[0]["peak_bytes"])
 
 
 def relatives(rows, blocks):
@@ -50,6 +56,14 @@ def crowd(rows, is_listed):
 
 def speckled(size):
     return measure(f"speckled({size})", size // 2, size)
+
+
+def holed_staircase(rows):
+    return measure(f"holed_staircase({rows})", rows // 2 + 1, 2)
+
+
+def holed_speckles(count):
+    return measure(f"holed_speckles({count})", count, 2 * count)
 
 
 def is_within(what, value, limit):
@@ -89,6 +103,18 @@ def main():
         # That's 1 for the symbol and 4 for the index, with a little for each row and position.
         ("the bytes for each stored symbol are", long.peak_bytes / 1024**2, 5.2),
     ]
+
+    # With an unknown symbol, every job's work is in step with the number of stored symbols.
+    low, high = holed_staircase(128), holed_staircase(128 * 4)
+    sparse, dense = holed_speckles(256), holed_speckles(256 * 16)
+    for shape, less, more in [("overlapping", low, high), ("short", sparse, dense)]:
+        for job in ["build", "matches", "explain", "fill"]:
+            what = f"with unknowns and {shape} matches, 16 times the symbols multiply {job} by"
+            checks.append((what, getattr(more, job) / getattr(less, job), 20))
+
+    # That's 1 for the symbol and 1 for whether it's in a short gap.
+    per_symbol = high.peak_bytes / (512 * 1024)
+    checks.append(("with unknowns, the bytes for each stored symbol are", per_symbol, 2.2))
 
     sys.exit(0 if all([is_within(*check) for check in checks]) else 1)
 
