@@ -6,14 +6,56 @@ part of mosaic
 // have there. Rows that are unknown there don't count, and nor do matches shorter than `min_size`.
 // The position stays unknown if no row is left, or if those that are left differ.
 pub fn Panel.fill(self, query: [Symbol], min_size: Size = 1) -> List<Symbol> fails WrongSize {
+  spec rows = @rows()
+  claim never panics
+  claim terminates
+  claim fails == any row in rows { row.size != query.size }
+  claim if fails WrongSize(refusal) { has_true_sizes(refusal, rows, query) }
+  claim if succeeds { result.size == query.size }
+
+  // No known symbol changes, and every symbol is known unless the panel has an unknown one.
+  claim if succeeds {
+    every at, symbol in query {
+      result[at] == symbol or (@unknown() is some(unknown) and symbol == unknown.symbol)
+    }
+  }
+
+  claim if succeeds and @unknown() is some(unknown) {
+    every at, symbol in query {
+      if symbol == unknown.symbol {
+        is_filled_rightly(result[at], rows, query, min_size, at, unknown)
+      }
+    }
+  }
+
   @check_size(query)
   :scanned(table) = @store else return copy query
   matches = scan_for_matches(table, query, min_size)
 
   var filled = copy query
   for at, symbol in query {
+    invariant filled.size == query.size
+    invariant every i, given in query {
+      if i < at and given == table.unknown.symbol {
+        is_filled_rightly(filled[i], rows, query, min_size, i, table.unknown)
+      } else {
+        filled[i] == given
+      }
+    }
+
     if symbol == table.unknown.symbol {
-      filled[at] = consensus(table.rows, covering(matches, at), at, symbol)
+      around = covering(matches, at)
+      filled[at] = consensus(table.rows, around, at, symbol)
+      proof consensus_fills_rightly(
+        filled[at],
+        around,
+        matches,
+        rows,
+        query,
+        min_size,
+        at,
+        table.unknown,
+      )
     }
   }
 
@@ -22,6 +64,8 @@ pub fn Panel.fill(self, query: [Symbol], min_size: Size = 1) -> List<Symbol> fai
 
 // No match contains another, so those that cover a position are side by side.
 fn covering(matches: [Match], at: Size) -> [Match] {
+  claim if is_left_to_right(matches) { are_covering(result, matches, at) }
+
   started = matches[..matches.partition_point(found => found.start <= at)]
   started[started.partition_point(found => found.end <= at)..]
 }
@@ -34,15 +78,85 @@ fn consensus<Symbol: Key + Copy + Owned>(
   at: Size,
   unknown: Symbol,
 ) -> Symbol {
+  proved require every found in matches {
+    every number in found.rows { number < rows.size and at < rows[number].size }
+  }
+
+  claim is_consensus(result, rows, matches, at, unknown)
+
   var agreed = unknown
-  for found in matches {
-    for number in found.rows {
+  spec var source = 0
+  for i, found in matches {
+    invariant agreed == unknown
+      or (has_vote(source, rows, matches, at, unknown) and rows[source][at] == agreed)
+    invariant every earlier in matches[..i] {
+      every number in earlier.rows { rows[number][at] == unknown or rows[number][at] == agreed }
+    }
+
+    for j, number in found.rows {
+      invariant agreed == unknown
+        or (has_vote(source, rows, matches, at, unknown) and rows[source][at] == agreed)
+      invariant every earlier in matches[..i] {
+        every other in earlier.rows { rows[other][at] == unknown or rows[other][at] == agreed }
+      }
+
+      invariant every other in found.rows[..j] {
+        rows[other][at] == unknown or rows[other][at] == agreed
+      }
+
       symbol = rows[number][at]
       if symbol == unknown or symbol == agreed { continue }
       if agreed != unknown { return unknown }
       agreed = symbol
+      spec source = number
     }
   }
 
   agreed
+}
+
+// The claims above use these definitions, which aren't compiled.
+
+// Whether the row has a known symbol at this position, and is named by a match that covers it and
+// has at least the least size.
+spec fn is_donor<Symbol: Equal>(
+  row: [Symbol],
+  rows: [List<Symbol>],
+  query: [Symbol],
+  min_size: Int,
+  at: Int,
+  unknown: Unknown<Symbol>,
+) -> Bool {
+  0 <= at < row.size and row[at] != unknown.symbol and any end in at + 1..=query.size {
+    any start in 0..=at {
+      is_longest(rows, query, start, end, unknown)
+        and end - start >= min_size
+        and shares(row, rows, query, start, end, unknown)
+    }
+  }
+}
+
+// A symbol is written only if a donor has it and no donor has another. The position stays unknown
+// only if each donor, if there are any, has another that differs from it.
+spec fn is_filled_rightly<Symbol: Equal>(
+  written: Symbol,
+  rows: [List<Symbol>],
+  query: [Symbol],
+  min_size: Int,
+  at: Int,
+  unknown: Unknown<Symbol>,
+) -> Bool {
+  if written == unknown.symbol {
+    return every row in rows {
+      if is_donor(row, rows, query, min_size, at, unknown) {
+        any other in rows {
+          is_donor(other, rows, query, min_size, at, unknown) and other[at] != row[at]
+        }
+      }
+    }
+  }
+
+  (any row in rows { is_donor(row, rows, query, min_size, at, unknown) }) and every row in rows {
+    if is_donor(row, rows, query, min_size, at, unknown) { row[at] == written }
+  }
 }

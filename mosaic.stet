@@ -2,13 +2,15 @@
 
 pub module
 
-part filling, proofs/mosaic
+part filling, proofs/filling, proofs/mosaic
 
 must only panic explicitly
 
 import ./pbwt
 import ./scan
-import ./sharing { is_longest, is_shared, longest_is_outermost, names_sharers, parts_are_shared }
+import ./sharing {
+  is_longest, is_shared, longest_is_outermost, names_sharers, parts_are_shared, shares,
+}
 
 // Stored rows of one length, ready for searching. Rows and positions are numbered from 0.
 pub type Panel<Symbol: Ordered + Key + Copy + Owned> { store: Store<Symbol> }
@@ -80,6 +82,7 @@ pub fn Panel.new(
   claim terminates
   claim fails == (given.size > 1 << 32 or any row in given { row.size != given[0].size })
   claim if succeeds { identical(result.rows(), given) }
+  claim if succeeds { identical(result.unknown(), old unknown) }
 
   // A refusal gives a true reason, and names the first uneven row with the real sizes.
   claim (fails :too_many) == (given.size > 1 << 32)
@@ -116,20 +119,21 @@ pub fn Panel.rows(self) -> [List<Symbol>] {
 pub fn Panel.longest_matches(self, query: [Symbol], min_size: Size = 1) -> List<Match>
     fails WrongSize {
   spec rows = @rows()
+  spec unknown = @unknown()
   claim never panics
   claim terminates
   claim fails == any row in rows { row.size != query.size }
   claim if fails WrongSize(refusal) { has_true_sizes(refusal, rows, query) }
   claim if succeeds {
     every found in result {
-      is_longest(rows, query, found.start, found.end)
+      is_longest(rows, query, found.start, found.end, unknown)
         and found.end - found.start >= min_size
-        and names_sharers(found.rows, rows, query, found.start, found.end)
+        and names_sharers(found.rows, rows, query, found.start, found.end, unknown)
     }
   }
 
   claim if succeeds {
-    lists_longest_up_to(result, rows, query, min_size, query.size)
+    lists_longest_up_to(result, rows, query, min_size, query.size, unknown)
   }
 
   claim if succeeds { is_left_to_right(result) }
@@ -149,28 +153,21 @@ fn search_for_matches<Symbol: Ordered + Key + Copy + Owned>(
 ) -> List<Match> {
   spec rows = index.rows
   require index.fits(query)
-  claim every found in result {
-    is_longest(rows, query, found.start, found.end)
-      and found.end - found.start >= min_size
-      and names_sharers(found.rows, rows, query, found.start, found.end)
-  }
-
-  claim lists_longest_up_to(result, rows, query, min_size, query.size)
-  claim is_left_to_right(result)
-  claim pbwt.searches() <= search_limit(rows, query, query.size)
+  claim are_the_matches(result, rows, query, min_size, none)
+  claim if succeeds { pbwt.searches() <= search_limit(rows, query, query.size) }
 
   // No match contains another, so the next one starts as early as any that reaches past the last.
   var matches = List<Match>(), end: Size = 0
   while end < query.size {
     invariant every found in matches {
       found.end <= end
-        and is_longest(rows, query, found.start, found.end)
+        and is_longest(rows, query, found.start, found.end, none)
         and found.end - found.start >= min_size
-        and names_sharers(found.rows, rows, query, found.start, found.end)
+        and names_sharers(found.rows, rows, query, found.start, found.end, none)
     }
 
     // No match that ends by here has been missed.
-    invariant lists_longest_up_to(matches, rows, query, min_size, end)
+    invariant lists_longest_up_to(matches, rows, query, min_size, end, none)
 
     // Each pass gets past a new symbol or a whole match, which pays for its searches.
     invariant pbwt.searches() <= search_limit(rows, query, end)
@@ -187,7 +184,7 @@ fn search_for_matches<Symbol: Ordered + Key + Copy + Owned>(
 
     // An earlier match that started here or later would lie inside this one.
     prove every found in matches { found.start < start } by {
-      longest_is_outermost(rows, query, found.start, found.end, start, end)
+      longest_is_outermost(rows, query, found.start, found.end, start, end, none)
     }
 
     if end - start >= min_size {
@@ -204,10 +201,26 @@ fn scan_for_matches<Symbol: Key + Copy + Owned>(
   query: [Symbol],
   min_size: Size,
 ) -> List<Match> {
+  spec rows = table.rows
+  spec unknown = table.unknown
+  require table.fits(query)
+  claim are_the_matches(result, rows, query, min_size, unknown)
+
   // For each row, `starts` says how far back from `end` it agrees with the query.
   var matches = List<Match>(), starts = List.filled(table.rows.size, Size(0))
   numbers = List.filled_by(table.rows.size, row => Size(row))
   for end in 0..query.size + 1 {
+    invariant table.are_starts(starts, query, end)
+    invariant every found in matches {
+      found.end < end
+        and is_longest(rows, query, found.start, found.end, unknown)
+        and found.end - found.start >= min_size
+        and names_sharers(found.rows, rows, query, found.start, found.end, unknown)
+    }
+
+    invariant lists_longest_up_to(matches, rows, query, min_size, end - 1, unknown)
+    invariant is_left_to_right(matches)
+
     next_starts = table.advance(starts, query, end)
     start = starts.min() else end
     if start < end and end - start >= min_size and not next_starts.has(start) {
@@ -224,19 +237,22 @@ fn scan_for_matches<Symbol: Key + Copy + Owned>(
 // each cut is as far to the left as it can be.
 pub fn Panel.explain(self, query: [Symbol]) -> List<Piece> fails WrongSize {
   spec rows = @rows()
+  spec unknown = @unknown()
   claim never panics
   claim terminates
   claim fails == any row in rows { row.size != query.size }
   claim if fails WrongSize(refusal) { has_true_sizes(refusal, rows, query) }
   claim if succeeds { covers(result, query.size) }
   claim if succeeds {
-    every piece in result { has_true_source(piece, rows, query) }
+    every piece in result { has_true_source(piece, rows, query, unknown) }
   }
 
   // A rival may have any pieces that are shared or are one symbol long, whatever their sources say.
   claim if succeeds {
     every rival: List<Piece> {
-      if covers(rival, query.size) and are_allowed(rival, rows, query) { result.size <= rival.size }
+      if covers(rival, query.size) and are_allowed(rival, rows, query, unknown) {
+        result.size <= rival.size
+      }
     }
   }
 
@@ -244,7 +260,7 @@ pub fn Panel.explain(self, query: [Symbol]) -> List<Piece> fails WrongSize {
   claim if succeeds {
     every rival: List<Piece> {
       if covers(rival, query.size)
-          and are_allowed(rival, rows, query)
+          and are_allowed(rival, rows, query, unknown)
           and rival.size == result.size {
         cuts_no_later(result, rival)
       }
@@ -259,7 +275,7 @@ pub fn Panel.explain(self, query: [Symbol]) -> List<Piece> fails WrongSize {
   claim if succeeds {
     every piece in result {
       every at in piece.start..piece.end {
-        (piece.source is :new) == every row in rows { row[at] != query[at] }
+        (piece.source is :new) == is_new(rows, query, at, unknown)
       }
     }
   }
@@ -276,11 +292,11 @@ pub fn Panel.explain(self, query: [Symbol]) -> List<Piece> fails WrongSize {
     invariant pieces.is_empty() or pieces[0].end == query.size
     invariant every i in 1..pieces.size { pieces[i].end == pieces[i - 1].start }
     invariant every piece in pieces {
-      piece.start < piece.end <= query.size and has_true_source(piece, rows, query)
+      piece.start < piece.end <= query.size and has_true_source(piece, rows, query, unknown)
     }
 
     // This is what makes the mosaic the smallest, and puts its cuts furthest to the left.
-    invariant start_early(pieces, rows, query)
+    invariant start_early(pieces, rows, query, unknown)
     invariant pbwt.searches() <= 3 * pieces.size
     decreases end
 
@@ -291,17 +307,21 @@ pub fn Panel.explain(self, query: [Symbol]) -> List<Piece> fails WrongSize {
 
   pieces.reverse()
   prove every rival: List<Piece> {
-    if covers(rival, query.size) and are_allowed(rival, rows, query) { pieces.size <= rival.size }
+    if covers(rival, query.size) and are_allowed(rival, rows, query, unknown) {
+      pieces.size <= rival.size
+    }
   } by {
-    greed_is_best(pieces, query.size, rival, query.size, rows, query)
+    greed_is_best(pieces, query.size, rival, query.size, rows, query, unknown)
   }
 
   prove every rival: List<Piece> {
-    if covers(rival, query.size) and are_allowed(rival, rows, query) and rival.size == pieces.size {
+    if covers(rival, query.size)
+        and are_allowed(rival, rows, query, unknown)
+        and rival.size == pieces.size {
       cuts_no_later(pieces, rival)
     }
   } by {
-    greed_is_best(pieces, query.size, rival, query.size, rows, query)
+    greed_is_best(pieces, query.size, rival, query.size, rows, query, unknown)
   }
 
   prove every at in 0..query.size { pieces.count(piece => piece.start <= at < piece.end) == 1 } by {
@@ -310,10 +330,10 @@ pub fn Panel.explain(self, query: [Symbol]) -> List<Piece> fails WrongSize {
 
   prove every piece in pieces {
     every at in piece.start..piece.end {
-      (piece.source is :new) == every row in rows { row[at] != query[at] }
+      (piece.source is :new) == is_new(rows, query, at, unknown)
     }
   } by {
-    new_means_unseen(piece, rows, query, at)
+    new_means_unseen(piece, rows, query, at, unknown)
   }
 
   pieces
@@ -321,8 +341,8 @@ pub fn Panel.explain(self, query: [Symbol]) -> List<Piece> fails WrongSize {
 
 fn Panel.longest_piece_up_to(self, query: [Symbol], end: Size) -> Piece {
   require @fits(query), 0 < end <= query.size
-  claim result.start < result.end == end and has_true_source(result, @rows(), query)
-  claim not is_shared(@rows(), query, result.start - 1, end)
+  claim result.start < result.end == end and has_true_source(result, @rows(), query, @unknown())
+  claim not is_shared(@rows(), query, result.start - 1, end, @unknown())
 
   match @store {
     :indexed(index) => {
@@ -351,6 +371,24 @@ fn Panel.check_size(self, query: [Symbol]) fails WrongSize {
 
 // The claims above use these definitions, and those in sharing.stet. None of them is compiled.
 
+spec fn Panel.unknown(self) -> Unknown<Symbol>? {
+  if @store is :scanned(table) { table.unknown } else { none }
+}
+
+// A known symbol is new if no row has it at its position. An unknown is only new if there are no
+// rows.
+spec fn is_new<Symbol: Equal>(
+  rows: [List<Symbol>],
+  query: [Symbol],
+  at: Int,
+  unknown: Unknown<Symbol>?,
+) -> Bool {
+  require 0 <= at < query.size, every row in rows { row.size == query.size }
+
+  if unknown is some(given) and query[at] == given.symbol { return rows.size == 0 }
+  every row in rows { row[at] != query[at] }
+}
+
 spec fn has_true_sizes<Symbol: Exact>(
   refusal: WrongSize,
   rows: [List<Symbol>],
@@ -359,16 +397,17 @@ spec fn has_true_sizes<Symbol: Exact>(
   refusal.size == query.size and every row in rows { row.size == refusal.expected }
 }
 
-spec fn lists_longest_up_to<Symbol: Exact + Equal>(
+spec fn lists_longest_up_to<Symbol: Equal>(
   matches: [Match],
   rows: [List<Symbol>],
   query: [Symbol],
   min_size: Int,
   last_end: Int,
+  unknown: Unknown<Symbol>?,
 ) -> Bool {
   every end in 0..=last_end {
     every start in 0..end {
-      if is_longest(rows, query, start, end) and end - start >= min_size {
+      if is_longest(rows, query, start, end, unknown) and end - start >= min_size {
         any found in matches { found.start == start and found.end == end }
       }
     }
@@ -383,15 +422,13 @@ spec fn is_left_to_right(matches: [Match]) -> Bool {
 
 // How many searches it may take to find the matches that end by `end`. Each new symbol gets one.
 // Each longest stretch gets three, and two for each halving of its size, even if it isn't listed.
-spec fn search_limit<Symbol: Exact + Equal>(
-  rows: [List<Symbol>],
-  query: [Symbol],
-  end: Int,
-) -> Int {
+spec fn search_limit<Symbol: Equal>(rows: [List<Symbol>], query: [Symbol], end: Int) -> Int {
+  claim result >= 0
+
   if end <= 0 { return 0 }
-  for_new = Int(not is_shared(rows, query, end - 1, end))
+  for_new = Int(not is_shared(rows, query, end - 1, end, none))
   for_match = range_list(0, end).sum(start => {
-    if is_longest(rows, query, start, end) { 3 + 2 * pbwt.halvings(end - start) } else { 0 }
+    if is_longest(rows, query, start, end, none) { 3 + 2 * pbwt.halvings(end - start) } else { 0 }
   })
 
   search_limit(rows, query, end - 1) + for_new + for_match
@@ -406,24 +443,28 @@ spec fn covers(pieces: [Piece], size: Int) -> Bool {
     and every i in 1..pieces.size { pieces[i - 1].end == pieces[i].start }
 }
 
-spec fn has_true_source<Symbol: Exact + Equal>(
+spec fn has_true_source<Symbol: Equal>(
   piece: Piece,
   rows: [List<Symbol>],
   query: [Symbol],
+  unknown: Unknown<Symbol>?,
 ) -> Bool {
   match piece.source {
-    :copied(named) => named.size > 0 and names_sharers(named, rows, query, piece.start, piece.end)
-    :new => piece.end == piece.start + 1 and not is_shared(rows, query, piece.start, piece.end)
+    :copied(named) =>
+      named.size > 0 and names_sharers(named, rows, query, piece.start, piece.end, unknown)
+    :new =>
+      piece.end == piece.start + 1 and not is_shared(rows, query, piece.start, piece.end, unknown)
   }
 }
 
-spec fn are_allowed<Symbol: Exact + Equal>(
+spec fn are_allowed<Symbol: Equal>(
   pieces: [Piece],
   rows: [List<Symbol>],
   query: [Symbol],
+  unknown: Unknown<Symbol>?,
 ) -> Bool {
   every piece in pieces {
-    piece.end == piece.start + 1 or is_shared(rows, query, piece.start, piece.end)
+    piece.end == piece.start + 1 or is_shared(rows, query, piece.start, piece.end, unknown)
   }
 }
 

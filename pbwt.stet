@@ -71,7 +71,7 @@ pub fn Index.fits(self, query: [Symbol]) -> Bool {
 // Returns the rows that agree with the query over `start..end`, in ascending order.
 pub fn Index.rows_sharing(self, query: [Symbol], start: Size, end: Size) -> List<Size> {
   require @fits(query), start <= end <= query.size
-  claim names_sharers(result, @rows, query, start, end)
+  claim names_sharers(result, @rows, query, start, end, none)
   claim searches() <= 2
 
   order = @order(end)
@@ -100,8 +100,8 @@ pub fn Index.rows_sharing(self, query: [Symbol], start: Size, end: Size) -> List
 pub fn Index.earliest_start(self, query: [Symbol], end: Size) -> Size {
   require @fits(query), end <= query.size
   claim result <= end
-  claim result == end or is_shared(@rows, query, result, end)
-  claim not is_shared(@rows, query, result - 1, end)
+  claim result == end or is_shared(@rows, query, result, end, none)
+  claim not is_shared(@rows, query, result - 1, end, none)
   claim searches() <= 1
 
   // No row shares more with the query than the two that it would be sorted between.
@@ -127,8 +127,11 @@ pub fn Index.earliest_start(self, query: [Symbol], end: Size) -> Size {
 pub fn Index.latest_end(self, query: [Symbol], start: Size, known_end: Size) -> Size {
   require @fits(query), start <= known_end <= query.size
   claim known_end <= result <= query.size
-  claim if is_shared(@rows, query, start, known_end) { is_shared(@rows, query, start, result) }
-  claim not is_shared(@rows, query, start, result + 1)
+  claim if is_shared(@rows, query, start, known_end, none) {
+    is_shared(@rows, query, start, result, none)
+  }
+
+  claim not is_shared(@rows, query, start, result + 1, none)
   claim searches() <= 2 * halvings(result - known_end + 1)
 
   // Following one row at a time could take a search for each position. Doubling the step, and then
@@ -136,7 +139,7 @@ pub fn Index.latest_end(self, query: [Symbol], start: Size, known_end: Size) -> 
   var end = known_end, limit = query.size, step = 1
   while end < limit {
     // No row shares the stretch past the limit.
-    invariant not is_shared(@rows, query, start, limit + 1)
+    invariant not is_shared(@rows, query, start, limit + 1, none)
 
     // The probes so far, and those that the gap may still take, are within the claim.
     invariant is_on_course(Progress {
@@ -170,7 +173,7 @@ pub fn Index.latest_end(self, query: [Symbol], start: Size, known_end: Size) -> 
 fn Index.row_sharing(self, query: [Symbol], start: Size, end: Size) -> [Symbol]? {
   from self
   require @fits(query), start <= end <= query.size
-  claim (result is not none) == is_shared(@rows, query, start, end)
+  claim (result is not none) == is_shared(@rows, query, start, end, none)
   claim if result is some(row) {
     agree(row, query, start, end) and any stored in @rows { stored == row }
   }

@@ -3,6 +3,12 @@
 // An unknown agrees with several symbols, so no sorted order puts the rows that share a stretch
 // side by side. These searches read every row instead, one position at a time.
 
+part proofs/scan
+
+import ./sharing {
+  agrees_at, is_in_short_gap, is_shared, names_sharers, run_before, run_from, shares,
+}
+
 // The symbol that means "unknown". A gap is a whole unbroken run of it in one stored row, and only
 // those that are no longer than `gap_limit` can stand in for known symbols.
 pub data Unknown<Symbol> { symbol: Symbol, gap_limit: Size }
@@ -13,16 +19,35 @@ pub type Table<Symbol: Key + Copy + Owned> {
   pub readonly unknown: Unknown<Symbol>,
   in_short_gap: List<List<Bool>>,
 }
+  claim every row in @rows { row.size == @rows[0].size }
+  claim @in_short_gap.size == @rows.size
+    and every number, row in @rows { marks_short_gaps(@in_short_gap[number], row, @unknown) }
 
 pub fn Table.new(take rows: List<List<Symbol>>, take unknown: Unknown<Symbol>) -> Table<Symbol> {
+  require every row in rows { row.size == rows[0].size }
+  claim identical(result.rows, old rows) and identical(result.unknown, old unknown)
+
   in_short_gap = rows.map(row => mark_short_gaps(row, unknown))
   Table { rows, unknown, in_short_gap }
 }
 
 fn mark_short_gaps<Symbol: Key>(row: [Symbol], unknown: Unknown<Symbol>) -> List<Bool> {
+  claim marks_short_gaps(result, row, unknown)
+
   var marks = List.filled(row.size, false), start = 0
   for end in 0..row.size + 1 {
+    invariant start == end - run_before(row, end, unknown.symbol)
+    invariant every at in start..end { at < row.size and row[at] == unknown.symbol }
+    invariant marks.size == row.size
+      and every at, mark in marks { mark == (at < start and is_in_short_gap(row, at, unknown)) }
+
     if end < row.size and row[end] == unknown.symbol { continue }
+    prove every at in start..end {
+      is_in_short_gap(row, at, unknown) == (end - start <= unknown.gap_limit)
+    } by {
+      runs_span_gap(row, start, at, end, unknown.symbol)
+    }
+
     if end - start <= unknown.gap_limit { marks[start..end].fill(true) }
     start = end + 1
   }
@@ -30,8 +55,19 @@ fn mark_short_gaps<Symbol: Key>(row: [Symbol], unknown: Unknown<Symbol>) -> List
   marks
 }
 
+// A table with no rows has no width, so a query of any size fits it.
+pub fn Table.fits(self, query: [Symbol]) -> Bool {
+  claim result == every row in @rows { row.size == query.size }
+
+  @rows.is_empty() or @rows[0].size == query.size
+}
+
 // Returns, for each row, whether it agrees with the query at one position. None does past its end.
 pub fn Table.agreement(self, query: [Symbol], at: Size) -> List<Bool> {
+  require @fits(query)
+  claim result.size == @rows.size
+  claim every number, row in @rows { result[number] == agrees_at(row, @rows, query, at, @unknown) }
+
   symbol = query.get(at) else return List.filled(@rows.size, false)
   if symbol == @unknown.symbol { return List.filled(@rows.size, true) }
 
@@ -45,6 +81,10 @@ pub fn Table.agreement(self, query: [Symbol], at: Size) -> List<Bool> {
 
 // Given where each row's stretch of agreement up to `end` starts, returns the same for `end + 1`.
 pub fn Table.advance(self, starts: [Size], query: [Symbol], end: Size) -> List<Size> {
+  require @fits(query), starts.size == @rows.size, end <= query.size
+  claim result.size == @rows.size
+  claim if @are_starts(starts, query, end) { @are_starts(result, query, end + 1) }
+
   agrees = @agreement(query, end)
   List.filled_by(starts.size, row => if agrees[row] { starts[row] } else { end + 1 })
 }
@@ -52,10 +92,22 @@ pub fn Table.advance(self, starts: [Size], query: [Symbol], end: Size) -> List<S
 // Returns the start of the longest stretch up to `end` that some row shares with the query, and
 // the rows that share it. The start is `end` itself if no row agrees just before it.
 pub fn Table.longest_up_to(self, query: [Symbol], end: Size) -> (Size, List<Size>) {
+  require @fits(query), end <= query.size
+  claim result.0 <= end and names_sharers(result.1, @rows, query, result.0, end, @unknown)
+  claim result.0 == end or result.1.size > 0
+  claim not is_shared(@rows, query, result.0 - 1, end, @unknown)
+
   var start = end, sharers = List.filled_by(@rows.size, row => Size(row))
   while start > 0 {
+    invariant start <= end and names_sharers(sharers, @rows, query, start, end, @unknown)
+    invariant start == end or sharers.size > 0
+    decreases start
+
     agrees = @agreement(query, start - 1)
     remaining = sharers.filter(row => agrees[row])
+
+    // The prover can do without this, but only after a long search for each type of symbol.
+    proof filter_keeps_order(sharers, agrees)
     if remaining.is_empty() { break }
     sharers = remaining
     start -= 1

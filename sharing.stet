@@ -1,76 +1,147 @@
 // What it means for rows to share a stretch with a query. The package's claims are written in these
 // terms, which know nothing of the index and are never compiled.
 
+import ./scan { Unknown }
+
 // Whether `a` and `b` both have the positions `start..end`, with the same symbol at each.
 pub spec fn agree<Symbol: Exact + Equal>(a: [Symbol], b: [Symbol], start: Int, end: Int) -> Bool {
   0 <= start <= end <= min(a.size, b.size) and every at in start..end { a[at] == b[at] }
 }
 
-// Whether some row agrees with the query over `start..end`. None does if that sticks out of it.
-pub spec fn is_shared<Symbol: Exact + Equal>(
+// How many of `symbol` come in an unbroken run just before `end`.
+pub spec fn run_before<Symbol: Equal>(row: [Symbol], end: Int, symbol: Symbol) -> Int {
+  claim result >= 0
+  decreases end
+
+  if 0 < end <= row.size and row[end - 1] == symbol {
+    1 + run_before(row, end - 1, symbol)
+  } else {
+    0
+  }
+}
+
+// How many of `symbol` come in an unbroken run from `start` on.
+pub spec fn run_from<Symbol: Equal>(row: [Symbol], start: Int, symbol: Symbol) -> Int {
+  claim result >= 0
+  decreases row.size - start
+
+  if 0 <= start < row.size and row[start] == symbol {
+    1 + run_from(row, start + 1, symbol)
+  } else {
+    0
+  }
+}
+
+// Whether the row is unknown at this position, in a gap that's no longer than the limit.
+pub spec fn is_in_short_gap<Symbol: Equal>(
+  row: [Symbol],
+  at: Int,
+  unknown: Unknown<Symbol>,
+) -> Bool {
+  0 <= at < row.size
+    and row[at] == unknown.symbol
+    and run_before(row, at, unknown.symbol) + run_from(row, at, unknown.symbol) <= unknown.gap_limit
+}
+
+// Whether one of the rows agrees with the query at a position, given an unknown symbol.
+pub spec fn agrees_at<Symbol: Equal>(
+  row: [Symbol],
+  rows: [List<Symbol>],
+  query: [Symbol],
+  at: Int,
+  unknown: Unknown<Symbol>,
+) -> Bool {
+  if not (0 <= at < min(row.size, query.size)) { return false }
+  query[at] == unknown.symbol
+    or row[at] == query[at]
+    or (is_in_short_gap(row, at, unknown)
+      and any other in rows { at < other.size and other[at] == query[at] })
+}
+
+// Whether one of the rows agrees with the query at each of the positions `start..end`.
+pub spec fn shares<Symbol: Equal>(
+  row: [Symbol],
   rows: [List<Symbol>],
   query: [Symbol],
   start: Int,
   end: Int,
+  unknown: Unknown<Symbol>?,
 ) -> Bool {
-  any row in rows { agree(row, query, start, end) }
+  given = unknown else return agree(row, query, start, end)
+  0 <= start <= end <= min(row.size, query.size)
+    and every at in start..end { agrees_at(row, rows, query, at, given) }
+}
+
+// Whether some row agrees with the query over `start..end`. None does if that sticks out of it.
+pub spec fn is_shared<Symbol: Equal>(
+  rows: [List<Symbol>],
+  query: [Symbol],
+  start: Int,
+  end: Int,
+  unknown: Unknown<Symbol>?,
+) -> Bool {
+  any row in rows { shares(row, rows, query, start, end, unknown) }
 }
 
 // Whether `named` lists just the rows that agree with the query over `start..end`, in ascending
 // order.
-pub spec fn names_sharers<Symbol: Exact + Equal>(
+pub spec fn names_sharers<Symbol: Equal>(
   named: [Size],
   rows: [List<Symbol>],
   query: [Symbol],
   start: Int,
   end: Int,
+  unknown: Unknown<Symbol>?,
 ) -> Bool {
   (every number in named {
-    number < rows.size and agree(rows[number], query, start, end)
+    number < rows.size and shares(rows[number], rows, query, start, end, unknown)
   })
     and (every number, row in rows {
-      if agree(row, query, start, end) { named.has(number) }
+      if shares(row, rows, query, start, end, unknown) { named.has(number) }
     })
     and every i in 1..named.size { named[i - 1] < named[i] }
 }
 
 // Whether `start..end` is shared, and no row extends it in either direction.
-pub spec fn is_longest<Symbol: Exact + Equal>(
+pub spec fn is_longest<Symbol: Equal>(
   rows: [List<Symbol>],
   query: [Symbol],
   start: Int,
   end: Int,
+  unknown: Unknown<Symbol>?,
 ) -> Bool {
   start < end
-    and is_shared(rows, query, start, end)
-    and not is_shared(rows, query, start - 1, end)
-    and not is_shared(rows, query, start, end + 1)
+    and is_shared(rows, query, start, end, unknown)
+    and not is_shared(rows, query, start - 1, end, unknown)
+    and not is_shared(rows, query, start, end + 1, unknown)
 }
 
-pub proof fn parts_are_shared<Symbol: Exact + Equal>(
+pub proof fn parts_are_shared<Symbol: Equal>(
   rows: [List<Symbol>],
   query: [Symbol],
   start: Int,
   end: Int,
   part_start: Int,
   part_end: Int,
+  unknown: Unknown<Symbol>?,
 ) {
-  claim if is_shared(rows, query, start, end) and start <= part_start <= part_end <= end {
-    is_shared(rows, query, part_start, part_end)
+  claim if is_shared(rows, query, start, end, unknown) and start <= part_start <= part_end <= end {
+    is_shared(rows, query, part_start, part_end, unknown)
   }
 }
 
 // A longest stretch lies inside no other shared one.
-pub proof fn longest_is_outermost<Symbol: Exact + Equal>(
+pub proof fn longest_is_outermost<Symbol: Equal>(
   rows: [List<Symbol>],
   query: [Symbol],
   start: Int,
   end: Int,
   outer_start: Int,
   outer_end: Int,
+  unknown: Unknown<Symbol>?,
 ) {
-  claim if is_longest(rows, query, start, end)
-      and is_shared(rows, query, outer_start, outer_end)
+  claim if is_longest(rows, query, start, end, unknown)
+      and is_shared(rows, query, outer_start, outer_end, unknown)
       and outer_start <= start
       and end <= outer_end {
     start == outer_start and end == outer_end

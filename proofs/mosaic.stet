@@ -3,27 +3,48 @@
 
 part of mosaic
 
+// What `longest_matches` claims of its list, which a search and a scan each have to give it.
+spec fn are_the_matches<Symbol: Equal>(
+  matches: [Match],
+  rows: [List<Symbol>],
+  query: [Symbol],
+  min_size: Int,
+  unknown: Unknown<Symbol>?,
+) -> Bool {
+  (every found in matches {
+    is_longest(rows, query, found.start, found.end, unknown)
+      and found.end - found.start >= min_size
+      and names_sharers(found.rows, rows, query, found.start, found.end, unknown)
+  })
+    and lists_longest_up_to(matches, rows, query, min_size, query.size, unknown)
+    and is_left_to_right(matches)
+}
+
 // Whether no piece could have started a position earlier.
-spec fn start_early<Symbol: Exact + Equal>(
+spec fn start_early<Symbol: Equal>(
   pieces: [Piece],
   rows: [List<Symbol>],
   query: [Symbol],
+  unknown: Unknown<Symbol>?,
 ) -> Bool {
-  every piece in pieces { not is_shared(rows, query, piece.start - 1, piece.end) }
+  every piece in pieces {
+    not is_shared(rows, query, piece.start - 1, piece.end, unknown)
+  }
 }
 
 // Counting from the right, each greedy piece starts no later than the rival's does, so the greedy
 // pieces reach position 0 no later.
-proof fn greed_is_best<Symbol: Exact + Equal>(
+proof fn greed_is_best<Symbol: Equal>(
   greedy: [Piece],
   size: Int,
   rival: [Piece],
   rival_size: Int,
   rows: [List<Symbol>],
   query: [Symbol],
+  unknown: Unknown<Symbol>?,
 ) {
-  require covers(greedy, size), start_early(greedy, rows, query)
-  require covers(rival, rival_size), are_allowed(rival, rows, query), size <= rival_size
+  require covers(greedy, size), start_early(greedy, rows, query, unknown)
+  require covers(rival, rival_size), are_allowed(rival, rows, query, unknown), size <= rival_size
   claim greedy.size <= rival.size
   claim if greedy.size == rival.size { cuts_no_later(greedy, rival) }
   decreases greedy.size
@@ -33,7 +54,15 @@ proof fn greed_is_best<Symbol: Exact + Equal>(
     rival_last = rival[rival.size - 1]
 
     // If the rival's piece started earlier, the greedy one could have too.
-    parts_are_shared(rows, query, rival_last.start, rival_last.end, last.start - 1, last.end)
+    parts_are_shared(
+      rows,
+      query,
+      rival_last.start,
+      rival_last.end,
+      last.start - 1,
+      last.end,
+      unknown,
+    )
     greed_is_best(
       greedy[..greedy.size - 1],
       last.start,
@@ -41,6 +70,7 @@ proof fn greed_is_best<Symbol: Exact + Equal>(
       rival_last.start,
       rows,
       query,
+      unknown,
     )
   }
 }
@@ -55,23 +85,19 @@ proof fn covered_once(pieces: [Piece], size: Int, at: Int) {
   }
 }
 
-proof fn new_means_unseen<Symbol: Exact + Equal>(
+proof fn new_means_unseen<Symbol: Equal>(
   piece: Piece,
   rows: [List<Symbol>],
   query: [Symbol],
   at: Int,
+  unknown: Unknown<Symbol>?,
 ) {
   require every row in rows { row.size == query.size }
-  require has_true_source(piece, rows, query), piece.start <= at < piece.end <= query.size
-  claim (piece.source is :new) == every row in rows { row[at] != query[at] }
+  require has_true_source(piece, rows, query, unknown), piece.start <= at < piece.end <= query.size
+  claim (piece.source is :new) == is_new(rows, query, at, unknown)
 }
 
-proof fn limit_grows<Symbol: Exact + Equal>(
-  rows: [List<Symbol>],
-  query: [Symbol],
-  low: Int,
-  high: Int,
-) {
+proof fn limit_grows<Symbol: Equal>(rows: [List<Symbol>], query: [Symbol], low: Int, high: Int) {
   require 0 <= low <= high
   claim search_limit(rows, query, low) <= search_limit(rows, query, high)
   decreases high
@@ -79,14 +105,14 @@ proof fn limit_grows<Symbol: Exact + Equal>(
   if low < high { limit_grows(rows, query, low, high - 1) }
 }
 
-proof fn limit_covers_match<Symbol: Exact + Equal>(
+proof fn limit_covers_match<Symbol: Equal>(
   rows: [List<Symbol>],
   query: [Symbol],
   done: Int,
   start: Int,
   end: Int,
 ) {
-  require 0 <= done < end, is_longest(rows, query, start, end)
+  require 0 <= done < end, is_longest(rows, query, start, end, none)
   claim search_limit(rows, query, end)
     >= search_limit(rows, query, done) + 3 + 2 * pbwt.halvings(end - start)
 

@@ -1,0 +1,52 @@
+// What a scan keeps track of, and why it measures each gap whole.
+
+part of scan
+
+spec fn marks_short_gaps<Symbol: Equal>(
+  marks: [Bool],
+  row: [Symbol],
+  unknown: Unknown<Symbol>,
+) -> Bool {
+  marks.size == row.size and every at, mark in marks { mark == is_in_short_gap(row, at, unknown) }
+}
+
+// Whether each row agrees with the query from its start up to `end`, and not just before its start.
+pub spec fn Table.are_starts(self, starts: [Size], query: [Symbol], end: Int) -> Bool {
+  starts.size == @rows.size and every number, row in @rows {
+    starts[number] <= end
+      and not agrees_at(row, @rows, query, starts[number] - 1, @unknown)
+      and every at in starts[number]..end { agrees_at(row, @rows, query, at, @unknown) }
+  }
+}
+
+// From anywhere in a run, counting both ways adds what lies between the run's ends.
+proof fn runs_span_gap<Symbol: Equal>(
+  row: [Symbol],
+  start: Int,
+  at: Int,
+  end: Int,
+  symbol: Symbol,
+) {
+  require 0 <= start <= at <= end <= row.size,
+    every between in start..end { row[between] == symbol }
+  claim run_before(row, at, symbol) + run_from(row, at, symbol)
+    == run_before(row, end, symbol) + run_from(row, end, symbol)
+  decreases end - at
+
+  if at < end { runs_span_gap(row, start, at + 1, end, symbol) }
+}
+
+// Dropping some rows leaves all the others, still in ascending order.
+proof fn filter_keeps_order(numbers: [Size], is_kept: [Bool]) {
+  spec kept = numbers.filter(number => is_kept[number])
+
+  require every number in numbers { number < is_kept.size }
+  require every i in 1..numbers.size { numbers[i - 1] < numbers[i] }
+
+  claim every number in kept { numbers.has(number) and is_kept[number] }
+  claim every number in numbers {
+    if is_kept[number] { kept.has(number) }
+  }
+
+  claim every i in 1..kept.size { kept[i - 1] < kept[i] }
+}
