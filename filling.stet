@@ -84,6 +84,7 @@ fn consensus<Symbol: Key + Copy + Owned>(
 
   claim is_consensus(result, rows, matches, at, unknown)
 
+  // For the proof, `source` is the row that `agreed` came from.
   var agreed = unknown
   spec var source = 0
   for i, found in matches {

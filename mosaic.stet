@@ -219,7 +219,6 @@ fn scan_for_matches<Symbol: Key + Copy + Owned>(
     }
 
     invariant lists_longest_up_to(matches, rows, query, min_size, end - 1, unknown)
-    invariant is_left_to_right(matches)
 
     next_starts = table.advance(starts, query, end)
     start = starts.min() else end

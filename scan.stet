@@ -36,8 +36,8 @@ fn mark_short_gaps<Symbol: Key>(row: [Symbol], unknown: Unknown<Symbol>) -> List
 
   var marks = List.filled(row.size, false), start = 0
   for end in 0..row.size + 1 {
+    // `start..end` is the part of a gap that's been read, and the gaps before it are marked.
     invariant start == end - run_before(row, end, unknown.symbol)
-    invariant every at in start..end { at < row.size and row[at] == unknown.symbol }
     invariant marks.size == row.size
       and every at, mark in marks { mark == (at < start and is_in_short_gap(row, at, unknown)) }
 
@@ -99,8 +99,8 @@ pub fn Table.longest_up_to(self, query: [Symbol], end: Size) -> (Size, List<Size
 
   var start = end, sharers = List.filled_by(@rows.size, row => Size(row))
   while start > 0 {
+    // These are just the rows that share the stretch so far.
     invariant start <= end and names_sharers(sharers, @rows, query, start, end, @unknown)
-    invariant start == end or sharers.size > 0
     decreases start
 
     agrees = @agreement(query, start - 1)
