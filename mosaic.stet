@@ -338,7 +338,8 @@ pub fn Panel.explain(self, query: [Symbol]) -> List<Piece> fails WrongSize {
   pieces
 }
 
-fn Panel.longest_piece_up_to(self, query: [Symbol], end: Size) -> Piece {
+// A mosaic may have a piece for each symbol, and inlining makes up for choosing a search each time.
+inline fn Panel.longest_piece_up_to(self, query: [Symbol], end: Size) -> Piece {
   require @fits(query), 0 < end <= query.size
   claim result.start < result.end == end and has_true_source(result, @rows(), query, @unknown())
   claim not is_shared(@rows(), query, result.start - 1, end, @unknown())
@@ -359,8 +360,12 @@ fn Panel.longest_piece_up_to(self, query: [Symbol], end: Size) -> Piece {
   Piece { start: end - 1, end, source: :new }
 }
 
-// A panel with no rows has no width, so a query of any size fits it.
-fn Panel.fits(self, query: [Symbol]) -> Bool { @rows().is_empty() or @rows()[0].size == query.size }
+fn Panel.fits(self, query: [Symbol]) -> Bool {
+  match @store {
+    :indexed(index) => index.fits(query)
+    :scanned(table) => table.fits(query)
+  }
+}
 
 fn Panel.check_size(self, query: [Symbol]) fails WrongSize {
   if not @fits(query) {
