@@ -20,13 +20,5 @@ None.
   names every row that agrees with the query over the piece itself.
 - A stretch is "longest" if no row's shared stretch contains it. Stored rows aren't compared with
   each other.
-- An unknown symbol and a gap limit are given together, when the panel is made. A gap is a whole
-  unbroken run of unknowns in one stored row.
-- A row agrees with the query at a position if the query is unknown there, or both have the same
-  known symbol, or the row is in a gap no longer than the limit and another row has the query's
-  symbol there.
-- Unknown positions count toward a match's size.
-- Filling decides each unknown from the query as it was given, by the rows of the matches that cover
-  it and have the least size. It writes a symbol if those that are known there all have it.
 - On 2,000 rows of 10,000 bytes, with 2% unknown, each call answers within a second. Thousands of
   long overlapping matches may be slow.

@@ -1,5 +1,5 @@
 # mosaic
-A Stet package that explains a sequence as a patchwork of stored ones. Give it rows of equal length, such as plant varieties, configuration histories or answer patterns. It compares a newcomer with them position by position, lists the longest stretches that they share, and covers the newcomer with the fewest pieces copied from them.
+A Stet package that explains a sequence as a patchwork of stored ones. Give it rows of equal length, such as plant varieties, configuration histories or answer patterns. It compares a newcomer with them position by position, lists the longest stretches that they share, and covers the newcomer with the fewest pieces copied from them. It can also allow for unknown symbols, and fill them in.
 
 Add it to your project with `stet add PATH_TO_THIS_FOLDER local/mosaic`.
 
@@ -32,18 +32,55 @@ Rows and positions are numbered from 0, and `start..end` leaves out `end`. Rows 
 
 | Call | What it does |
 |-|-|
-| `Panel<Symbol>.new(rows)` | Indexes the rows. It fails with `RowsError` if their lengths differ, or if there are more than 2^32. |
+| `Panel<Symbol>.new(rows, unknown = none)` | Stores the rows, with an optional `Unknown { symbol, gap_limit }`. It fails with `RowsError` if their lengths differ, or if there are more than 2^32. |
 | `panel.longest_matches(query, min_size = 1)` | Lists each shared stretch that no row extends, from left to right, as a `Match { start, end, rows }`. Matches may overlap. |
 | `panel.explain(query)` | Returns the mosaic from left to right, as `Piece { start, end, source }`. A source is `:copied(rows)` or `:new`. |
-| `panel.rows()` | Returns the stored rows. |
+| `panel.fill(query, min_size = 1)` | Returns the query with its unknown symbols filled in, where its matches agree on them. |
+| `panel.rows()` | Returns the stored rows, as they were given. |
 
 - A query that isn't as long as the rows fails with `WrongSize`. A panel with no rows takes any query, and calls all of it new.
 - Each new symbol is a piece of its own.
 - Where several mosaics are equally small, each cut is as far to the left as it can be. So a piece may be just the first part of a match, and name more rows than the match does.
-- A symbol is any value that has `<` and can be a Map's key: an integer, a Bool, a Char, a Text, a tuple or list of those, or a record that `is Ordered`. For a variant's case, use `Int(case)`. There's no wildcard, so a "missing" symbol only matches itself.
+- A symbol is any value that has `<` and can be a Map's key: an integer, a Bool, a Char, a Text, a tuple or list of those, or a record that `is Ordered`. For a variant's case, use `Int(case)`.
 - A panel doesn't change. To add a row, make a new one.
 
+## Unknown symbols
+A symbol only matches itself, unless you name it as the unknown one when you make the panel. Then it may be in the rows and in queries.
+
+```stet
+import local/mosaic { Panel, Unknown }
+
+fn main() {
+  rows = ["ACGTTA", "AC?TGC", "TGATGC"].map(row => copy row.bytes)
+  panel = Panel<u8>.new(rows, Unknown { symbol: '?', gap_limit: 2 })
+
+  Console.print("{panel.explain("A?GTG?")}")
+  Console.print(panel.fill("A?GTG?").utf8_lossy())
+  Console.print(panel.fill("AC?TG?").utf8_lossy())
+}
+```
+```text
+[0..6 copied from [1]]
+ACGTGC
+AC?TGC
+```
+The last query keeps an unknown, because the one row that matches it is unknown there too.
+
+A *gap* is a whole unbroken run of unknowns in one stored row. A row shares a stretch if it *agrees* with the query at each position, which it does in just these cases:
+1. The query is unknown there, whatever the row has.
+2. Both have the same known symbol.
+3. The row is in a gap no longer than `gap_limit`, and another row has the query's symbol there.
+
+**You have to choose the gap limit,** and there's no default. It keeps a nearly blank row from passing as the source of everything. Make it about as long as the runs of failed calls in your good rows. At 0, a row's unknown never stands in for a known symbol. It limits each gap, and not how many a row has, and it doesn't apply to the query.
+
+- Matches and mosaics follow the same rules as above. Unknown positions count toward a match's size.
+- A known symbol that no row has at its position is new, even if some rows are unknown there. An unknown is only new if the panel has no rows.
+- For each unknown, `fill` takes the rows of every match that covers it and has at least `min_size`, and ignores those that are unknown there. If some are left and they all have the same symbol, it writes that. Otherwise the position stays unknown. Each position is decided from the query as it was given.
+- An unknown between two new symbols is a match of its own, with every row. Raise `min_size` to fill only from longer matches.
+- With no rows, or no unknown symbol, `fill` returns the query unchanged.
+
 ## Time and memory
+### Without an unknown symbol
 The index is the positional Burrows-Wheeler transform. At each position it keeps the rows sorted by their preceding symbols, so a binary search finds the ones that share a stretch. That takes 4 bytes for each stored symbol, beside the rows themselves, and about 32 bytes for each position, which is the larger part if there are under 8 rows.
 
 Below, log(n) is the number of binary digits in n, so log(1,000) is 10.
@@ -62,20 +99,37 @@ test/large.stet measured these times on panels of 20 million bytes:
 | 40 × 500,000, related | 210 ms | 4 ms for 1,525 | 1 ms for 884 |
 | 3,162 × 6,326, with every match overlapping the others | 160 ms | 21 ms for 3,162 | 0.02 ms for 4 |
 
+### With an unknown symbol
+An unknown agrees with several symbols, so the rows can't be sorted for searching, and each call scans them. That's far slower than the index, even for a query that has no unknowns, so only name an unknown symbol if you need one.
+- Building, `longest_matches`, `explain` and `fill` each take time in step with rows × positions, however many matches overlap and whatever the gap limit is. `fill` also makes two binary searches of the matches for each unknown.
+- The panel takes 1 byte for each stored symbol, beside the rows themselves. A call needs about 25 bytes for each row, and its answer. `fill` holds the list of matches too.
+
+These times are from test/large.stet too, with 2% of the rows' and the query's bytes unknown:
+
+| Rows × positions | Building | `longest_matches` | `explain` | `fill` |
+|-|-|-|-|-|
+| 2,000 × 10,000, related | 50 ms | 130 ms for 42 | 120 ms for 20 | 130 ms |
+| 2,000 × 10,000, random bytes | 55 ms | 150 ms for 7,924 | 190 ms for 5,446 | 150 ms |
+| 100,000 × 200, related | 60 ms | 250 ms for 1 | 220 ms for 1 | 240 ms |
+| 3,162 × 6,326, with thousands of matches overlapping | 50 ms | 190 ms for 2,850 | 170 ms for 4 | 190 ms |
+
 ## What's proved
-These hold for all rows and queries, given that Stet's own library is right. A proof is for one type of symbol, and proved.stet has them made for `u8`, `Int`, `Bool`, `Char`, `Text`, `(Int, Text)`, `List<Int>`, `List<Text>` and a record of two `Int`s.
-- Every match is exact, and no row extends it in either direction. Every such stretch of at least `min_size` is listed once, from left to right, and no shorter one is.
+These hold for all rows and queries, with any unknown symbol and gap limit or with none, given that Stet's own library is right. A proof is for one type of symbol, and proved.stet has them made for `u8`, `Int`, `Bool`, `Char`, `Text`, `(Int, Text)`, `List<Int>`, `List<Text>` and a record of two `Int`s.
+- Every match is shared, so it's exact if there's no unknown symbol, and no row extends it in either direction. Every such stretch of at least `min_size` is listed once, from left to right, and no shorter one is.
 - A mosaic covers each position once, in order, and no mosaic has fewer pieces, counting each new symbol as one. None that has as few puts any of its cuts further to the left.
-- A match or a copied piece names every row that has its symbols, in ascending order, and no other.
-- A symbol is marked as new exactly when no stored row has it at that position, and is then a piece of its own.
+- A match or a copied piece names every row that agrees with the query over it, in ascending order, and no other.
+- A known symbol is marked as new exactly when no stored row has it at that position, and an unknown exactly when there are no rows. It's then a piece of its own.
+- Filling keeps the query's length and its known symbols. It writes a symbol for an unknown exactly when a row of a covering match of at least `min_size` has that symbol there, and no such row has another known one.
+- A panel gives its rows back as they were given.
 - Rows and queries are refused in just the cases above. Over 2^32 rows are refused as too many. Otherwise a refusal of rows names the first one that isn't as long as row 0, with both of their sizes. A refusal of a query has its size and the rows'.
-- Building and searching always end, and never panic, unless memory runs out.
-- A query that's answered keeps to the numbers of searches above, and each search to its number of comparisons. These proofs only count calls of the index's two binary searches, and of their comparison. They don't limit any other work.
+- Building, searching and filling always end, and never panic, unless memory runs out.
+- Without an unknown symbol, a query that's answered keeps to the numbers of searches above, and each search to its number of comparisons. These proofs only count calls of the index's two binary searches, and of their comparison. They don't limit any other work.
 
 ## What's only tested
-- **The rest of the work, and the index's memory.** test/work.py counts the work of building and of each query, on four shapes of panel, all of bytes. It fails if 128 times the rows make the same answers over 3 times as costly, or if a longer query, a longer match, more answers or more named rows cost much more than the limits above suggest. It also checks the 4 bytes for each symbol. The times and the other sizes above are only measured.
+- **The rest of the work, and the index's memory.** test/work.py counts the work of building and of each query, on four shapes of panel, all of bytes. It fails if 128 times the rows make the same answers over 3 times as costly, or if a longer query, a longer match, more answers or more named rows cost much more than the limits above suggest. It also checks the 4 bytes for each symbol.
+- **The work with an unknown symbol.** On two more shapes, test/work.py fails if 16 times the symbols make building or a call over 20 times as costly, and on one it checks the 1 byte for each symbol. test/large.stet fails if a call takes over a second on any of four panels of 2,000 × 10,000. The other times above are only measured, and the other sizes are measured or worked out from the code.
 - **Other types of symbol.** `i16`, `u64`, `i128`, a `Decimal`, `(Bool, Int)`, an array, a `Box`, a `Frozen`, a record that holds text and one that holds itself are compared with a slow model, as the proved types are. Other tuples, lists and records run the same code, but nothing here tries them.
 - **The printed forms** of matches, pieces and refusals have example tests.
 
 ## What's checked at run time
-As it sorts each position, building checks that every row has that position and that every row's number is in range. For the proved types, that check is proved never to fail.
+As it sorts each position, building checks that every row has that position and that every row's number is in range. With an unknown symbol, building checks the rows' lengths again, and a scan checks the query's. For the proved types, these checks are proved never to fail.

@@ -1,4 +1,4 @@
-// Slow, plain answers, written from SPEC.md and NOTES.md, for the tests to compare the package
+// Slow, plain answers, written from SPEC.md and README.md, for the tests to compare the package
 // with.
 import ./mosaic { Match, Piece, Unknown }
 

@@ -235,7 +235,7 @@ test "filling keeps a new symbol, and only uses matches of the least size" {
 }
 
 test "a symbol that's filled in doesn't help to decide another" {
-  // With its b filled in, the query would no longer match the second row, and get an x as well.
+  // With b and c filled in, the query would no longer match the second row, and get an x as well.
   panel = with_gaps(["abcx", "a??y"], gap_limit: 1)
   expect filled(panel, "a???") == "abc?"
   expect filled(panel, "abc?") == "abcx"
@@ -251,6 +251,15 @@ test "with no rows or no unknown symbol, filling changes nothing" {
 test "filling refuses a query of another length" {
   expect with_gaps(["abcd", "wxyz"]).fill("a?c") fails WrongSize { size: 3, expected: 4 }
   expect panel_of(["abcd", "wxyz"]).fill("a?c") fails WrongSize { size: 3, expected: 4 }
+}
+
+test "README's example of filling prints what it shows" {
+  rows = ["ACGTTA", "AC?TGC", "TGATGC"].map(row => copy row.bytes)
+  panel = Panel<u8>.new(rows, Unknown { symbol: '?', gap_limit: 2 })
+
+  expect "{panel.explain("A?GTG?")}" == "[0..6 copied from [1]]"
+  expect panel.fill("A?GTG?").utf8_lossy() == "ACGTGC"
+  expect panel.fill("AC?TG?").utf8_lossy() == "AC?TGC"
 }
 
 fn expect_same_as_model(rows: [List<Int>], query: [Int], unknown: Unknown<Int>? = none) {
