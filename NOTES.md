@@ -1,19 +1,33 @@
 # Notes
 
 ## Open questions
-None.
+1. **Should a symbol be new if only rows that were left out have it?** With the rows `abcd` and
+   `abyz`, leave out row 1 and explain `abyd`. A second panel without that row would call `y` new.
+   But rule 5 says that it isn't, and the ticket on leaving rows out doesn't change that rule. So for
+   now it's a piece of its own that's copied and names no row: `2..3 copied from []`. The same goes
+   for an unknown when every row is left out. A variety's own mutations show up this way whenever
+   it's explained by the others. Calling them new would mean rewording rule 5. A third kind of
+   source would break every caller's `match` on one.
+2. **May a gap stand in for a symbol that only rows that were left out have?** For now it may not,
+   so the matches and the filling are those of a second panel without those rows. Otherwise a row
+   that's explained by the others would vouch for its own symbols in all their short gaps.
 
 ## What must always hold
-1. A row that's named for a stretch agrees with the query at each of its positions, and no row that
-   does is left out. Without an unknown symbol, that means it has exactly the query's symbols there.
-2. No stored row can extend a listed match in either direction, and every such match is listed once.
+1. A row that's named for a stretch agrees with the query at each of its positions, and every row
+   that does is named, unless the caller left it out. Without an unknown symbol, agreeing means that
+   it has exactly the query's symbols there.
+2. No stored row can extend a listed match in either direction, unless the caller left it out, and
+   every such match is listed once.
 3. A mosaic covers each position of the query once.
-4. No mosaic of the query has fewer pieces.
+4. No mosaic of the query from the same rows has fewer pieces.
 5. A known symbol is marked as new exactly when no stored row has it at that position. An unknown is
    never new, unless the panel has no rows.
 6. Rows or a query of the wrong length are refused, and are never cut or padded to fit.
 7. Filling never changes a known symbol. It writes a symbol only if a row of a covering match has it
    there, and no such row has another.
+8. A row that's left out is never named in an answer, and never supplies a symbol to filling.
+9. Leaving out no rows gives the panel's own answers.
+10. Leaving rows out doesn't change the panel, or the answer to any other call.
 
 ## Other rules
 - "Can't be extended" in SPEC.md is about matches. A piece is a match that's been cut to fit, and
@@ -22,3 +36,5 @@ None.
   each other.
 - On 2,000 rows of 10,000 bytes, with 2% unknown, each call answers within a second. Thousands of
   long overlapping matches may be slow.
+- On 2,000 related rows of 10,000 bytes, with no unknown symbol, explaining every row in turn by the
+  others takes under a minute in all.
