@@ -130,9 +130,9 @@ spec fn is_donor<Symbol: Equal>(
 ) -> Bool {
   0 <= at < row.size and row[at] != unknown.symbol and any end in at + 1..=query.size {
     any start in 0..=at {
-      is_longest(rows, query, start, end, unknown)
+      is_longest(rows, query, start, end, unknown, [])
         and end - start >= min_size
-        and shares(row, rows, query, start, end, unknown)
+        and shares(row, rows, query, start, end, unknown, [])
     }
   }
 }

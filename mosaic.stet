@@ -126,9 +126,9 @@ pub fn Panel.longest_matches(self, query: [Symbol], min_size: Size = 1) -> List<
   claim if fails WrongSize(refusal) { has_true_sizes(refusal, rows, query) }
   claim if succeeds {
     every found in result {
-      is_longest(rows, query, found.start, found.end, unknown)
+      is_longest(rows, query, found.start, found.end, unknown, [])
         and found.end - found.start >= min_size
-        and names_sharers(found.rows, rows, query, found.start, found.end, unknown)
+        and names_sharers(found.rows, rows, query, found.start, found.end, unknown, [])
     }
   }
 
@@ -161,9 +161,9 @@ fn search_for_matches<Symbol: Ordered + Key + Copy + Owned>(
   while end < query.size {
     invariant every found in matches {
       found.end <= end
-        and is_longest(rows, query, found.start, found.end, none)
+        and is_longest(rows, query, found.start, found.end, none, [])
         and found.end - found.start >= min_size
-        and names_sharers(found.rows, rows, query, found.start, found.end, none)
+        and names_sharers(found.rows, rows, query, found.start, found.end, none, [])
     }
 
     // No match that ends by here has been missed.
@@ -175,20 +175,20 @@ fn search_for_matches<Symbol: Ordered + Key + Copy + Owned>(
 
     spec done = end
     end += 1
-    start = index.earliest_start(query, end)
+    start = index.earliest_start(query, end, [])
     if start == end { continue }
-    end = index.latest_end(query, start, end)
+    end = index.latest_end(query, start, end, [])
 
     proof limit_covers_match(rows, query, done, start, end)
     proof pbwt.halvings_grow(end - done, end - start)
 
     // An earlier match that started here or later would lie inside this one.
     prove every found in matches { found.start < start } by {
-      longest_is_outermost(rows, query, found.start, found.end, start, end, none)
+      longest_is_outermost(rows, query, found.start, found.end, start, end, none, [])
     }
 
     if end - start >= min_size {
-      matches.push(Match { start, end, rows: index.rows_sharing(query, start, end) })
+      matches.push(Match { start, end, rows: index.rows_sharing(query, start, end, []) })
     }
   }
 
@@ -213,9 +213,9 @@ fn scan_for_matches<Symbol: Key + Copy + Owned>(
     invariant table.are_starts(starts, query, end)
     invariant every found in matches {
       found.end < end
-        and is_longest(rows, query, found.start, found.end, unknown)
+        and is_longest(rows, query, found.start, found.end, unknown, [])
         and found.end - found.start >= min_size
-        and names_sharers(found.rows, rows, query, found.start, found.end, unknown)
+        and names_sharers(found.rows, rows, query, found.start, found.end, unknown, [])
     }
 
     invariant lists_longest_up_to(matches, rows, query, min_size, end - 1, unknown)
@@ -342,13 +342,13 @@ pub fn Panel.explain(self, query: [Symbol]) -> List<Piece> fails WrongSize {
 inline fn Panel.longest_piece_up_to(self, query: [Symbol], end: Size) -> Piece {
   require @fits(query), 0 < end <= query.size
   claim result.start < result.end == end and has_true_source(result, @rows(), query, @unknown())
-  claim not is_shared(@rows(), query, result.start - 1, end, @unknown())
+  claim not is_shared(@rows(), query, result.start - 1, end, @unknown(), [])
 
   match @store {
     :indexed(index) => {
-      start = index.earliest_start(query, end)
+      start = index.earliest_start(query, end, [])
       if start < end {
-        return Piece { start, end, source: :copied(index.rows_sharing(query, start, end)) }
+        return Piece { start, end, source: :copied(index.rows_sharing(query, start, end, [])) }
       }
     }
     :scanned(table) => {
@@ -411,7 +411,7 @@ spec fn lists_longest_up_to<Symbol: Equal>(
 ) -> Bool {
   every end in 0..=last_end {
     every start in 0..end {
-      if is_longest(rows, query, start, end, unknown) and end - start >= min_size {
+      if is_longest(rows, query, start, end, unknown, []) and end - start >= min_size {
         any found in matches { found.start == start and found.end == end }
       }
     }
@@ -430,9 +430,13 @@ spec fn search_limit<Symbol: Equal>(rows: [List<Symbol>], query: [Symbol], end: 
   claim result >= 0
 
   if end <= 0 { return 0 }
-  for_new = Int(not is_shared(rows, query, end - 1, end, none))
+  for_new = Int(not is_shared(rows, query, end - 1, end, none, []))
   for_match = range_list(0, end).sum(start => {
-    if is_longest(rows, query, start, end, none) { 3 + 2 * pbwt.halvings(end - start) } else { 0 }
+    if is_longest(rows, query, start, end, none, []) {
+      3 + 2 * pbwt.halvings(end - start)
+    } else {
+      0
+    }
   })
 
   search_limit(rows, query, end - 1) + for_new + for_match
@@ -455,9 +459,9 @@ spec fn has_true_source<Symbol: Equal>(
 ) -> Bool {
   match piece.source {
     :copied(named) =>
-      named.size > 0 and names_sharers(named, rows, query, piece.start, piece.end, unknown)
-    :new =>
-      piece.end == piece.start + 1 and not is_shared(rows, query, piece.start, piece.end, unknown)
+      named.size > 0 and names_sharers(named, rows, query, piece.start, piece.end, unknown, [])
+    :new => piece.end == piece.start + 1
+      and not is_shared(rows, query, piece.start, piece.end, unknown, [])
   }
 }
 
@@ -468,7 +472,7 @@ spec fn are_allowed<Symbol: Equal>(
   unknown: Unknown<Symbol>?,
 ) -> Bool {
   every piece in pieces {
-    piece.end == piece.start + 1 or is_shared(rows, query, piece.start, piece.end, unknown)
+    piece.end == piece.start + 1 or is_shared(rows, query, piece.start, piece.end, unknown, [])
   }
 }
 

@@ -1,11 +1,13 @@
 // The positional Burrows-Wheeler transform (Durbin, 2014).
 //
 // At each position, the rows are sorted by the symbols before it, read from right to left. Rows
-// that share a stretch which ends at that position are then side by side.
+// that share a stretch which ends at that position are then side by side. A search can be
+// told to leave some rows out, which it steps over.
 
 part proofs/pbwt
 
-import ./sharing { agree, is_shared, names_sharers }
+import ./marks { keeps }
+import ./sharing { agree, is_kept, is_shared, names_sharers }
 
 // The orders take most of an index's memory, so they number the rows in 32 bits.
 pub const max_rows = 1 << 32
@@ -68,14 +70,20 @@ pub fn Index.fits(self, query: [Symbol]) -> Bool {
   @rows.is_empty() or @rows[0].size == query.size
 }
 
-// Returns the rows that agree with the query over `start..end`, in ascending order.
-pub fn Index.rows_sharing(self, query: [Symbol], start: Size, end: Size) -> List<Size> {
+// Returns the kept rows that agree with the query over `start..end`, in ascending order.
+pub fn Index.rows_sharing(
+  self,
+  query: [Symbol],
+  start: Size,
+  end: Size,
+  left_out: [Bool],
+) -> List<Size> {
   require @fits(query), start <= end <= query.size
-  claim names_sharers(result, @rows, query, start, end, none)
+  claim names_sharers(result, @rows, query, start, end, none, left_out)
   claim searches() <= 2
 
   order = @order(end)
-  first = @rank(query, start, end)
+  first = @rank(query, start, end, [])
   last = @rank_past(query, start, end)
 
   // The rows that share the stretch are one block of the order.
@@ -88,6 +96,7 @@ pub fn Index.rows_sharing(self, query: [Symbol], start: Size, end: Size) -> List
   }
 
   var numbers = order[first..last].map(row => Size(row))
+  if not left_out.is_empty() { numbers.retain(row => keeps(left_out, row)) }
   spec unsorted = numbers
   prove unsorted.all_distinct(row => row)
 
@@ -95,51 +104,58 @@ pub fn Index.rows_sharing(self, query: [Symbol], start: Size, end: Size) -> List
   numbers
 }
 
-// Returns the start of the longest stretch up to `end` that some row shares with the query. That's
-// `end` itself if no row has the symbol before it.
-pub fn Index.earliest_start(self, query: [Symbol], end: Size) -> Size {
+// Returns the start of the longest stretch up to `end` that a kept row shares with the query.
+// That's `end` itself if none has the symbol before it.
+pub fn Index.earliest_start(self, query: [Symbol], end: Size, left_out: [Bool]) -> Size {
   require @fits(query), end <= query.size
   claim result <= end
-  claim result == end or is_shared(@rows, query, result, end, none)
-  claim not is_shared(@rows, query, result - 1, end, none)
+  claim result == end or is_shared(@rows, query, result, end, none, left_out)
+  claim not is_shared(@rows, query, result - 1, end, none, left_out)
   claim searches() <= 1
 
-  // No row shares more with the query than the two that it would be sorted between.
+  // No kept row shares more with the query than the two that it would be sorted between.
   order = @order(end)
-  rank = @rank(query, 0, end)
+  rank = @rank(query, 0, end, left_out)
+  next = next_kept(order, rank, left_out)
   above = if rank > 0 { shared_from(@rows[order[rank - 1]], query, 0, end) } else { end }
-  below = if rank < order.size { shared_from(@rows[order[rank]], query, 0, end) } else { end }
+  below = if next < order.size { shared_from(@rows[order[next]], query, 0, end) } else { end }
   spec start = min(above, below)
   prove every i in 0..rank { not agree(@rows[order[i]], query, start - 1, end) } by {
     ties_agree(@rows[order[rank - 1]], query, 0, end)
     agreement_is_contiguous(@rows[order[i]], @rows[order[rank - 1]], query, start - 1, end)
   }
 
-  prove every i in rank..order.size { not agree(@rows[order[i]], query, start - 1, end) } by {
-    agreement_is_contiguous(query, @rows[order[rank]], @rows[order[i]], start - 1, end)
+  prove every i in next..order.size { not agree(@rows[order[i]], query, start - 1, end) } by {
+    agreement_is_contiguous(query, @rows[order[next]], @rows[order[i]], start - 1, end)
   }
 
   min(above, below)
 }
 
-// Returns the end of the longest stretch from `start` that some row shares with the query, given
+// Returns the end of the longest stretch from `start` that a kept row shares with the query, given
 // that one shares it as far as `known_end`.
-pub fn Index.latest_end(self, query: [Symbol], start: Size, known_end: Size) -> Size {
+pub fn Index.latest_end(
+  self,
+  query: [Symbol],
+  start: Size,
+  known_end: Size,
+  left_out: [Bool],
+) -> Size {
   require @fits(query), start <= known_end <= query.size
   claim known_end <= result <= query.size
-  claim if is_shared(@rows, query, start, known_end, none) {
-    is_shared(@rows, query, start, result, none)
+  claim if is_shared(@rows, query, start, known_end, none, left_out) {
+    is_shared(@rows, query, start, result, none, left_out)
   }
 
-  claim not is_shared(@rows, query, start, result + 1, none)
+  claim not is_shared(@rows, query, start, result + 1, none, left_out)
   claim searches() <= 2 * halvings(result - known_end + 1)
 
   // Following one row at a time could take a search for each position. Doubling the step, and then
   // halving the gap to a probe that failed, keeps their number logarithmic in the stretch's size.
   var end = known_end, limit = query.size, step = 1
   while end < limit {
-    // No row shares the stretch past the limit.
-    invariant not is_shared(@rows, query, start, limit + 1, none)
+    // No kept row shares the stretch past the limit.
+    invariant not is_shared(@rows, query, start, limit + 1, none, left_out)
 
     // The probes so far, and those that the gap may still take, are within the claim.
     invariant is_on_course(Progress {
@@ -154,7 +170,7 @@ pub fn Index.latest_end(self, query: [Symbol], start: Size, known_end: Size) -> 
     spec before = Progress { probes: searches(), gain: end - known_end, gap: limit - end, step }
     step = min(step, (limit - end + 1) / 2)
     probe = end + step
-    if @row_sharing(query, start, probe) is some(row) {
+    if @row_sharing(query, start, probe, left_out) is some(row) {
       end = probe + row[probe..].common_prefix(query[probe..]).size
       step *= 2
     } else {
@@ -169,33 +185,37 @@ pub fn Index.latest_end(self, query: [Symbol], start: Size, known_end: Size) -> 
   end
 }
 
-// Returns one of the rows that agree with the query over `start..end`.
-fn Index.row_sharing(self, query: [Symbol], start: Size, end: Size) -> [Symbol]? {
+// Returns one of the kept rows that agree with the query over `start..end`.
+fn Index.row_sharing(self, query: [Symbol], start: Size, end: Size, left_out: [Bool]) -> [Symbol]? {
   from self
   require @fits(query), start <= end <= query.size
-  claim (result is not none) == is_shared(@rows, query, start, end, none)
+  claim (result is not none) == is_shared(@rows, query, start, end, none, left_out)
   claim if result is some(row) {
-    agree(row, query, start, end) and any stored in @rows { stored == row }
+    agree(row, query, start, end)
+      and any number, stored in @rows { is_kept(number, left_out) and stored == row }
   }
 
   claim searches() <= 1
 
   order = @order(end)
-  rank = @rank(query, start, end)
+  rank = @rank(query, start, end, left_out)
+  next = next_kept(order, rank, left_out)
 
-  // If any row shares the stretch, the first that doesn't sort before the query does.
-  prove every i in 0..rank { not agree(@rows[order[i]], query, start, end) } by {
+  // If any kept row shares the stretch, the first that doesn't sort before the query does.
+  prove every i in 0..rank {
+    if is_kept(order[i], left_out) { not agree(@rows[order[i]], query, start, end) }
+  } by {
     ties_agree(@rows[order[i]], query, start, end)
   }
 
-  prove every i in rank..order.size {
-    if agree(@rows[order[i]], query, start, end) { agree(@rows[order[rank]], query, start, end) }
+  prove every i in next..order.size {
+    if agree(@rows[order[i]], query, start, end) { agree(@rows[order[next]], query, start, end) }
   } by {
-    ties_agree(@rows[order[rank]], query, start, end)
-    window_keeps_order(@rows[order[rank]], @rows[order[i]], query, start, end)
+    ties_agree(@rows[order[next]], query, start, end)
+    window_keeps_order(@rows[order[next]], @rows[order[i]], query, start, end)
   }
 
-  row = @rows[try order.get(rank)]
+  row = @rows[try order.get(next)]
   if shared_from(row, query, start, end) == start { row } else { none }
 }
 
@@ -206,11 +226,19 @@ fn Index.order(self, end: Size) -> [u32] {
   if @rows.is_empty() { [] } else { @orders[end] }
 }
 
-// Returns how many rows sort before the query, going by `start..end` alone.
-fn Index.rank(self, query: [Symbol], start: Size, end: Size) -> Size {
+// Returns the place in the order that's just after the last kept row to sort before the query,
+// going by `start..end` alone.
+//
+// This never compares the query with a row that's left out. The query is often a copy of one, and
+// the comparison would then read back to the start of the row, for every piece.
+fn Index.rank(self, query: [Symbol], start: Size, end: Size, left_out: [Bool]) -> Size {
   require @fits(query), start <= end <= query.size
   claim result <= @order(end).size
-  claim every i, row in @order(end) { sorts_before(@rows[row], query, start, end) == (i < result) }
+  claim result == 0 or is_kept(@order(end)[result - 1], left_out)
+  claim every i, row in @order(end) {
+    if is_kept(row, left_out) { sorts_before(@rows[row], query, start, end) == (i < result) }
+  }
+
   claim precedes.calls.size <= halvings(@rows.size)
 
   order = @order(end)
@@ -224,12 +252,45 @@ fn Index.rank(self, query: [Symbol], start: Size, end: Size) -> Size {
     window_keeps_order(@rows[order[i]], @rows[order[j]], query, start, end)
   }
 
-  prove every row in order {
-    precedes(@rows[row], query, start, end) == sorts_before(@rows[row], query, start, end)
+  // The rows that a pass steps over end up outside `low..high`, so none is stepped over twice.
+  var low: Size = 0, high = order.size
+  while low < high {
+    invariant low <= high <= order.size
+    invariant low == 0 or is_kept(order[low - 1], left_out)
+    invariant every i, row in order {
+      if is_kept(row, left_out) and not (low <= i < high) {
+        sorts_before(@rows[row], query, start, end) == (i < low)
+      }
+    }
+
+    invariant precedes.calls.size + halvings(high - low) <= halvings(order.size)
+    decreases high - low
+
+    spec width = high - low
+    middle = (low + high) / 2
+    probe = next_kept(order[..high], middle, left_out)
+    if probe < high and precedes(@rows[order[probe]], query, start, end) {
+      low = probe + 1
+    } else {
+      high = middle
+    }
+
+    proof halvings_grow(high - low, width / 2)
   }
 
-  prove order.is_partitioned(row => precedes(@rows[row], query, start, end))
-  order.partition_point(row => precedes(@rows[row], query, start, end))
+  low
+}
+
+// Returns the first place from `start` on that holds a kept row, or else the order's size.
+fn next_kept(order: [u32], start: Size, left_out: [Bool]) -> Size {
+  require start <= order.size
+  claim start <= result <= order.size
+  claim result == order.size or is_kept(order[result], left_out)
+  claim every i in start..result { not is_kept(order[i], left_out) }
+
+  var place = start
+  while place < order.size and not keeps(left_out, order[place]) { place += 1 }
+  place
 }
 
 // Returns how many rows sort before the query or tie with it, going by `start..end` alone.

@@ -66,7 +66,9 @@ pub fn Table.fits(self, query: [Symbol]) -> Bool {
 pub fn Table.agreement(self, query: [Symbol], at: Size) -> List<Bool> {
   require @fits(query)
   claim result.size == @rows.size
-  claim every number, row in @rows { result[number] == agrees_at(row, @rows, query, at, @unknown) }
+  claim every number, row in @rows {
+    result[number] == agrees_at(row, @rows, query, at, @unknown, [])
+  }
 
   symbol = query.get(at) else return List.filled(@rows.size, false)
   if symbol == @unknown.symbol { return List.filled(@rows.size, true) }
@@ -93,14 +95,14 @@ pub fn Table.advance(self, starts: [Size], query: [Symbol], end: Size) -> List<S
 // the rows that share it. The start is `end` itself if no row agrees just before it.
 pub fn Table.longest_up_to(self, query: [Symbol], end: Size) -> (Size, List<Size>) {
   require @fits(query), end <= query.size
-  claim result.0 <= end and names_sharers(result.1, @rows, query, result.0, end, @unknown)
+  claim result.0 <= end and names_sharers(result.1, @rows, query, result.0, end, @unknown, [])
   claim result.0 == end or result.1.size > 0
-  claim not is_shared(@rows, query, result.0 - 1, end, @unknown)
+  claim not is_shared(@rows, query, result.0 - 1, end, @unknown, [])
 
   var start = end, sharers = List.filled_by(@rows.size, row => Size(row))
   while start > 0 {
     // These are just the rows that share the stretch so far.
-    invariant start <= end and names_sharers(sharers, @rows, query, start, end, @unknown)
+    invariant start <= end and names_sharers(sharers, @rows, query, start, end, @unknown, [])
     decreases start
 
     agrees = @agreement(query, start - 1)

@@ -43,19 +43,27 @@ pub spec fn is_in_short_gap<Symbol: Equal>(
     and run_before(row, at, unknown.symbol) + run_from(row, at, unknown.symbol) <= unknown.gap_limit
 }
 
-// Whether one of the rows agrees with the query at a position, given an unknown symbol.
+// Whether the row with this number takes part in a search.
+pub spec fn is_kept(number: Int, left_out: [Bool]) -> Bool {
+  not (0 <= number < left_out.size and left_out[number])
+}
+
+// Whether one of the rows agrees with the query at a position, given an unknown symbol. A gap only
+// stands in for a symbol that a kept row has.
 pub spec fn agrees_at<Symbol: Equal>(
   row: [Symbol],
   rows: [List<Symbol>],
   query: [Symbol],
   at: Int,
   unknown: Unknown<Symbol>,
+  left_out: [Bool],
 ) -> Bool {
   if not (0 <= at < min(row.size, query.size)) { return false }
   query[at] == unknown.symbol
     or row[at] == query[at]
-    or (is_in_short_gap(row, at, unknown)
-      and any other in rows { at < other.size and other[at] == query[at] })
+    or (is_in_short_gap(row, at, unknown) and any number, other in rows {
+      is_kept(number, left_out) and at < other.size and other[at] == query[at]
+    })
 }
 
 // Whether one of the rows agrees with the query at each of the positions `start..end`.
@@ -66,25 +74,29 @@ pub spec fn shares<Symbol: Equal>(
   start: Int,
   end: Int,
   unknown: Unknown<Symbol>?,
+  left_out: [Bool],
 ) -> Bool {
   given = unknown else return agree(row, query, start, end)
   0 <= start <= end <= min(row.size, query.size)
-    and every at in start..end { agrees_at(row, rows, query, at, given) }
+    and every at in start..end { agrees_at(row, rows, query, at, given, left_out) }
 }
 
-// Whether some row agrees with the query over `start..end`. None does if that sticks out of it.
+// Whether a kept row agrees with the query over `start..end`. None does if that sticks out of it.
 pub spec fn is_shared<Symbol: Equal>(
   rows: [List<Symbol>],
   query: [Symbol],
   start: Int,
   end: Int,
   unknown: Unknown<Symbol>?,
+  left_out: [Bool],
 ) -> Bool {
-  any row in rows { shares(row, rows, query, start, end, unknown) }
+  any number, row in rows {
+    is_kept(number, left_out) and shares(row, rows, query, start, end, unknown, left_out)
+  }
 }
 
-// Whether `named` lists just the rows that agree with the query over `start..end`, in ascending
-// order.
+// Whether `named` lists just the kept rows that agree with the query over `start..end`, in
+// ascending order.
 pub spec fn names_sharers<Symbol: Equal>(
   named: [Size],
   rows: [List<Symbol>],
@@ -92,28 +104,34 @@ pub spec fn names_sharers<Symbol: Equal>(
   start: Int,
   end: Int,
   unknown: Unknown<Symbol>?,
+  left_out: [Bool],
 ) -> Bool {
   (every number in named {
-    number < rows.size and shares(rows[number], rows, query, start, end, unknown)
+    number < rows.size
+      and is_kept(number, left_out)
+      and shares(rows[number], rows, query, start, end, unknown, left_out)
   })
     and (every number, row in rows {
-      if shares(row, rows, query, start, end, unknown) { named.has(number) }
+      if is_kept(number, left_out) and shares(row, rows, query, start, end, unknown, left_out) {
+        named.has(number)
+      }
     })
     and every i in 1..named.size { named[i - 1] < named[i] }
 }
 
-// Whether `start..end` is shared, and no row extends it in either direction.
+// Whether `start..end` is shared, and no kept row extends it in either direction.
 pub spec fn is_longest<Symbol: Equal>(
   rows: [List<Symbol>],
   query: [Symbol],
   start: Int,
   end: Int,
   unknown: Unknown<Symbol>?,
+  left_out: [Bool],
 ) -> Bool {
   start < end
-    and is_shared(rows, query, start, end, unknown)
-    and not is_shared(rows, query, start - 1, end, unknown)
-    and not is_shared(rows, query, start, end + 1, unknown)
+    and is_shared(rows, query, start, end, unknown, left_out)
+    and not is_shared(rows, query, start - 1, end, unknown, left_out)
+    and not is_shared(rows, query, start, end + 1, unknown, left_out)
 }
 
 pub proof fn parts_are_shared<Symbol: Equal>(
@@ -124,9 +142,11 @@ pub proof fn parts_are_shared<Symbol: Equal>(
   part_start: Int,
   part_end: Int,
   unknown: Unknown<Symbol>?,
+  left_out: [Bool],
 ) {
-  claim if is_shared(rows, query, start, end, unknown) and start <= part_start <= part_end <= end {
-    is_shared(rows, query, part_start, part_end, unknown)
+  claim if is_shared(rows, query, start, end, unknown, left_out)
+      and start <= part_start <= part_end <= end {
+    is_shared(rows, query, part_start, part_end, unknown, left_out)
   }
 }
 
@@ -139,9 +159,10 @@ pub proof fn longest_is_outermost<Symbol: Equal>(
   outer_start: Int,
   outer_end: Int,
   unknown: Unknown<Symbol>?,
+  left_out: [Bool],
 ) {
-  claim if is_longest(rows, query, start, end, unknown)
-      and is_shared(rows, query, outer_start, outer_end, unknown)
+  claim if is_longest(rows, query, start, end, unknown, left_out)
+      and is_shared(rows, query, outer_start, outer_end, unknown, left_out)
       and outer_start <= start
       and end <= outer_end {
     start == outer_start and end == outer_end

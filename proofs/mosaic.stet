@@ -12,9 +12,9 @@ spec fn are_the_matches<Symbol: Equal>(
   unknown: Unknown<Symbol>?,
 ) -> Bool {
   (every found in matches {
-    is_longest(rows, query, found.start, found.end, unknown)
+    is_longest(rows, query, found.start, found.end, unknown, [])
       and found.end - found.start >= min_size
-      and names_sharers(found.rows, rows, query, found.start, found.end, unknown)
+      and names_sharers(found.rows, rows, query, found.start, found.end, unknown, [])
   })
     and lists_longest_up_to(matches, rows, query, min_size, query.size, unknown)
     and is_left_to_right(matches)
@@ -28,7 +28,7 @@ spec fn start_early<Symbol: Equal>(
   unknown: Unknown<Symbol>?,
 ) -> Bool {
   every piece in pieces {
-    not is_shared(rows, query, piece.start - 1, piece.end, unknown)
+    not is_shared(rows, query, piece.start - 1, piece.end, unknown, [])
   }
 }
 
@@ -62,6 +62,7 @@ proof fn greed_is_best<Symbol: Equal>(
       last.start - 1,
       last.end,
       unknown,
+      [],
     )
     greed_is_best(
       greedy[..greedy.size - 1],
@@ -112,7 +113,7 @@ proof fn limit_covers_match<Symbol: Equal>(
   start: Int,
   end: Int,
 ) {
-  require 0 <= done < end, is_longest(rows, query, start, end, none)
+  require 0 <= done < end, is_longest(rows, query, start, end, none, [])
   claim search_limit(rows, query, end)
     >= search_limit(rows, query, done) + 3 + 2 * pbwt.halvings(end - start)
 

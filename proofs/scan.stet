@@ -14,8 +14,8 @@ spec fn marks_short_gaps<Symbol: Equal>(
 pub spec fn Table.are_starts(self, starts: [Size], query: [Symbol], end: Int) -> Bool {
   starts.size == @rows.size and every number, row in @rows {
     starts[number] <= end
-      and not agrees_at(row, @rows, query, starts[number] - 1, @unknown)
-      and every at in starts[number]..end { agrees_at(row, @rows, query, at, @unknown) }
+      and not agrees_at(row, @rows, query, starts[number] - 1, @unknown, [])
+      and every at in starts[number]..end { agrees_at(row, @rows, query, at, @unknown, []) }
   }
 }
 
