@@ -210,7 +210,7 @@ fn scan_for_matches<Symbol: Key + Copy + Owned>(
   var matches = List<Match>(), starts = List.filled(table.rows.size, Size(0))
   numbers = List.filled_by(table.rows.size, row => Size(row))
   for end in 0..query.size + 1 {
-    invariant table.are_starts(starts, query, end)
+    invariant table.are_starts(starts, query, end, [])
     invariant every found in matches {
       found.end < end
         and is_longest(rows, query, found.start, found.end, unknown, [])
@@ -220,7 +220,7 @@ fn scan_for_matches<Symbol: Key + Copy + Owned>(
 
     invariant lists_longest_up_to(matches, rows, query, min_size, end - 1, unknown)
 
-    next_starts = table.advance(starts, query, end)
+    next_starts = table.advance(starts, query, end, [])
     start = starts.min() else end
     if start < end and end - start >= min_size and not next_starts.has(start) {
       matches.push(Match { start, end, rows: numbers.filter(row => starts[row] == start) })
@@ -352,7 +352,7 @@ inline fn Panel.longest_piece_up_to(self, query: [Symbol], end: Size) -> Piece {
       }
     }
     :scanned(table) => {
-      (start, sharers) = table.longest_up_to(query, end)
+      (start, sharers) = table.longest_up_to(query, end, [])
       if start < end { return Piece { start, end, source: :copied(sharers) } }
     }
   }

@@ -5,8 +5,9 @@
 
 part proofs/scan
 
+import ./marks { keeps }
 import ./sharing {
-  agrees_at, is_in_short_gap, is_shared, names_sharers, run_before, run_from, shares,
+  agrees_at, is_in_short_gap, is_kept, is_shared, names_sharers, run_before, run_from, shares,
 }
 
 // The symbol that means "unknown". A gap is a whole unbroken run of it in one stored row, and only
@@ -62,50 +63,85 @@ pub fn Table.fits(self, query: [Symbol]) -> Bool {
   @rows.is_empty() or @rows[0].size == query.size
 }
 
-// Returns, for each row, whether it agrees with the query at one position. None does past its end.
-pub fn Table.agreement(self, query: [Symbol], at: Size) -> List<Bool> {
+// Returns, for each row, whether it agrees with the query at one position. None does past its end,
+// and nor does a row that's left out.
+pub fn Table.agreement(self, query: [Symbol], at: Size, left_out: [Bool]) -> List<Bool> {
   require @fits(query)
   claim result.size == @rows.size
   claim every number, row in @rows {
-    result[number] == agrees_at(row, @rows, query, at, @unknown, [])
+    result[number]
+      == (is_kept(number, left_out) and agrees_at(row, @rows, query, at, @unknown, left_out))
   }
 
   symbol = query.get(at) else return List.filled(@rows.size, false)
-  if symbol == @unknown.symbol { return List.filled(@rows.size, true) }
+  if symbol == @unknown.symbol {
+    return List.filled_by(@rows.size, row => keeps(left_out, row))
+  }
 
-  // A gap can't stand in for a new symbol.
-  is_seen = @rows.any(row => row[at] == symbol)
+  // A gap only stands in for a symbol that a kept row has.
+  is_seen = @has_symbol(symbol, at, left_out)
   List.filled_by(@rows.size, row => {
     stored = @rows[row][at]
-    if stored == @unknown.symbol { is_seen and @in_short_gap[row][at] } else { stored == symbol }
+    keeps(left_out, row)
+      and if stored == @unknown.symbol {
+        is_seen and @in_short_gap[row][at]
+      } else {
+        stored == symbol
+      }
   })
 }
 
+// Whether a kept row has the symbol at this position.
+fn Table.has_symbol(self, symbol: Symbol, at: Size, left_out: [Bool]) -> Bool {
+  require @rows.is_empty() or at < @rows[0].size
+  claim result == any number, row in @rows { is_kept(number, left_out) and row[at] == symbol }
+
+  for number, row in @rows {
+    if row[at] == symbol and keeps(left_out, number) { return true }
+  }
+
+  false
+}
+
 // Given where each row's stretch of agreement up to `end` starts, returns the same for `end + 1`.
-pub fn Table.advance(self, starts: [Size], query: [Symbol], end: Size) -> List<Size> {
+pub fn Table.advance(
+  self,
+  starts: [Size],
+  query: [Symbol],
+  end: Size,
+  left_out: [Bool],
+) -> List<Size> {
   require @fits(query), starts.size == @rows.size, end <= query.size
   claim result.size == @rows.size
-  claim if @are_starts(starts, query, end) { @are_starts(result, query, end + 1) }
+  claim if @are_starts(starts, query, end, left_out) {
+    @are_starts(result, query, end + 1, left_out)
+  }
 
-  agrees = @agreement(query, end)
+  agrees = @agreement(query, end, left_out)
   List.filled_by(starts.size, row => if agrees[row] { starts[row] } else { end + 1 })
 }
 
-// Returns the start of the longest stretch up to `end` that some row shares with the query, and
-// the rows that share it. The start is `end` itself if no row agrees just before it.
-pub fn Table.longest_up_to(self, query: [Symbol], end: Size) -> (Size, List<Size>) {
+// Returns the start of the longest stretch up to `end` that a kept row shares with the query, and
+// the kept rows that share it. The start is `end` itself if none agrees just before it.
+pub fn Table.longest_up_to(
+  self,
+  query: [Symbol],
+  end: Size,
+  left_out: [Bool],
+) -> (Size, List<Size>) {
   require @fits(query), end <= query.size
-  claim result.0 <= end and names_sharers(result.1, @rows, query, result.0, end, @unknown, [])
+  claim result.0 <= end and names_sharers(result.1, @rows, query, result.0, end, @unknown, left_out)
   claim result.0 == end or result.1.size > 0
-  claim not is_shared(@rows, query, result.0 - 1, end, @unknown, [])
+  claim not is_shared(@rows, query, result.0 - 1, end, @unknown, left_out)
 
   var start = end, sharers = List.filled_by(@rows.size, row => Size(row))
+  if not left_out.is_empty() { sharers.retain(row => keeps(left_out, row)) }
   while start > 0 {
     // These are just the rows that share the stretch so far.
-    invariant start <= end and names_sharers(sharers, @rows, query, start, end, @unknown, [])
+    invariant start <= end and names_sharers(sharers, @rows, query, start, end, @unknown, left_out)
     decreases start
 
-    agrees = @agreement(query, start - 1)
+    agrees = @agreement(query, start - 1, left_out)
     remaining = sharers.filter(row => agrees[row])
 
     // The prover can do without this, but only after a long search for each type of symbol.

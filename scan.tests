@@ -19,8 +19,16 @@ test "a gap is marked whole or not at all, wherever it is in the row" {
 
 test "a row agrees if the query is unknown, the two are the same, or a short gap stands in" {
   panel = table_of(["abc", "a?c", "??c", "axc"], 1)
-  expect panel.agreement("a?c", 1) == [true, true, true, true]
-  expect panel.agreement("abc", 1) == [true, true, false, false]
-  expect panel.agreement("aqc", 1) == [false, false, false, false]
-  expect panel.agreement("abc", 3) == [false, false, false, false]
+  expect panel.agreement("a?c", 1, []) == [true, true, true, true]
+  expect panel.agreement("abc", 1, []) == [true, true, false, false]
+  expect panel.agreement("aqc", 1, []) == [false, false, false, false]
+  expect panel.agreement("abc", 3, []) == [false, false, false, false]
+}
+
+test "a row that's left out agrees nowhere, and no gap stands in for a symbol that only it has" {
+  panel = table_of(["abc", "a?c", "axc"], 1)
+  expect panel.agreement("a?c", 1, [true]) == [false, true, true]
+  expect panel.agreement("abc", 1, [true]) == [false, false, false]
+  expect panel.agreement("abc", 1, [false, true]) == [true, false, false]
+  expect panel.longest_up_to("abc", 3, [true]) == (2, [1, 2])
 }

@@ -11,11 +11,21 @@ spec fn marks_short_gaps<Symbol: Equal>(
 }
 
 // Whether each row agrees with the query from its start up to `end`, and not just before its start.
-pub spec fn Table.are_starts(self, starts: [Size], query: [Symbol], end: Int) -> Bool {
+// A row that's left out agrees nowhere.
+pub spec fn Table.are_starts(
+  self,
+  starts: [Size],
+  query: [Symbol],
+  end: Int,
+  left_out: [Bool],
+) -> Bool {
   starts.size == @rows.size and every number, row in @rows {
     starts[number] <= end
-      and not agrees_at(row, @rows, query, starts[number] - 1, @unknown, [])
-      and every at in starts[number]..end { agrees_at(row, @rows, query, at, @unknown, []) }
+      and not (is_kept(number, left_out)
+        and agrees_at(row, @rows, query, starts[number] - 1, @unknown, left_out))
+      and every at in starts[number]..end {
+        is_kept(number, left_out) and agrees_at(row, @rows, query, at, @unknown, left_out)
+      }
   }
 }
 
