@@ -30,7 +30,7 @@ pub fn Panel.fill(self, query: [Symbol], min_size: Size = 1) -> List<Symbol> fai
 
   @check_size(query)
   :scanned(table) = @store else return copy query
-  matches = scan_for_matches(table, query, min_size)
+  matches = scan_for_matches(table, query, min_size, [])
 
   var filled = copy query
   for at, symbol in query {

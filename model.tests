@@ -93,3 +93,21 @@ pub fn fill(
     if query[at] == symbol and offered.size == 1 { offered[0] } else { query[at] }
   })
 }
+
+// The numbers of the rows that aren't left out.
+fn kept(rows: [List<Int>], left_out: [Int]) -> List<Size> {
+  List.filled_by(rows.size, number => Size(number)).filter(number => not left_out.has(number))
+}
+
+// Asks a second panel of the other rows, and gives them their own numbers back.
+pub fn matches_without(
+  rows: [List<Int>],
+  left_out: [Int],
+  query: [Int],
+  unknown: Unknown<Int>?,
+) -> List<Match> {
+  numbers = kept(rows, left_out)
+  longest_matches(numbers.map(number => rows[number]), query, unknown).map(found => {
+    Match { ..found, rows: found.rows.map(shifted => numbers[shifted]) }
+  })
+}

@@ -2,14 +2,14 @@
 
 pub module
 
-part filling, proofs/filling, proofs/mosaic
+part filling, selection, proofs/filling, proofs/mosaic
 
 must only panic explicitly
 
 import ./pbwt
 import ./scan
 import ./sharing {
-  is_longest, is_shared, longest_is_outermost, names_sharers, parts_are_shared, shares,
+  is_kept, is_longest, is_shared, longest_is_outermost, names_sharers, parts_are_shared, shares,
 }
 
 // Stored rows of one length, ready for searching. Rows and positions are numbered from 0.
@@ -133,16 +133,52 @@ pub fn Panel.longest_matches(self, query: [Symbol], min_size: Size = 1) -> List<
   }
 
   claim if succeeds {
-    lists_longest_up_to(result, rows, query, min_size, query.size, unknown)
+    lists_longest_up_to(result, rows, query, min_size, query.size, unknown, [])
   }
 
   claim if succeeds { is_left_to_right(result) }
-  claim if succeeds { pbwt.searches() <= search_limit(rows, query, query.size) }
+  claim if succeeds { pbwt.searches() <= search_limit(rows, query, query.size, []) }
 
-  @check_size(query)
-  match @store {
-    :indexed(index) => search_for_matches(index, query, min_size)
-    :scanned(table) => scan_for_matches(table, query, min_size)
+  @whole().longest_matches(query, min_size)
+}
+
+// Lists the matches with the rows that weren't left out. Only those rows can extend a stretch.
+pub fn Selection.longest_matches(self, query: [Symbol], min_size: Size = 1) -> List<Match>
+    fails WrongSize {
+  spec rows = @panel.rows()
+  spec unknown = @panel.unknown()
+  spec left_out = @left_out
+  claim never panics
+  claim terminates
+  claim fails == any row in rows { row.size != query.size }
+  claim if fails WrongSize(refusal) { has_true_sizes(refusal, rows, query) }
+  claim if succeeds {
+    every found in result {
+      is_longest(rows, query, found.start, found.end, unknown, left_out)
+        and found.end - found.start >= min_size
+        and names_sharers(found.rows, rows, query, found.start, found.end, unknown, left_out)
+    }
+  }
+
+  claim if succeeds {
+    lists_longest_up_to(result, rows, query, min_size, query.size, unknown, left_out)
+  }
+
+  claim if succeeds {
+    every found in result {
+      every number in found.rows { is_kept(number, left_out) }
+    }
+  }
+
+  claim if succeeds { is_left_to_right(result) }
+  claim if succeeds {
+    pbwt.searches() <= search_limit(rows, query, query.size, left_out)
+  }
+
+  @panel.check_size(query)
+  match @panel.store {
+    :indexed(index) => search_for_matches(index, query, min_size, @left_out)
+    :scanned(table) => scan_for_matches(table, query, min_size, @left_out)
   }
 }
 
@@ -150,45 +186,48 @@ fn search_for_matches<Symbol: Ordered + Key + Copy + Owned>(
   index: pbwt.Index<Symbol>,
   query: [Symbol],
   min_size: Size,
+  left_out: [Bool],
 ) -> List<Match> {
   spec rows = index.rows
   require index.fits(query)
-  claim are_the_matches(result, rows, query, min_size, none)
-  claim if succeeds { pbwt.searches() <= search_limit(rows, query, query.size) }
+  claim are_the_matches(result, rows, query, min_size, none, left_out)
+  claim if succeeds {
+    pbwt.searches() <= search_limit(rows, query, query.size, left_out)
+  }
 
   // No match contains another, so the next one starts as early as any that reaches past the last.
   var matches = List<Match>(), end: Size = 0
   while end < query.size {
     invariant every found in matches {
       found.end <= end
-        and is_longest(rows, query, found.start, found.end, none, [])
+        and is_longest(rows, query, found.start, found.end, none, left_out)
         and found.end - found.start >= min_size
-        and names_sharers(found.rows, rows, query, found.start, found.end, none, [])
+        and names_sharers(found.rows, rows, query, found.start, found.end, none, left_out)
     }
 
     // No match that ends by here has been missed.
-    invariant lists_longest_up_to(matches, rows, query, min_size, end, none)
+    invariant lists_longest_up_to(matches, rows, query, min_size, end, none, left_out)
 
     // Each pass gets past a new symbol or a whole match, which pays for its searches.
-    invariant pbwt.searches() <= search_limit(rows, query, end)
+    invariant pbwt.searches() <= search_limit(rows, query, end, left_out)
     decreases query.size - end
 
     spec done = end
     end += 1
-    start = index.earliest_start(query, end, [])
+    start = index.earliest_start(query, end, left_out)
     if start == end { continue }
-    end = index.latest_end(query, start, end, [])
+    end = index.latest_end(query, start, end, left_out)
 
-    proof limit_covers_match(rows, query, done, start, end)
+    proof limit_covers_match(rows, query, done, start, end, left_out)
     proof pbwt.halvings_grow(end - done, end - start)
 
     // An earlier match that started here or later would lie inside this one.
     prove every found in matches { found.start < start } by {
-      longest_is_outermost(rows, query, found.start, found.end, start, end, none, [])
+      longest_is_outermost(rows, query, found.start, found.end, start, end, none, left_out)
     }
 
     if end - start >= min_size {
-      matches.push(Match { start, end, rows: index.rows_sharing(query, start, end, []) })
+      matches.push(Match { start, end, rows: index.rows_sharing(query, start, end, left_out) })
     }
   }
 
@@ -200,27 +239,28 @@ fn scan_for_matches<Symbol: Key + Copy + Owned>(
   table: scan.Table<Symbol>,
   query: [Symbol],
   min_size: Size,
+  left_out: [Bool],
 ) -> List<Match> {
   spec rows = table.rows
   spec unknown = table.unknown
   require table.fits(query)
-  claim are_the_matches(result, rows, query, min_size, unknown)
+  claim are_the_matches(result, rows, query, min_size, unknown, left_out)
 
   // For each row, `starts` says how far back from `end` it agrees with the query.
   var matches = List<Match>(), starts = List.filled(table.rows.size, Size(0))
   numbers = List.filled_by(table.rows.size, row => Size(row))
   for end in 0..query.size + 1 {
-    invariant table.are_starts(starts, query, end, [])
+    invariant table.are_starts(starts, query, end, left_out)
     invariant every found in matches {
       found.end < end
-        and is_longest(rows, query, found.start, found.end, unknown, [])
+        and is_longest(rows, query, found.start, found.end, unknown, left_out)
         and found.end - found.start >= min_size
-        and names_sharers(found.rows, rows, query, found.start, found.end, unknown, [])
+        and names_sharers(found.rows, rows, query, found.start, found.end, unknown, left_out)
     }
 
-    invariant lists_longest_up_to(matches, rows, query, min_size, end - 1, unknown)
+    invariant lists_longest_up_to(matches, rows, query, min_size, end - 1, unknown, left_out)
 
-    next_starts = table.advance(starts, query, end, [])
+    next_starts = table.advance(starts, query, end, left_out)
     start = starts.min() else end
     if start < end and end - start >= min_size and not next_starts.has(start) {
       matches.push(Match { start, end, rows: numbers.filter(row => starts[row] == start) })
@@ -408,10 +448,11 @@ spec fn lists_longest_up_to<Symbol: Equal>(
   min_size: Int,
   last_end: Int,
   unknown: Unknown<Symbol>?,
+  left_out: [Bool],
 ) -> Bool {
   every end in 0..=last_end {
     every start in 0..end {
-      if is_longest(rows, query, start, end, unknown, []) and end - start >= min_size {
+      if is_longest(rows, query, start, end, unknown, left_out) and end - start >= min_size {
         any found in matches { found.start == start and found.end == end }
       }
     }
@@ -426,20 +467,25 @@ spec fn is_left_to_right(matches: [Match]) -> Bool {
 
 // How many searches it may take to find the matches that end by `end`. Each new symbol gets one.
 // Each longest stretch gets three, and two for each halving of its size, even if it isn't listed.
-spec fn search_limit<Symbol: Equal>(rows: [List<Symbol>], query: [Symbol], end: Int) -> Int {
+spec fn search_limit<Symbol: Equal>(
+  rows: [List<Symbol>],
+  query: [Symbol],
+  end: Int,
+  left_out: [Bool],
+) -> Int {
   claim result >= 0
 
   if end <= 0 { return 0 }
-  for_new = Int(not is_shared(rows, query, end - 1, end, none, []))
+  for_new = Int(not is_shared(rows, query, end - 1, end, none, left_out))
   for_match = range_list(0, end).sum(start => {
-    if is_longest(rows, query, start, end, none, []) {
+    if is_longest(rows, query, start, end, none, left_out) {
       3 + 2 * pbwt.halvings(end - start)
     } else {
       0
     }
   })
 
-  search_limit(rows, query, end - 1) + for_new + for_match
+  search_limit(rows, query, end - 1, left_out) + for_new + for_match
 }
 
 // Whether the pieces run from 0 to `size`, each starting where the one before it ends.

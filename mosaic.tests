@@ -262,6 +262,59 @@ test "README's example of filling prints what it shows" {
   expect panel.fill("AC?TG?").utf8_lossy() == "AC?TGC"
 }
 
+test "matches come from the other rows, which keep their numbers" {
+  expect panel_of(["abcd", "abxy", "wxcd"]).without([0]).longest_matches("abcd")
+    == [stretch(0, 2, [1]), stretch(2, 4, [2])]
+  expect with_gaps(["a?cd", "abcx", "wbcd"]).without([0]).longest_matches("a?cd")
+    == [stretch(0, 3, [1]), stretch(1, 4, [2])]
+}
+
+test "matches with the other rows may overlap, and have the same least size" {
+  panel = panel_of(["abcde", "abcdx", "xbcde"])
+  expect panel.without([0]).longest_matches("abcde") == [stretch(0, 4, [1]), stretch(1, 5, [2])]
+  expect panel.without([0]).longest_matches("abcde", min_size: 5) == []
+}
+
+test "a gap doesn't stand in for a symbol that only a row that's left out has" {
+  expect with_gaps(["abc", "a?c"]).without([0]).longest_matches("abc")
+    == [stretch(0, 1, [1]), stretch(2, 3, [1])]
+  expect with_gaps(["abc", "a?c", "xbx"]).without([0]).longest_matches("abc")
+    == [stretch(0, 3, [1])]
+}
+
+test "the rows that a match names can be left out, to find the next best" {
+  panel = panel_of(["abc", "abx", "abc"])
+  best = panel.longest_matches("abc")[0]
+  expect panel.without(best.rows).longest_matches("abc") == [stretch(0, 2, [1])]
+}
+
+fn matches_without(panel: Panel<u8>, numbers: [Int], query: Str) -> List<Match> {
+  panel.without(numbers).longest_matches(query)
+}
+
+test "the first number that has no row is refused, even if the query is wrong too" {
+  panel = if each(false, true) { with_gaps(["ab", "cd"]) } else { panel_of(["ab", "cd"]) }
+  expect matches_without(panel, [0, 2, 5], each("ab", "abc")) fails NoSuchRow {
+    row: 2,
+    row_count: 2,
+  }
+
+  expect panel.without([5, 2]) fails NoSuchRow { row: 5, row_count: 2 }
+  expect panel.without([1, -1]) fails NoSuchRow { row: -1, row_count: 2 }
+  expect panel_of([]).without([0]) fails NoSuchRow { row: 0, row_count: 0 }
+}
+
+test "a refusal of a row's number is printed with each number in its place" {
+  expect "{NoSuchRow { row: 2, row_count: 2 }}" == "there's no row 2, and the panel has 2 rows"
+  expect "{NoSuchRow { row: 7, row_count: 1 }}" == "there's no row 7, and the panel has 1 row"
+}
+
+test "a query of another length is refused, even if every row is left out" {
+  panel = if each(false, true) { with_gaps(["ab", "cd"]) } else { panel_of(["ab", "cd"]) }
+  others = panel.without([0, 1][..each(1, 2)])
+  expect others.longest_matches("abc") fails WrongSize { size: 3, expected: 2 }
+}
+
 fn expect_same_as_model(rows: [List<Int>], query: [Int], unknown: Unknown<Int>? = none) {
   panel = Panel<Int>.new(rows, unknown)
   expect panel.explain(query) == model.mosaic(rows, query, unknown)
@@ -341,6 +394,67 @@ test "related rows with gaps agree with the model" (seed: u32) {
   expect_same_as_model(rows, query, Unknown { symbol: 0, gap_limit: rng.below(6) })
 }
 
+fn expect_others_same_as_model(
+  rows: [List<Int>],
+  left_out: [Int],
+  query: [Int],
+  unknown: Unknown<Int>?,
+) {
+  panel = Panel<Int>.new(rows, unknown)
+  others = panel.without(left_out)
+
+  matches = model.matches_without(rows, left_out, query, unknown)
+  expect others.longest_matches(query) == matches
+  expect others.longest_matches(query, 3) == matches.filter(found => found.end - found.start >= 3)
+
+  // The panel's own answers haven't changed, and leaving out no rows gives the same ones.
+  expect panel.rows() == rows
+  expect panel.longest_matches(query) == model.longest_matches(rows, query, unknown)
+  expect panel.without([]).longest_matches(query) == panel.longest_matches(query)
+}
+
+test "every choice among three short rows agrees with the model" {
+  unknown: Unknown<Int>? = if each(false, true) {
+    Unknown { symbol: 2, gap_limit: 1 }
+  } else {
+    none
+  }
+
+  left_out = [0, 1, 2].filter(row => each(false, true))
+  for cells in 0..27 * 27 {
+    first = trits(cells % 27)
+    second = trits(cells / 27)
+    rows = List.filled_by(3, row => [first[row], second[row]].list())
+    for query in 0..9 {
+      expect_others_same_as_model(rows, left_out, trits(query)[..2], unknown)
+    }
+  }
+}
+
+// There may be none, a few or nearly all, in any order and with repeats.
+fn some_numbers(count: Size, edit rng: random.Rng) -> List<Int> {
+  List.filled_by(rng.below(1 + rng.below(3 * count + 1)), _ => rng.below(count))
+}
+
+test "related rows agree with the model when some are left out" (seed: u32, has_gaps: Bool) {
+  var rng = random.new(seed), rows = List<List<Int>>()
+  width = rng.below(30)
+  symbols = 2 + rng.below(4)
+  for _ in 0..1 + rng.below(30) { rows.push(descendant(rows, width, symbols, edit rng)) }
+  if has_gaps { rows = rows.map(row => with_holes(row, edit rng)) }
+  unknown: Unknown<Int>? = if has_gaps {
+    Unknown { symbol: 0, gap_limit: rng.below(6) }
+  } else {
+    none
+  }
+
+  left_out = some_numbers(rows.size, edit rng)
+  expect_others_same_as_model(rows, left_out, descendant(rows, width, symbols, edit rng), unknown)
+
+  own = rng.below(rows.size)
+  expect_others_same_as_model(rows, left_out + [own], rows[own], unknown)
+}
+
 // Spells related rows in an alphabet of distinct symbols. The model only sees the symbols' numbers,
 // so it doesn't depend on how they're compared or sorted.
 fn expect_alphabet_works<Symbol: Ordered + Key + Copy + Owned>(alphabet: [Symbol], seed: u32) {
@@ -363,6 +477,12 @@ fn expect_alphabet_works<Symbol: Ordered + Key + Copy + Owned>(alphabet: [Symbol
   expect gappy.explain(spelled) == model.mosaic(rows, query, unknown)
   expect gappy.longest_matches(spelled) == model.longest_matches(rows, query, unknown)
   expect gappy.fill(spelled) == model.fill(rows, query, unknown).map(number => alphabet[number])
+
+  left_out = some_numbers(rows.size, edit rng)
+  expect panel.without(left_out).longest_matches(spelled)
+    == model.matches_without(rows, left_out, query, none)
+  expect gappy.without(left_out).longest_matches(spelled)
+    == model.matches_without(rows, left_out, query, unknown)
 }
 
 test "Bool symbols agree with the model" (seed: u32) {

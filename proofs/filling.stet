@@ -63,7 +63,7 @@ proof fn donors_have_votes<Symbol: Equal>(
   at: Int,
   unknown: Unknown<Symbol>,
 ) {
-  require are_the_matches(matches, rows, query, min_size, unknown),
+  require are_the_matches(matches, rows, query, min_size, unknown, []),
     are_covering(around, matches, at)
   require 0 <= number < rows.size
   claim is_donor(rows[number], rows, query, min_size, at, unknown)
@@ -80,7 +80,7 @@ proof fn consensus_fills_rightly<Symbol: Equal>(
   at: Int,
   unknown: Unknown<Symbol>,
 ) {
-  require are_the_matches(matches, rows, query, min_size, unknown),
+  require are_the_matches(matches, rows, query, min_size, unknown, []),
     are_covering(around, matches, at)
   require is_consensus(written, rows, around, at, unknown.symbol)
   claim is_filled_rightly(written, rows, query, min_size, at, unknown)

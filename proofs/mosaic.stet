@@ -10,13 +10,14 @@ spec fn are_the_matches<Symbol: Equal>(
   query: [Symbol],
   min_size: Int,
   unknown: Unknown<Symbol>?,
+  left_out: [Bool],
 ) -> Bool {
   (every found in matches {
-    is_longest(rows, query, found.start, found.end, unknown, [])
+    is_longest(rows, query, found.start, found.end, unknown, left_out)
       and found.end - found.start >= min_size
-      and names_sharers(found.rows, rows, query, found.start, found.end, unknown, [])
+      and names_sharers(found.rows, rows, query, found.start, found.end, unknown, left_out)
   })
-    and lists_longest_up_to(matches, rows, query, min_size, query.size, unknown)
+    and lists_longest_up_to(matches, rows, query, min_size, query.size, unknown, left_out)
     and is_left_to_right(matches)
 }
 
@@ -98,12 +99,18 @@ proof fn new_means_unseen<Symbol: Equal>(
   claim (piece.source is :new) == is_new(rows, query, at, unknown)
 }
 
-proof fn limit_grows<Symbol: Equal>(rows: [List<Symbol>], query: [Symbol], low: Int, high: Int) {
+proof fn limit_grows<Symbol: Equal>(
+  rows: [List<Symbol>],
+  query: [Symbol],
+  low: Int,
+  high: Int,
+  left_out: [Bool],
+) {
   require 0 <= low <= high
-  claim search_limit(rows, query, low) <= search_limit(rows, query, high)
+  claim search_limit(rows, query, low, left_out) <= search_limit(rows, query, high, left_out)
   decreases high
 
-  if low < high { limit_grows(rows, query, low, high - 1) }
+  if low < high { limit_grows(rows, query, low, high - 1, left_out) }
 }
 
 proof fn limit_covers_match<Symbol: Equal>(
@@ -112,10 +119,11 @@ proof fn limit_covers_match<Symbol: Equal>(
   done: Int,
   start: Int,
   end: Int,
+  left_out: [Bool],
 ) {
-  require 0 <= done < end, is_longest(rows, query, start, end, none, [])
-  claim search_limit(rows, query, end)
-    >= search_limit(rows, query, done) + 3 + 2 * pbwt.halvings(end - start)
+  require 0 <= done < end, is_longest(rows, query, start, end, none, left_out)
+  claim search_limit(rows, query, end, left_out)
+    >= search_limit(rows, query, done, left_out) + 3 + 2 * pbwt.halvings(end - start)
 
-  limit_grows(rows, query, done, end - 1)
+  limit_grows(rows, query, done, end - 1, left_out)
 }
