@@ -111,3 +111,18 @@ pub fn matches_without(
     Match { ..found, rows: found.rows.map(shifted => numbers[shifted]) }
   })
 }
+
+// The same for a mosaic, except that a symbol is only new if it's new to the whole panel.
+pub fn mosaic_without(
+  rows: [List<Int>],
+  left_out: [Int],
+  query: [Int],
+  unknown: Unknown<Int>?,
+) -> List<Piece> {
+  numbers = kept(rows, left_out)
+  mosaic(numbers.map(number => rows[number]), query, unknown).map(piece => match piece.source {
+    :copied(named) => Piece { ..piece, source: :copied(named.map(shifted => numbers[shifted])) }
+    :new if rows_with(rows, query, piece.start, piece.end, unknown).is_empty() => piece
+    :new => Piece { ..piece, source: :copied([]) }
+  })
+}

@@ -36,7 +36,8 @@ Match is Shown {
 pub data Piece { start: Size, end: Size, source: Source }
 
 // A copied piece names every row that agrees with it, in ascending order. A new piece is a single
-// known symbol that no row has at that position, or any symbol if there are no rows.
+// known symbol that no row has at that position, or any symbol if there are no rows. Rows that were
+// left out aren't named, so the list is empty for a symbol that only they have.
 pub type Source = copied(List<Size>) | new
 
 Piece is Shown {
@@ -283,13 +284,13 @@ pub fn Panel.explain(self, query: [Symbol]) -> List<Piece> fails WrongSize {
   claim if fails WrongSize(refusal) { has_true_sizes(refusal, rows, query) }
   claim if succeeds { covers(result, query.size) }
   claim if succeeds {
-    every piece in result { has_true_source(piece, rows, query, unknown) }
+    every piece in result { has_true_source(piece, rows, query, unknown, []) }
   }
 
   // A rival may have any pieces that are shared or are one symbol long, whatever their sources say.
   claim if succeeds {
     every rival: List<Piece> {
-      if covers(rival, query.size) and are_allowed(rival, rows, query, unknown) {
+      if covers(rival, query.size) and are_allowed(rival, rows, query, unknown, []) {
         result.size <= rival.size
       }
     }
@@ -299,7 +300,7 @@ pub fn Panel.explain(self, query: [Symbol]) -> List<Piece> fails WrongSize {
   claim if succeeds {
     every rival: List<Piece> {
       if covers(rival, query.size)
-          and are_allowed(rival, rows, query, unknown)
+          and are_allowed(rival, rows, query, unknown, [])
           and rival.size == result.size {
         cuts_no_later(result, rival)
       }
@@ -321,7 +322,68 @@ pub fn Panel.explain(self, query: [Symbol]) -> List<Piece> fails WrongSize {
 
   claim if succeeds { pbwt.searches() <= 3 * result.size }
 
-  @check_size(query)
+  @whole().explain(query)
+}
+
+// Explains the query by the rows that weren't left out. A symbol that only the others have isn't
+// new, since the panel has it. It's a copied piece of its own, which names no row.
+pub fn Selection.explain(self, query: [Symbol]) -> List<Piece> fails WrongSize {
+  spec rows = @panel.rows()
+  spec unknown = @panel.unknown()
+  spec left_out = @left_out
+  claim never panics
+  claim terminates
+  claim fails == any row in rows { row.size != query.size }
+  claim if fails WrongSize(refusal) { has_true_sizes(refusal, rows, query) }
+  claim if succeeds { covers(result, query.size) }
+  claim if succeeds {
+    every piece in result { has_true_source(piece, rows, query, unknown, left_out) }
+  }
+
+  claim if succeeds {
+    every piece in result {
+      if piece.source is :copied(named) {
+        every number in named { is_kept(number, left_out) }
+      }
+    }
+  }
+
+  // No rival that's made from the same rows is smaller.
+  claim if succeeds {
+    every rival: List<Piece> {
+      if covers(rival, query.size) and are_allowed(rival, rows, query, unknown, left_out) {
+        result.size <= rival.size
+      }
+    }
+  }
+
+  // No rival that's as small has any of its cuts further to the left.
+  claim if succeeds {
+    every rival: List<Piece> {
+      if covers(rival, query.size)
+          and are_allowed(rival, rows, query, unknown, left_out)
+          and rival.size == result.size {
+        cuts_no_later(result, rival)
+      }
+    }
+  }
+
+  // No position is lost or doubled, and no symbol is wrongly called new or wrongly called copied.
+  claim if succeeds {
+    every at in 0..query.size { result.count(piece => piece.start <= at < piece.end) == 1 }
+  }
+
+  claim if succeeds {
+    every piece in result {
+      every at in piece.start..piece.end {
+        (piece.source is :new) == is_new(rows, query, at, unknown)
+      }
+    }
+  }
+
+  claim if succeeds { pbwt.searches() <= 3 * result.size }
+
+  @panel.check_size(query)
 
   // The index is sorted for looking backward, so this starts from the right.
   var pieces = List<Piece>(), end = query.size
@@ -331,36 +393,37 @@ pub fn Panel.explain(self, query: [Symbol]) -> List<Piece> fails WrongSize {
     invariant pieces.is_empty() or pieces[0].end == query.size
     invariant every i in 1..pieces.size { pieces[i].end == pieces[i - 1].start }
     invariant every piece in pieces {
-      piece.start < piece.end <= query.size and has_true_source(piece, rows, query, unknown)
+      piece.start < piece.end <= query.size
+        and has_true_source(piece, rows, query, unknown, left_out)
     }
 
     // This is what makes the mosaic the smallest, and puts its cuts furthest to the left.
-    invariant start_early(pieces, rows, query, unknown)
+    invariant start_early(pieces, rows, query, unknown, left_out)
     invariant pbwt.searches() <= 3 * pieces.size
     decreases end
 
-    piece = @longest_piece_up_to(query, end)
+    piece = @panel.longest_piece_up_to(query, end, @left_out)
     end = piece.start
     pieces.push(piece)
   }
 
   pieces.reverse()
   prove every rival: List<Piece> {
-    if covers(rival, query.size) and are_allowed(rival, rows, query, unknown) {
+    if covers(rival, query.size) and are_allowed(rival, rows, query, unknown, left_out) {
       pieces.size <= rival.size
     }
   } by {
-    greed_is_best(pieces, query.size, rival, query.size, rows, query, unknown)
+    greed_is_best(pieces, query.size, rival, query.size, rows, query, unknown, left_out)
   }
 
   prove every rival: List<Piece> {
     if covers(rival, query.size)
-        and are_allowed(rival, rows, query, unknown)
+        and are_allowed(rival, rows, query, unknown, left_out)
         and rival.size == pieces.size {
       cuts_no_later(pieces, rival)
     }
   } by {
-    greed_is_best(pieces, query.size, rival, query.size, rows, query, unknown)
+    greed_is_best(pieces, query.size, rival, query.size, rows, query, unknown, left_out)
   }
 
   prove every at in 0..query.size { pieces.count(piece => piece.start <= at < piece.end) == 1 } by {
@@ -372,32 +435,48 @@ pub fn Panel.explain(self, query: [Symbol]) -> List<Piece> fails WrongSize {
       (piece.source is :new) == is_new(rows, query, at, unknown)
     }
   } by {
-    new_means_unseen(piece, rows, query, at, unknown)
+    new_means_unseen(piece, rows, query, at, unknown, left_out)
   }
 
   pieces
 }
 
 // A mosaic may have a piece for each symbol, and inlining makes up for choosing a search each time.
-inline fn Panel.longest_piece_up_to(self, query: [Symbol], end: Size) -> Piece {
+inline fn Panel.longest_piece_up_to(self, query: [Symbol], end: Size, left_out: [Bool]) -> Piece {
   require @fits(query), 0 < end <= query.size
-  claim result.start < result.end == end and has_true_source(result, @rows(), query, @unknown())
-  claim not is_shared(@rows(), query, result.start - 1, end, @unknown(), [])
+  claim result.start < result.end == end
+    and has_true_source(result, @rows(), query, @unknown(), left_out)
+  claim not is_shared(@rows(), query, result.start - 1, end, @unknown(), left_out)
 
   match @store {
     :indexed(index) => {
-      start = index.earliest_start(query, end, [])
+      start = index.earliest_start(query, end, left_out)
       if start < end {
-        return Piece { start, end, source: :copied(index.rows_sharing(query, start, end, [])) }
+        return Piece {
+          start,
+          end,
+          source: :copied(index.rows_sharing(query, start, end, left_out)),
+        }
       }
     }
     :scanned(table) => {
-      (start, sharers) = table.longest_up_to(query, end, [])
+      (start, sharers) = table.longest_up_to(query, end, left_out)
       if start < end { return Piece { start, end, source: :copied(sharers) } }
     }
   }
 
-  Piece { start: end - 1, end, source: :new }
+  is_left_out = not left_out.is_empty() and @any_row_agrees(query, end - 1)
+  Piece { start: end - 1, end, source: if is_left_out { :copied([]) } else { :new } }
+}
+
+fn Panel.any_row_agrees(self, query: [Symbol], at: Size) -> Bool {
+  require @fits(query), at < query.size
+  claim result == is_shared(@rows(), query, at, at + 1, @unknown(), [])
+
+  match @store {
+    :indexed(index) => index.row_sharing(query, at, at + 1, []) is not none
+    :scanned(table) => table.agreement(query, at, []).has(true)
+  }
 }
 
 fn Panel.fits(self, query: [Symbol]) -> Bool {
@@ -502,12 +581,14 @@ spec fn has_true_source<Symbol: Equal>(
   rows: [List<Symbol>],
   query: [Symbol],
   unknown: Unknown<Symbol>?,
+  left_out: [Bool],
 ) -> Bool {
+  is_one_symbol = piece.end == piece.start + 1
+  is_in_panel = is_shared(rows, query, piece.start, piece.end, unknown, [])
   match piece.source {
-    :copied(named) =>
-      named.size > 0 and names_sharers(named, rows, query, piece.start, piece.end, unknown, [])
-    :new => piece.end == piece.start + 1
-      and not is_shared(rows, query, piece.start, piece.end, unknown, [])
+    :copied(named) => names_sharers(named, rows, query, piece.start, piece.end, unknown, left_out)
+      and (named.size > 0 or (is_one_symbol and is_in_panel))
+    :new => is_one_symbol and not is_in_panel
   }
 }
 
@@ -516,9 +597,11 @@ spec fn are_allowed<Symbol: Equal>(
   rows: [List<Symbol>],
   query: [Symbol],
   unknown: Unknown<Symbol>?,
+  left_out: [Bool],
 ) -> Bool {
   every piece in pieces {
-    piece.end == piece.start + 1 or is_shared(rows, query, piece.start, piece.end, unknown, [])
+    piece.end == piece.start + 1
+      or is_shared(rows, query, piece.start, piece.end, unknown, left_out)
   }
 }
 

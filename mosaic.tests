@@ -288,6 +288,45 @@ test "the rows that a match names can be left out, to find the next best" {
   expect panel.without(best.rows).longest_matches("abc") == [stretch(0, 2, [1])]
 }
 
+test "a stored row is explained by the others, and then by itself again" {
+  panel = panel_of(["abcd", "abxy", "wxcd"])
+  expect panel.without([0]).explain("abcd") == [copied(0, 2, [1]), copied(2, 4, [2])]
+  expect panel.without([]).explain("abcd") == [copied(0, 4, [0])]
+  expect panel.explain("abcd") == [copied(0, 4, [0])]
+}
+
+test "rows are left out by number, in any order and with repeats, so an identical row still counts" {
+  panel = panel_of(["abcd", "abcd", "wxyz", "abcd"])
+  expect panel.without([1]).explain("abcd") == [copied(0, 4, [0, 3])]
+  expect panel.without([3, 0, 3]).explain("abcd") == [copied(0, 4, [1])]
+}
+
+test "a cut between the other rows goes in the leftmost place" {
+  expect panel_of(["abcde", "abcdx", "xbcde"]).without([0]).explain("abcde")
+    == [copied(0, 1, [1]), copied(1, 5, [2])]
+}
+
+test "a symbol that no stored row has is still new" {
+  expect panel_of(["abcd", "abyz"]).without([1]).explain("abqd")
+    == [copied(0, 2, [0]), new_at(2), copied(3, 4, [0])]
+}
+
+test "a symbol that only rows that are left out have isn't new, and names no row" {
+  rows: List<Str> = ["abcd", "abyz"]
+  panel = if each(false, true) { with_gaps(rows) } else { panel_of(rows) }
+  expect "{panel.without([1]).explain("abyd")}"
+    == "[0..2 copied from [0], 2..3 copied from [], 3..4 copied from [0]]"
+  expect panel.without([1]).explain("qbyz")
+    == [new_at(0), copied(1, 2, [0]), copied(2, 3, []), copied(3, 4, [])]
+}
+
+test "with every row left out, nothing matches, and the same symbols are new" {
+  expect panel_of(["ab", "cd"]).without([0, 1]).longest_matches("ab") == []
+  expect panel_of(["ab", "cd"]).without([0, 1]).explain("aq") == [copied(0, 1, []), new_at(1)]
+  expect with_gaps(["ab", "cd"]).without([0, 1]).explain("?q") == [copied(0, 1, []), new_at(1)]
+  expect with_gaps([]).without([]).explain("?") == [new_at(0)]
+}
+
 fn matches_without(panel: Panel<u8>, numbers: [Int], query: Str) -> List<Match> {
   panel.without(numbers).longest_matches(query)
 }
@@ -313,6 +352,7 @@ test "a query of another length is refused, even if every row is left out" {
   panel = if each(false, true) { with_gaps(["ab", "cd"]) } else { panel_of(["ab", "cd"]) }
   others = panel.without([0, 1][..each(1, 2)])
   expect others.longest_matches("abc") fails WrongSize { size: 3, expected: 2 }
+  expect others.explain("abc") fails WrongSize { size: 3, expected: 2 }
 }
 
 fn expect_same_as_model(rows: [List<Int>], query: [Int], unknown: Unknown<Int>? = none) {
@@ -406,11 +446,13 @@ fn expect_others_same_as_model(
   matches = model.matches_without(rows, left_out, query, unknown)
   expect others.longest_matches(query) == matches
   expect others.longest_matches(query, 3) == matches.filter(found => found.end - found.start >= 3)
+  expect others.explain(query) == model.mosaic_without(rows, left_out, query, unknown)
 
   // The panel's own answers haven't changed, and leaving out no rows gives the same ones.
   expect panel.rows() == rows
   expect panel.longest_matches(query) == model.longest_matches(rows, query, unknown)
   expect panel.without([]).longest_matches(query) == panel.longest_matches(query)
+  expect panel.without([]).explain(query) == panel.explain(query)
 }
 
 test "every choice among three short rows agrees with the model" {
@@ -479,6 +521,10 @@ fn expect_alphabet_works<Symbol: Ordered + Key + Copy + Owned>(alphabet: [Symbol
   expect gappy.fill(spelled) == model.fill(rows, query, unknown).map(number => alphabet[number])
 
   left_out = some_numbers(rows.size, edit rng)
+  expect panel.without(left_out).explain(spelled)
+    == model.mosaic_without(rows, left_out, query, none)
+  expect gappy.without(left_out).explain(spelled)
+    == model.mosaic_without(rows, left_out, query, unknown)
   expect panel.without(left_out).longest_matches(spelled)
     == model.matches_without(rows, left_out, query, none)
   expect gappy.without(left_out).longest_matches(spelled)

@@ -186,7 +186,13 @@ pub fn Index.latest_end(
 }
 
 // Returns one of the kept rows that agree with the query over `start..end`.
-fn Index.row_sharing(self, query: [Symbol], start: Size, end: Size, left_out: [Bool]) -> [Symbol]? {
+pub fn Index.row_sharing(
+  self,
+  query: [Symbol],
+  start: Size,
+  end: Size,
+  left_out: [Bool],
+) -> [Symbol]? {
   from self
   require @fits(query), start <= end <= query.size
   claim (result is not none) == is_shared(@rows, query, start, end, none, left_out)

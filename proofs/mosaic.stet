@@ -27,9 +27,10 @@ spec fn start_early<Symbol: Equal>(
   rows: [List<Symbol>],
   query: [Symbol],
   unknown: Unknown<Symbol>?,
+  left_out: [Bool],
 ) -> Bool {
   every piece in pieces {
-    not is_shared(rows, query, piece.start - 1, piece.end, unknown, [])
+    not is_shared(rows, query, piece.start - 1, piece.end, unknown, left_out)
   }
 }
 
@@ -43,9 +44,12 @@ proof fn greed_is_best<Symbol: Equal>(
   rows: [List<Symbol>],
   query: [Symbol],
   unknown: Unknown<Symbol>?,
+  left_out: [Bool],
 ) {
-  require covers(greedy, size), start_early(greedy, rows, query, unknown)
-  require covers(rival, rival_size), are_allowed(rival, rows, query, unknown), size <= rival_size
+  require covers(greedy, size), start_early(greedy, rows, query, unknown, left_out)
+  require covers(rival, rival_size),
+    are_allowed(rival, rows, query, unknown, left_out),
+    size <= rival_size
   claim greedy.size <= rival.size
   claim if greedy.size == rival.size { cuts_no_later(greedy, rival) }
   decreases greedy.size
@@ -63,7 +67,7 @@ proof fn greed_is_best<Symbol: Equal>(
       last.start - 1,
       last.end,
       unknown,
-      [],
+      left_out,
     )
     greed_is_best(
       greedy[..greedy.size - 1],
@@ -73,6 +77,7 @@ proof fn greed_is_best<Symbol: Equal>(
       rows,
       query,
       unknown,
+      left_out,
     )
   }
 }
@@ -93,9 +98,11 @@ proof fn new_means_unseen<Symbol: Equal>(
   query: [Symbol],
   at: Int,
   unknown: Unknown<Symbol>?,
+  left_out: [Bool],
 ) {
   require every row in rows { row.size == query.size }
-  require has_true_source(piece, rows, query, unknown), piece.start <= at < piece.end <= query.size
+  require has_true_source(piece, rows, query, unknown, left_out),
+    piece.start <= at < piece.end <= query.size
   claim (piece.source is :new) == is_new(rows, query, at, unknown)
 }
 
