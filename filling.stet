@@ -23,21 +23,57 @@ pub fn Panel.fill(self, query: [Symbol], min_size: Size = 1) -> List<Symbol> fai
   claim if succeeds and @unknown() is some(unknown) {
     every at, symbol in query {
       if symbol == unknown.symbol {
-        is_filled_rightly(result[at], rows, query, min_size, at, unknown)
+        is_filled_rightly(result[at], rows, query, min_size, at, unknown, [])
       }
     }
   }
 
-  @check_size(query)
-  :scanned(table) = @store else return copy query
-  matches = scan_for_matches(table, query, min_size, [])
+  @whole().fill(query, min_size)
+}
+
+// Fills in the query from its matches with the rows that weren't left out.
+pub fn Selection.fill(self, query: [Symbol], min_size: Size = 1) -> List<Symbol> fails WrongSize {
+  spec rows = @panel.rows()
+  spec left_out = @left_out
+  claim never panics
+  claim terminates
+  claim fails == any row in rows { row.size != query.size }
+  claim if fails WrongSize(refusal) { has_true_sizes(refusal, rows, query) }
+  claim if succeeds { result.size == query.size }
+
+  // No known symbol changes, and every symbol is known unless the panel has an unknown one.
+  claim if succeeds {
+    every at, symbol in query {
+      result[at] == symbol or (@panel.unknown() is some(unknown) and symbol == unknown.symbol)
+    }
+  }
+
+  claim if succeeds and @panel.unknown() is some(unknown) {
+    every at, symbol in query {
+      if symbol == unknown.symbol {
+        is_filled_rightly(result[at], rows, query, min_size, at, unknown, left_out)
+      }
+    }
+  }
+
+  // Whatever is written comes from a row that wasn't left out.
+  claim if succeeds {
+    every at, symbol in query {
+      result[at] == symbol
+        or any number, row in rows { is_kept(number, left_out) and row[at] == result[at] }
+    }
+  }
+
+  @panel.check_size(query)
+  :scanned(table) = @panel.store else return copy query
+  matches = scan_for_matches(table, query, min_size, @left_out)
 
   var filled = copy query
   for at, symbol in query {
     invariant filled.size == query.size
     invariant every i, given in query {
       if i < at and given == table.unknown.symbol {
-        is_filled_rightly(filled[i], rows, query, min_size, i, table.unknown)
+        is_filled_rightly(filled[i], rows, query, min_size, i, table.unknown, left_out)
       } else {
         filled[i] == given
       }
@@ -55,6 +91,7 @@ pub fn Panel.fill(self, query: [Symbol], min_size: Size = 1) -> List<Symbol> fai
         min_size,
         at,
         table.unknown,
+        left_out,
       )
     }
   }
@@ -121,18 +158,21 @@ fn consensus<Symbol: Key + Copy + Owned>(
 // Whether the row has a known symbol at this position, and is named by a match that covers it and
 // has at least the least size.
 spec fn is_donor<Symbol: Equal>(
-  row: [Symbol],
+  number: Int,
   rows: [List<Symbol>],
   query: [Symbol],
   min_size: Int,
   at: Int,
   unknown: Unknown<Symbol>,
+  left_out: [Bool],
 ) -> Bool {
+  if not (0 <= number < rows.size and is_kept(number, left_out)) { return false }
+  row = rows[number]
   0 <= at < row.size and row[at] != unknown.symbol and any end in at + 1..=query.size {
     any start in 0..=at {
-      is_longest(rows, query, start, end, unknown, [])
+      is_longest(rows, query, start, end, unknown, left_out)
         and end - start >= min_size
-        and shares(row, rows, query, start, end, unknown, [])
+        and shares(row, rows, query, start, end, unknown, left_out)
     }
   }
 }
@@ -146,18 +186,25 @@ spec fn is_filled_rightly<Symbol: Equal>(
   min_size: Int,
   at: Int,
   unknown: Unknown<Symbol>,
+  left_out: [Bool],
 ) -> Bool {
   if written == unknown.symbol {
-    return every row in rows {
-      if is_donor(row, rows, query, min_size, at, unknown) {
-        any other in rows {
-          is_donor(other, rows, query, min_size, at, unknown) and other[at] != row[at]
+    return every number in 0..rows.size {
+      if is_donor(number, rows, query, min_size, at, unknown, left_out) {
+        any other in 0..rows.size {
+          is_donor(other, rows, query, min_size, at, unknown, left_out)
+            and rows[other][at] != rows[number][at]
         }
       }
     }
   }
 
-  (any row in rows { is_donor(row, rows, query, min_size, at, unknown) }) and every row in rows {
-    if is_donor(row, rows, query, min_size, at, unknown) { row[at] == written }
-  }
+  (any number in 0..rows.size {
+    is_donor(number, rows, query, min_size, at, unknown, left_out)
+  })
+    and every number in 0..rows.size {
+      if is_donor(number, rows, query, min_size, at, unknown, left_out) {
+        rows[number][at] == written
+      }
+    }
 }

@@ -126,3 +126,13 @@ pub fn mosaic_without(
     :new => Piece { ..piece, source: :copied([]) }
   })
 }
+
+pub fn fill_without(
+  rows: [List<Int>],
+  left_out: [Int],
+  query: [Int],
+  unknown: Unknown<Int>?,
+  min_size: Size = 1,
+) -> List<Int> {
+  fill(kept(rows, left_out).map(number => rows[number]), query, unknown, min_size)
+}

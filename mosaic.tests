@@ -327,6 +327,21 @@ test "with every row left out, nothing matches, and the same symbols are new" {
   expect with_gaps([]).without([]).explain("?") == [new_at(0)]
 }
 
+test "a stored row's holes are filled from the others" {
+  panel = with_gaps(["a?cd", "abcx", "wbcd"])
+  expect panel.without([]).fill("a?cd").utf8_lossy() == "a?cd"
+  expect panel.without([0]).fill("a?cd").utf8_lossy() == "abcd"
+  expect panel.without([0]).fill("a?cd", min_size: 4).utf8_lossy() == "a?cd"
+}
+
+test "a row that's left out has no say in filling" {
+  panel = with_gaps(["abc", "axc"])
+  expect panel.without([]).fill("a?c").utf8_lossy() == "a?c"
+  expect panel.without([0]).fill("a?c").utf8_lossy() == "axc"
+  expect panel.without([0, 1]).fill("a?c").utf8_lossy() == "a?c"
+  expect panel_of(["abc", "axc"]).without([0]).fill("a?c").utf8_lossy() == "a?c"
+}
+
 fn matches_without(panel: Panel<u8>, numbers: [Int], query: Str) -> List<Match> {
   panel.without(numbers).longest_matches(query)
 }
@@ -353,6 +368,7 @@ test "a query of another length is refused, even if every row is left out" {
   others = panel.without([0, 1][..each(1, 2)])
   expect others.longest_matches("abc") fails WrongSize { size: 3, expected: 2 }
   expect others.explain("abc") fails WrongSize { size: 3, expected: 2 }
+  expect others.fill("abc") fails WrongSize { size: 3, expected: 2 }
 }
 
 fn expect_same_as_model(rows: [List<Int>], query: [Int], unknown: Unknown<Int>? = none) {
@@ -447,12 +463,15 @@ fn expect_others_same_as_model(
   expect others.longest_matches(query) == matches
   expect others.longest_matches(query, 3) == matches.filter(found => found.end - found.start >= 3)
   expect others.explain(query) == model.mosaic_without(rows, left_out, query, unknown)
+  expect others.fill(query) == model.fill_without(rows, left_out, query, unknown)
+  expect others.fill(query, 3) == model.fill_without(rows, left_out, query, unknown, 3)
 
   // The panel's own answers haven't changed, and leaving out no rows gives the same ones.
   expect panel.rows() == rows
   expect panel.longest_matches(query) == model.longest_matches(rows, query, unknown)
   expect panel.without([]).longest_matches(query) == panel.longest_matches(query)
   expect panel.without([]).explain(query) == panel.explain(query)
+  expect panel.without([]).fill(query) == panel.fill(query)
 }
 
 test "every choice among three short rows agrees with the model" {
@@ -529,6 +548,8 @@ fn expect_alphabet_works<Symbol: Ordered + Key + Copy + Owned>(alphabet: [Symbol
     == model.matches_without(rows, left_out, query, none)
   expect gappy.without(left_out).longest_matches(spelled)
     == model.matches_without(rows, left_out, query, unknown)
+  expect gappy.without(left_out).fill(spelled)
+    == model.fill_without(rows, left_out, query, unknown).map(number => alphabet[number])
 }
 
 test "Bool symbols agree with the model" (seed: u32) {

@@ -62,11 +62,12 @@ proof fn donors_have_votes<Symbol: Equal>(
   min_size: Int,
   at: Int,
   unknown: Unknown<Symbol>,
+  left_out: [Bool],
 ) {
-  require are_the_matches(matches, rows, query, min_size, unknown, []),
+  require are_the_matches(matches, rows, query, min_size, unknown, left_out),
     are_covering(around, matches, at)
   require 0 <= number < rows.size
-  claim is_donor(rows[number], rows, query, min_size, at, unknown)
+  claim is_donor(number, rows, query, min_size, at, unknown, left_out)
     == has_vote(number, rows, around, at, unknown.symbol)
 }
 
@@ -79,16 +80,17 @@ proof fn consensus_fills_rightly<Symbol: Equal>(
   min_size: Int,
   at: Int,
   unknown: Unknown<Symbol>,
+  left_out: [Bool],
 ) {
-  require are_the_matches(matches, rows, query, min_size, unknown, []),
+  require are_the_matches(matches, rows, query, min_size, unknown, left_out),
     are_covering(around, matches, at)
   require is_consensus(written, rows, around, at, unknown.symbol)
-  claim is_filled_rightly(written, rows, query, min_size, at, unknown)
+  claim is_filled_rightly(written, rows, query, min_size, at, unknown, left_out)
 
-  prove every number, row in rows {
-    is_donor(row, rows, query, min_size, at, unknown)
+  prove every number in 0..rows.size {
+    is_donor(number, rows, query, min_size, at, unknown, left_out)
       == has_vote(number, rows, around, at, unknown.symbol)
   } by {
-    donors_have_votes(number, around, matches, rows, query, min_size, at, unknown)
+    donors_have_votes(number, around, matches, rows, query, min_size, at, unknown, left_out)
   }
 }
