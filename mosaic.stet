@@ -144,7 +144,7 @@ pub fn Panel.longest_matches(self, query: [Symbol], min_size: Size = 1) -> List<
 }
 
 // Lists the matches with the rows that weren't left out. Only those rows can extend a stretch.
-pub fn Selection.longest_matches(self, query: [Symbol], min_size: Size = 1) -> List<Match>
+pub inline fn Selection.longest_matches(self, query: [Symbol], min_size: Size = 1) -> List<Match>
     fails WrongSize {
   spec rows = @panel.rows()
   spec unknown = @panel.unknown()
@@ -183,7 +183,7 @@ pub fn Selection.longest_matches(self, query: [Symbol], min_size: Size = 1) -> L
   }
 }
 
-fn search_for_matches<Symbol: Ordered + Key + Copy + Owned>(
+inline fn search_for_matches<Symbol: Ordered + Key + Copy + Owned>(
   index: pbwt.Index<Symbol>,
   query: [Symbol],
   min_size: Size,
@@ -327,7 +327,7 @@ pub fn Panel.explain(self, query: [Symbol]) -> List<Piece> fails WrongSize {
 
 // Explains the query by the rows that weren't left out. A symbol that only the others have isn't
 // new, since the panel has it. It's a copied piece of its own, which names no row.
-pub fn Selection.explain(self, query: [Symbol]) -> List<Piece> fails WrongSize {
+pub inline fn Selection.explain(self, query: [Symbol]) -> List<Piece> fails WrongSize {
   spec rows = @panel.rows()
   spec unknown = @panel.unknown()
   spec left_out = @left_out

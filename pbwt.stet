@@ -2,7 +2,8 @@
 //
 // At each position, the rows are sorted by the symbols before it, read from right to left. Rows
 // that share a stretch which ends at that position are then side by side. A search can be
-// told to leave some rows out, which it steps over.
+// told to leave some rows out, which it steps over. The searches are inlined, so that a caller who
+// leaves none out doesn't pay for that.
 
 part proofs/pbwt
 
@@ -71,7 +72,7 @@ pub fn Index.fits(self, query: [Symbol]) -> Bool {
 }
 
 // Returns the kept rows that agree with the query over `start..end`, in ascending order.
-pub fn Index.rows_sharing(
+pub inline fn Index.rows_sharing(
   self,
   query: [Symbol],
   start: Size,
@@ -106,7 +107,7 @@ pub fn Index.rows_sharing(
 
 // Returns the start of the longest stretch up to `end` that a kept row shares with the query.
 // That's `end` itself if none has the symbol before it.
-pub fn Index.earliest_start(self, query: [Symbol], end: Size, left_out: [Bool]) -> Size {
+pub inline fn Index.earliest_start(self, query: [Symbol], end: Size, left_out: [Bool]) -> Size {
   require @fits(query), end <= query.size
   claim result <= end
   claim result == end or is_shared(@rows, query, result, end, none, left_out)
@@ -134,7 +135,7 @@ pub fn Index.earliest_start(self, query: [Symbol], end: Size, left_out: [Bool]) 
 
 // Returns the end of the longest stretch from `start` that a kept row shares with the query, given
 // that one shares it as far as `known_end`.
-pub fn Index.latest_end(
+pub inline fn Index.latest_end(
   self,
   query: [Symbol],
   start: Size,
@@ -186,7 +187,7 @@ pub fn Index.latest_end(
 }
 
 // Returns one of the kept rows that agree with the query over `start..end`.
-pub fn Index.row_sharing(
+pub inline fn Index.row_sharing(
   self,
   query: [Symbol],
   start: Size,
@@ -237,7 +238,7 @@ fn Index.order(self, end: Size) -> [u32] {
 //
 // This never compares the query with a row that's left out. The query is often a copy of one, and
 // the comparison would then read back to the start of the row, for every piece.
-fn Index.rank(self, query: [Symbol], start: Size, end: Size, left_out: [Bool]) -> Size {
+inline fn Index.rank(self, query: [Symbol], start: Size, end: Size, left_out: [Bool]) -> Size {
   require @fits(query), start <= end <= query.size
   claim result <= @order(end).size
   claim result == 0 or is_kept(@order(end)[result - 1], left_out)
@@ -256,6 +257,16 @@ fn Index.rank(self, query: [Symbol], start: Size, end: Size, left_out: [Bool]) -
     }
   } by {
     window_keeps_order(@rows[order[i]], @rows[order[j]], query, start, end)
+  }
+
+  // The library's search is a little faster than the one below, but can't step over rows.
+  if left_out.is_empty() {
+    prove every row in order {
+      precedes(@rows[row], query, start, end) == sorts_before(@rows[row], query, start, end)
+    }
+
+    prove order.is_partitioned(row => precedes(@rows[row], query, start, end))
+    return order.partition_point(row => precedes(@rows[row], query, start, end))
   }
 
   // The rows that a pass steps over end up outside `low..high`, so none is stepped over twice.

@@ -74,21 +74,20 @@ pub fn Table.agreement(self, query: [Symbol], at: Size, left_out: [Bool]) -> Lis
   }
 
   symbol = query.get(at) else return List.filled(@rows.size, false)
-  if symbol == @unknown.symbol {
-    return List.filled_by(@rows.size, row => keeps(left_out, row))
+  agrees = if symbol == @unknown.symbol {
+    List.filled(@rows.size, true)
+  } else {
+    // A gap only stands in for a symbol that a kept row has.
+    is_seen = @has_symbol(symbol, at, left_out)
+    List.filled_by(@rows.size, row => {
+      stored = @rows[row][at]
+      if stored == @unknown.symbol { is_seen and @in_short_gap[row][at] } else { stored == symbol }
+    })
   }
 
-  // A gap only stands in for a symbol that a kept row has.
-  is_seen = @has_symbol(symbol, at, left_out)
-  List.filled_by(@rows.size, row => {
-    stored = @rows[row][at]
-    keeps(left_out, row)
-      and if stored == @unknown.symbol {
-        is_seen and @in_short_gap[row][at]
-      } else {
-        stored == symbol
-      }
-  })
+  // This is a second pass so that it costs nothing for each row if none is left out.
+  if left_out.is_empty() { return agrees }
+  List.filled_by(agrees.size, row => agrees[row] and keeps(left_out, row))
 }
 
 // Whether a kept row has the symbol at this position.

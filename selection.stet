@@ -46,5 +46,6 @@ pub fn Panel.without(self, numbers: [Int]) -> Selection<Symbol> fails NoSuchRow 
   Selection { panel: self, left_out }
 }
 
-// A panel's own calls are those of a selection that leaves nothing out.
+// A panel's own calls are those of a selection that leaves nothing out. Its searches of the index
+// are inlined, which drops their tests for rows that are left out.
 fn Panel.whole(self) -> Selection<Symbol> { Selection { panel: self, left_out: [] } }
