@@ -95,6 +95,62 @@ fn measure(name: Str, take rows: Rows) {
   Console.print("  {pieces.size} pieces in {explained - matched}")
 }
 
+// Checks the answers for a stored row, which was left out with some others. Blanking those rows
+// makes a scan skip them, and leaves the numbers of the rest as they are.
+fn check_without(
+  rows: [List<u8>],
+  left_out: [Int],
+  query: [u8],
+  matches: [Match],
+  pieces: [Piece],
+) {
+  others: Rows =
+    List.filled_by(rows.size, number => if left_out.has(number) { [] } else { rows[number] })
+
+  // The panel has each of the query's symbols, so what's new to the others just names no row.
+  if pieces.any(piece => piece.source is :new) { panic("a stored row has a new symbol") }
+  as_new = pieces.map(piece => if piece.source == :copied([]) {
+    Piece { ..piece, source: :new }
+  } else {
+    piece
+  })
+
+  check_by_scan(others, query, matches, as_new)
+}
+
+// Explains each row by the others, and then the last row by just the first ten.
+fn measure_each_row(name: Str, take rows: Rows) {
+  began = Clock.monotonic()
+  panel = Panel<u8>.new(rows)
+  count = panel.rows().size
+  mosaics = List.filled_by(count, number => panel.without([number]).explain(panel.rows()[number]))
+  explained = Clock.monotonic()
+
+  shape = "{count} rows of {panel.rows()[0].size}"
+  Console.print(
+    "{name}, {shape}: built, and each row explained by the others, in {explained - began}"
+  )
+  Console.print("  {mosaics.sum(pieces => pieces.size)} pieces")
+  if shape == "2000 rows of 10000" and explained - began > 1m { panic("that took over a minute") }
+
+  for number in [0, count / 2, count - 1] {
+    query = panel.rows()[number]
+    matches = panel.without([number]).longest_matches(query)
+    check_without(panel.rows(), [number], query, matches, mosaics[number])
+  }
+
+  most = List.filled_by(count - 10, i => i + 10)
+  query = panel.rows()[count - 1]
+  started = Clock.monotonic()
+  matches = panel.without(most).longest_matches(query)
+  matched = Clock.monotonic()
+  pieces = panel.without(most).explain(query)
+  finished = Clock.monotonic()
+  check_without(panel.rows(), most, query, matches, pieces)
+  Console.print("  from ten rows, {matches.size} matches in {matched - started}")
+  Console.print("  from ten rows, {pieces.size} pieces in {finished - matched}")
+}
+
 const unknown = Unknown<u8> { symbol: '?', gap_limit: 2 }
 
 // Gives each row the query's symbol wherever the two agree, so that a scan for equal symbols works.
@@ -127,14 +183,18 @@ fn check_filling(rows: [List<u8>], query: [u8], matches: [Match], filled: [u8]) 
   if filled != expected { panic("the filled query differs from the matches' symbols") }
 }
 
-// The last row is the query. About 2% of its symbols and of the others' are made unknown.
-fn measure_with_unknowns(name: Str, take rows: Rows, edit rng: random.Rng) {
+// Makes about 2% of the symbols unknown.
+fn punch_holes(edit rows: Rows, edit rng: random.Rng) {
   for edit row in rows {
     for edit symbol in row {
       if rng.below(50) == 0 { symbol = unknown.symbol }
     }
   }
+}
 
+// The last row is the query, and it gets holes as the others do.
+fn measure_with_unknowns(name: Str, take rows: Rows, edit rng: random.Rng) {
+  punch_holes(edit rows, edit rng)
   query = rows.pop() else panic("every sample has rows")
   began = Clock.monotonic()
   panel = Panel<u8>.new(rows, unknown)
@@ -159,6 +219,33 @@ fn measure_with_unknowns(name: Str, take rows: Rows, edit rng: random.Rng) {
   if shape == "2000 rows of 10000" and slowest > 1s { panic("a call took over a second") }
 }
 
+// Asks about the last row, with it left out, and compares the answers with a second panel's.
+fn measure_own_holes(take rows: Rows, edit rng: random.Rng) {
+  punch_holes(edit rows, edit rng)
+  panel = Panel<u8>.new(rows, unknown)
+  query = rows.pop() else panic("every sample has rows")
+  others = panel.without([rows.size])
+
+  began = Clock.monotonic()
+  matches = others.longest_matches(query)
+  matched = Clock.monotonic()
+  pieces = others.explain(query)
+  explained = Clock.monotonic()
+  filled = others.fill(query)
+  finished = Clock.monotonic()
+  check_without(resolved(rows, query), [], query, matches, pieces)
+  if filled != Panel<u8>.new(rows, unknown).fill(query) {
+    panic("a second panel fills it differently")
+  }
+
+  Console.print("related with unknowns, one of {panel.rows().size} rows left out")
+  Console.print("  {matches.size} matches in {matched - began}")
+  Console.print("  {pieces.size} pieces in {explained - matched}")
+  Console.print("  filled in {finished - explained}")
+  slowest = max(matched - began, max(explained - matched, finished - explained))
+  if slowest > 1s { panic("a call took over a second") }
+}
+
 fn main() {
   var rng = random.new(1)
   measure("related", related(2001, 10_000, edit rng))
@@ -175,4 +262,8 @@ fn main() {
   measure_with_unknowns("random bytes", unrelated(2001, 10_000, 256, edit rng), edit rng)
   measure_with_unknowns("identical", unrelated(2001, 10_000, 1, edit rng), edit rng)
   measure_with_unknowns("staircase", staircase(3163), edit rng)
+  measure_each_row("related", related(2000, 10_000, edit rng))
+  measure_each_row("tall", related(20_000, 200, edit rng))
+  measure_each_row("wide", related(40, 500_000, edit rng))
+  measure_own_holes(related(2000, 10_000, edit rng), edit rng)
 }

@@ -2,7 +2,7 @@
 import mosaic { Panel, Unknown }
 import random
 
-pub data Sample { panel: Panel<u8>, query: List<u8>, min_size: Size = 1 }
+pub data Sample { panel: Panel<u8>, query: List<u8>, min_size: Size = 1, left_out: List<Int> = [] }
 
 const block = 16
 
@@ -49,6 +49,16 @@ pub fn speckled(size: Size) -> Sample {
   Sample { panel, query: List.filled_by(size, at => u8(at % 2)) }
 }
 
+// The query is stored too, some number of times, and those rows are left out.
+pub fn Sample.with_copies(self, copies: Size) -> Sample {
+  count = @panel.rows().size
+  Sample {
+    panel: Panel<u8>.new(copy @panel.rows() + List.filled(copies, @query)),
+    query: @query,
+    left_out: List.filled_by(copies, i => count + i),
+  }
+}
+
 const unknown = Unknown<u8> { symbol: '?', gap_limit: 1 << 32 }
 
 // Each row agrees with half of the query, starting a step to the right of the one before, so the
@@ -68,8 +78,15 @@ pub fn holed_speckles(count: Size) -> Sample {
   Sample { panel: Panel<u8>.new(rows, unknown), query: [u8(0), unknown.symbol, 1].repeat(count) }
 }
 
-pub fn Sample.match_count(self) -> Size { @panel.longest_matches(@query, @min_size).size }
-pub fn Sample.piece_count(self) -> Size { @panel.explain(@query).size }
+pub fn Sample.match_count(self) -> Size {
+  if @left_out.is_empty() { return @panel.longest_matches(@query, @min_size).size }
+  @panel.without(@left_out).longest_matches(@query, @min_size).size
+}
+
+pub fn Sample.piece_count(self) -> Size {
+  if @left_out.is_empty() { return @panel.explain(@query).size }
+  @panel.without(@left_out).explain(@query).size
+}
 
 pub fn Sample.holes_left(self) -> Size {
   @panel.fill(@query, @min_size).count(symbol => symbol == unknown.symbol)

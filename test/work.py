@@ -58,6 +58,14 @@ def speckled(size):
     return measure(f"speckled({size})", size // 2, size)
 
 
+def stored_speckled(size, copies):
+    return measure(f"speckled({size}).with_copies({copies})", size // 2, size)
+
+
+def stored_relatives(rows):
+    return measure(f"relatives({rows}, 8).with_copies(1)", 7, 5)
+
+
 def holed_staircase(rows):
     return measure(f"holed_staircase({rows})", rows // 2 + 1, 2)
 
@@ -103,6 +111,17 @@ def main():
         # That's 1 for the symbol and 4 for the index, with a little for each row and position.
         ("the bytes for each stored symbol are", long.peak_bytes / 1024**2, 5.2),
     ]
+
+    # Comparing the query with its own stored copy would read the whole row for each answer, and
+    # stepping over the same rows at each probe would add a logarithm.
+    for what, less, more, limit in [
+        ("128 times the rows", stored_relatives(64), stored_relatives(64 * 128), 3),
+        ("16 times the answers", stored_speckled(256, 1), stored_speckled(256 * 16, 1), 18),
+        ("16 times as many of them", stored_speckled(16, 256), stored_speckled(16, 256 * 16), 17),
+    ]:
+        for job in ["matches", "explain"]:
+            growth = getattr(more, job) / getattr(less, job)
+            checks.append((f"with rows left out, {what} multiply {job} by", growth, limit))
 
     # With an unknown symbol, every job's work is in step with the number of stored symbols.
     low, high = holed_staircase(128), holed_staircase(128 * 4)
