@@ -260,10 +260,16 @@ fn scan_for_matches<Symbol: Key + Copy + Owned>(
     }
 
     invariant lists_longest_up_to(matches, rows, query, min_size, end - 1, unknown, left_out)
+    invariant is_left_to_right(matches)
 
     next_starts = table.advance(starts, query, end, left_out)
     start = starts.min() else end
     if start < end and end - start >= min_size and not next_starts.has(start) {
+      // An earlier match that started here or later would lie inside this one.
+      prove every found in matches { found.start < start } by {
+        longest_is_outermost(rows, query, found.start, found.end, start, end, unknown, left_out)
+      }
+
       matches.push(Match { start, end, rows: numbers.filter(row => starts[row] == start) })
     }
 

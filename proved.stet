@@ -7,12 +7,22 @@ pub data Job<Symbol> {
   unknown: Unknown<Symbol>?,
   query: List<Symbol>,
   min_size: Size,
+  left_out: List<Int>?,
 }
 
 pub data Answers<Symbol> { matches: List<Match>, pieces: List<Piece>, filled: List<Symbol> }
 
 fn answer<Symbol: Ordered + Key + Copy + Owned>(job: Job<Symbol>) -> Answers<Symbol> {
   panel = Panel<Symbol>.new(job.rows, job.unknown)
+  if job.left_out is some(numbers) {
+    others = panel.without(numbers)
+    return Answers {
+      matches: others.longest_matches(job.query, job.min_size),
+      pieces: others.explain(job.query),
+      filled: others.fill(job.query, job.min_size),
+    }
+  }
+
   Answers {
     matches: panel.longest_matches(job.query, job.min_size),
     pieces: panel.explain(job.query),

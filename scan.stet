@@ -5,7 +5,7 @@
 
 part proofs/scan
 
-import ./marks { keeps }
+import ./marks { keeps, kept_numbers }
 import ./sharing {
   agrees_at, is_in_short_gap, is_kept, is_shared, names_sharers, run_before, run_from, shares,
 }
@@ -133,8 +133,7 @@ pub fn Table.longest_up_to(
   claim result.0 == end or result.1.size > 0
   claim not is_shared(@rows, query, result.0 - 1, end, @unknown, left_out)
 
-  var start = end, sharers = List.filled_by(@rows.size, row => Size(row))
-  if not left_out.is_empty() { sharers.retain(row => keeps(left_out, row)) }
+  var start = end, sharers = kept_numbers(left_out, @rows.size)
   while start > 0 {
     // These are just the rows that share the stretch so far.
     invariant start <= end and names_sharers(sharers, @rows, query, start, end, @unknown, left_out)
