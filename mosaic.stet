@@ -265,6 +265,13 @@ fn scan_for_matches<Symbol: Key + Copy + Owned>(
     next_starts = table.advance(starts, query, end, left_out)
     start = starts.min() else end
     if start < end and end - start >= min_size and not next_starts.has(start) {
+      // The prover can do without these, but only after a long search for each type of symbol.
+      prove is_longest(rows, query, start, end, unknown, left_out)
+      prove every number, row in rows {
+        (starts[number] == start)
+          == (is_kept(number, left_out) and shares(row, rows, query, start, end, unknown, left_out))
+      }
+
       // An earlier match that started here or later would lie inside this one.
       prove every found in matches { found.start < start } by {
         longest_is_outermost(rows, query, found.start, found.end, start, end, unknown, left_out)

@@ -97,6 +97,8 @@ pub inline fn Index.rows_sharing(
   }
 
   var numbers = order[first..last].map(row => Size(row))
+  prove every number, row in @rows { numbers.has(number) == agree(row, query, start, end) }
+
   if not left_out.is_empty() { numbers.retain(row => keeps(left_out, row)) }
   spec unsorted = numbers
   prove unsorted.all_distinct(row => row)

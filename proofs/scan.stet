@@ -60,3 +60,40 @@ proof fn filter_keeps_order(numbers: [Size], is_kept: [Bool]) {
 
   claim every i in 1..kept.size { kept[i - 1] < kept[i] }
 }
+
+// The rows that share a stretch and agree just before it are those that share the longer stretch.
+proof fn sharers_narrow<Symbol: Equal>(
+  sharers: [Size],
+  remaining: [Size],
+  agrees: [Bool],
+  rows: [List<Symbol>],
+  query: [Symbol],
+  start: Int,
+  end: Int,
+  unknown: Unknown<Symbol>,
+  left_out: [Bool],
+) {
+  require 0 < start <= end, names_sharers(sharers, rows, query, start, end, unknown, left_out)
+  require agrees.size == rows.size and every number, row in rows {
+    agrees[number]
+      == (is_kept(number, left_out) and agrees_at(row, rows, query, start - 1, unknown, left_out))
+  }
+
+  require every number in remaining {
+    sharers.has(number) and number < agrees.size and agrees[number]
+  }
+
+  require every number in sharers {
+    if agrees[number] { remaining.has(number) }
+  }
+
+  require every i in 1..remaining.size { remaining[i - 1] < remaining[i] }
+
+  claim names_sharers(remaining, rows, query, start - 1, end, unknown, left_out)
+
+  prove every row in rows {
+    shares(row, rows, query, start - 1, end, unknown, left_out)
+      == (shares(row, rows, query, start, end, unknown, left_out)
+        and agrees_at(row, rows, query, start - 1, unknown, left_out))
+  }
+}
