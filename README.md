@@ -1,5 +1,5 @@
 # mosaic
-A Stet package that explains a sequence as a patchwork of stored ones. Give it rows of equal length, such as plant varieties, configuration histories or answer patterns. It compares a newcomer with them position by position, lists the longest stretches that they share, and covers the newcomer with the fewest pieces copied from them. It can also allow for unknown symbols, and fill them in.
+A Stet package that explains a sequence as a patchwork of stored ones. Give it rows of equal length, such as plant varieties, configuration histories or answer patterns. It compares a newcomer with them position by position, lists the longest stretches that they share, and covers the newcomer with the fewest pieces copied from them. It can also allow for unknown symbols and fill them in, and leave some rows out of a query.
 
 Add it to your project with `stet add PATH_TO_THIS_FOLDER local/mosaic`.
 
@@ -36,6 +36,7 @@ Rows and positions are numbered from 0, and `start..end` leaves out `end`. Rows 
 | `panel.longest_matches(query, min_size = 1)` | Lists each shared stretch that no row extends, from left to right, as a `Match { start, end, rows }`. Matches may overlap. |
 | `panel.explain(query)` | Returns the mosaic from left to right, as `Piece { start, end, source }`. A source is `:copied(rows)` or `:new`. |
 | `panel.fill(query, min_size = 1)` | Returns the query with its unknown symbols filled in, where its matches agree on them. |
+| `panel.without(numbers)` | Leaves those rows out, and returns a `Selection` that has the same `longest_matches`, `explain` and `fill`. It fails with `NoSuchRow`. |
 | `panel.rows()` | Returns the stored rows, as they were given. |
 
 - A query that isn't as long as the rows fails with `WrongSize`. A panel with no rows takes any query, and calls all of it new.
@@ -79,6 +80,38 @@ A *gap* is a whole unbroken run of unknowns in one stored row. A row shares a st
 - An unknown between two new symbols is a match of its own, with every row. Raise `min_size` to fill only from longer matches.
 - With no rows, or no unknown symbol, `fill` returns the query unchanged.
 
+## Leaving rows out
+A stored row matches itself, which says nothing about where it came from or what's in its holes. So leave it out, and ask the others. This works with or without an unknown symbol, and for any query.
+
+```stet
+import local/mosaic { Panel, Unknown }
+
+fn main() {
+  rows = ["A?GTCA", "ACGTTC", "TCGTCC"].map(row => copy row.bytes)
+  panel = Panel<u8>.new(rows, Unknown { symbol: '?', gap_limit: 1 })
+
+  variety = panel.rows()[0]
+  others = panel.without([0])
+  for found in others.longest_matches(variety) { Console.print("match {found}") }
+  for piece in others.explain(variety) { Console.print("piece {piece}") }
+  Console.print(others.fill(variety).utf8_lossy())
+}
+```
+```text
+match 0..4 shared with [1]
+match 1..5 shared with [2]
+piece 0..1 copied from [1]
+piece 1..5 copied from [2]
+piece 5..6 copied from []
+ACGTCA
+```
+**A copied piece names no row if only rows that were left out have its symbol,** as with the last `A` here. It isn't new, since the panel has it. Such a piece is one symbol long, and `source == :copied([])` tests for it. If every row is left out, an unknown is such a piece too.
+
+- Otherwise the answers are those of a second panel of the other rows, but the rows keep their numbers. So a gap only stands in for a symbol that one of the other rows has.
+- Rows are left out by number, so an identical row under another number still counts. The numbers may come in any order, and may repeat.
+- `NoSuchRow { row, row_count }` gives the first number in the list that the panel has no row for, which may be a negative one. That's refused before any query is looked at. A query of the wrong length fails with `WrongSize`, even if every row is left out.
+- A selection borrows the panel and doesn't change it. You can have several at once, and ask each any number of queries.
+
 ## Time and memory
 ### Without an unknown symbol
 The index is the positional Burrows-Wheeler transform. At each position it keeps the rows sorted by their preceding symbols, so a binary search finds the ones that share a stretch. That takes 4 bytes for each stored symbol, beside the rows themselves, and about 32 bytes for each position, which is the larger part if there are under 8 rows.
@@ -113,6 +146,19 @@ These times are from test/large.stet too, with 2% of the rows' and the query's b
 | 100,000 × 200, related | 60 ms | 250 ms for 1 | 220 ms for 1 | 240 ms |
 | 3,162 × 6,326, with thousands of matches overlapping | 50 ms | 190 ms for 2,850 | 170 ms for 4 | 190 ms |
 
+### With rows left out
+Nothing is rebuilt. `without` takes 1 byte for each of the panel's rows, and time in step with those and with the numbers that it's given.
+- Without an unknown symbol, the limits on searches above still hold. A search also steps over the rows left out that it meets, so at worst it takes time in step with their number. It compares the query with one of them over no more than a match or a piece, so a stored row is about as quick to explain as a newcomer.
+- With an unknown symbol, a call scans every row as usual, and takes about as long, however many are left out. That's for each query, so going through all of a 2,000 × 10,000 panel takes about 5 minutes for each kind of call.
+
+test/large.stet measured these times on related rows, with no unknown symbol:
+
+| Rows × positions | Building, and explaining every row by the others | `explain`, with all but ten rows left out |
+|-|-|-|
+| 2,000 × 10,000 | 0.4 s for 31,275 pieces | 8 ms for 1,834 |
+| 20,000 × 200 | 0.13 s for 23,137 pieces | 1 ms for 49 |
+| 40 × 500,000 | 1 s for 1,102,105 pieces | 60 ms for 76,429 |
+
 ## What's proved
 These hold for all rows and queries, with any unknown symbol and gap limit or with none, given that Stet's own library is right. A proof is for one type of symbol, and proved.stet has them made for `u8`, `Int`, `Bool`, `Char`, `Text`, `(Int, Text)`, `List<Int>`, `List<Text>` and a record of two `Int`s.
 - Every match is shared, so it's exact if there's no unknown symbol, and no row extends it in either direction. Every such stretch of at least `min_size` is listed once, from left to right, and no shorter one is.
@@ -120,6 +166,8 @@ These hold for all rows and queries, with any unknown symbol and gap limit or wi
 - A match or a copied piece names every row that agrees with the query over it, in ascending order, and no other.
 - A known symbol is marked as new exactly when no stored row has it at that position, and an unknown exactly when there are no rows. It's then a piece of its own.
 - Filling keeps the query's length and its known symbols. It writes a symbol for an unknown exactly when a row of a covering match of at least `min_size` has that symbol there, and no such row has another known one.
+- With rows left out, all of that holds of the other rows, except that what's new still goes by every stored row. No answer names a row that's left out, and each symbol that filling writes is one that another row has there. A copied piece only names no row if it's one symbol that just the rows left out agree with.
+- `without` leaves out just the rows that it's given. It refuses a list exactly when some number has no row, and gives the first such number and the count of rows.
 - A panel gives its rows back as they were given.
 - Rows and queries are refused in just the cases above. Over 2^32 rows are refused as too many. Otherwise a refusal of rows names the first one that isn't as long as row 0, with both of their sizes. A refusal of a query has its size and the rows'.
 - Building, searching and filling always end, and never panic, unless memory runs out.
@@ -128,6 +176,8 @@ These hold for all rows and queries, with any unknown symbol and gap limit or wi
 ## What's only tested
 - **The rest of the work, and the index's memory.** test/work.py counts the work of building and of each query, on four shapes of panel, all of bytes. It fails if 128 times the rows make the same answers over 3 times as costly, or if a longer query, a longer match, more answers or more named rows cost much more than the limits above suggest. It also checks the 4 bytes for each symbol.
 - **The work with an unknown symbol.** On two more shapes, test/work.py fails if 16 times the symbols make building or a call over 20 times as costly, and on one it checks the 1 byte for each symbol. test/large.stet fails if a call takes over a second on any of four panels of 2,000 × 10,000. The other times above are only measured, and the other sizes are measured or worked out from the code.
+- **The work with rows left out.** test/large.stet fails if explaining each of 2,000 related rows of 10,000 by the others takes over a minute, or if a call with an unknown symbol and one row left out takes over a second. test/work.py fails if the work grows much faster than the answers or the number of rows left out, or if 128 times the rows make it over 3 times as costly.
+- **The comparison with a second panel.** The answers with rows left out are compared with a slow model of one, and those with none left out are compared with the panel's own.
 - **Other types of symbol.** `i16`, `u64`, `i128`, a `Decimal`, `(Bool, Int)`, an array, a `Box`, a `Frozen`, a record that holds text and one that holds itself are compared with a slow model, as the proved types are. Other tuples, lists and records run the same code, but nothing here tries them.
 - **The printed forms** of matches, pieces and refusals have example tests.
 

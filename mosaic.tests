@@ -342,6 +342,28 @@ test "a row that's left out has no say in filling" {
   expect panel_of(["abc", "axc"]).without([0]).fill("a?c").utf8_lossy() == "a?c"
 }
 
+test "README's example of leaving a row out prints what it shows" {
+  rows = ["A?GTCA", "ACGTTC", "TCGTCC"].map(row => copy row.bytes)
+  panel = Panel<u8>.new(rows, Unknown { symbol: '?', gap_limit: 1 })
+
+  variety = panel.rows()[0]
+  others = panel.without([0])
+  expect "{others.longest_matches(variety)}" == "[0..4 shared with [1], 1..5 shared with [2]]"
+  expect "{others.explain(variety)}"
+    == "[0..1 copied from [1], 1..5 copied from [2], 5..6 copied from []]"
+  expect others.explain(variety)[2].source == :copied([])
+  expect others.fill(variety).utf8_lossy() == "ACGTCA"
+}
+
+test "two selections of a panel don't affect each other" {
+  panel = panel_of(["ab", "ab", "ab"])
+  first = panel.without([0])
+  second = panel.without([1])
+  expect first.explain("ab") == [copied(0, 2, [1, 2])]
+  expect second.explain("ab") == [copied(0, 2, [0, 2])]
+  expect first.explain("ab") == [copied(0, 2, [1, 2])]
+}
+
 fn matches_without(panel: Panel<u8>, numbers: [Int], query: Str) -> List<Match> {
   panel.without(numbers).longest_matches(query)
 }
