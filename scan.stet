@@ -142,8 +142,10 @@ pub fn Table.longest_up_to(
     agrees = @agreement(query, start - 1, left_out)
     remaining = sharers.filter(row => agrees[row])
 
-    // The prover can do without these, but only after a long search for each type of symbol.
+    // The prover can do without this, but only after a long search for each type of symbol.
     proof filter_keeps_order(sharers, agrees)
+
+    // The same goes for this, which matters to importers, since they repeat the search.
     proof sharers_narrow(sharers, remaining, agrees, @rows, query, start, end, @unknown, left_out)
     if remaining.is_empty() { break }
     sharers = remaining
