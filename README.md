@@ -148,7 +148,7 @@ These times are from test/large.stet too, with 2% of the rows' and the query's b
 
 ### With rows left out
 Nothing is rebuilt. `without` takes 1 byte for each of the panel's rows, and time in step with those and with the numbers that it's given.
-- Without an unknown symbol, the limits on searches above still hold. A search also steps over the rows left out that it meets, so at worst it takes time in step with their number. It compares the query with one of them over no more than a match or a piece, so a stored row is about as quick to explain as a newcomer.
+- Without an unknown symbol, the limits on searches above still hold, if a symbol that only the rows left out have is counted as a new one. A search also steps over the rows left out that it meets, so at worst it takes time in step with their number. It compares the query with one of them over no more than a match or a piece, so a stored row is about as quick to explain as a newcomer.
 - With an unknown symbol, a call scans every row as usual, and takes about as long, however many are left out. That's for each query, so going through all of a 2,000 × 10,000 panel takes about 5 minutes for each kind of call.
 
 test/large.stet measured these times on related rows, with no unknown symbol:
@@ -160,18 +160,19 @@ test/large.stet measured these times on related rows, with no unknown symbol:
 | 40 × 500,000 | 1 s for 1,102,105 pieces | 60 ms for 76,429 |
 
 ## What's proved
-These hold for all rows and queries, with any unknown symbol and gap limit or with none, given that Stet's own library is right. A proof is for one type of symbol, and proved.stet has them made for `u8`, `Int`, `Bool`, `Char`, `Text`, `(Int, Text)`, `List<Int>`, `List<Text>` and a record of two `Int`s.
-- Every match is shared, so it's exact if there's no unknown symbol, and no row extends it in either direction. Every such stretch of at least `min_size` is listed once, from left to right, and no shorter one is.
+These hold for all rows and queries, with any unknown symbol and gap limit or with none, given that Stet's own library is right. They're proved for nine types of symbol, which proved.stet lists: `u8`, `Int`, `Bool`, `Char`, `Text`, `(Int, Text)`, `List<Int>`, `List<Text>` and a record of two `Int`s. No proof limits time or memory.
+- Each match is a stretch that some row shares with the query, and that no row extends in either direction. Without an unknown symbol, it's exact. Every such stretch of at least `min_size` is listed once, from left to right, and no shorter one is.
 - A mosaic covers each position once, in order, and no mosaic has fewer pieces, counting each new symbol as one. None that has as few puts any of its cuts further to the left.
 - A match or a copied piece names every row that agrees with the query over it, in ascending order, and no other.
-- A known symbol is marked as new exactly when no stored row has it at that position, and an unknown exactly when there are no rows. It's then a piece of its own.
+- A known symbol is marked as new exactly when no stored row has it at that position, and an unknown exactly when there are no rows. Each new symbol is a piece of its own.
 - Filling keeps the query's length and its known symbols. It writes a symbol for an unknown exactly when a row of a covering match of at least `min_size` has that symbol there, and no such row has another known one.
-- With rows left out, all of that holds of the other rows, except that what's new still goes by every stored row. No answer names a row that's left out, and each symbol that filling writes is one that another row has there. A copied piece only names no row if it's one symbol that just the rows left out agree with.
+- With rows left out, all of that holds of the other rows, except that what's new still goes by every stored row. No answer names a row that's left out, and each symbol that filling writes is one that another row has there. If a copied piece names no row, it's one symbol long, and only rows that were left out agree with it.
 - `without` leaves out just the rows that it's given. It refuses a list exactly when some number has no row, and gives the first such number and the count of rows.
 - A panel gives its rows back as they were given.
-- Rows and queries are refused in just the cases above. Over 2^32 rows are refused as too many. Otherwise a refusal of rows names the first one that isn't as long as row 0, with both of their sizes. A refusal of a query has its size and the rows'.
+- Rows are refused exactly when there are over 2^32 of them, or else when their lengths differ. That refusal names the first row that isn't as long as row 0, and gives both lengths.
+- A query is refused exactly when the panel has rows of another length. The refusal gives both lengths.
 - Building, searching and filling always end, and never panic, unless memory runs out.
-- Without an unknown symbol, a query that's answered keeps to the numbers of searches above, and each search to its number of comparisons. These proofs only count calls of the index's two binary searches, and of their comparison. They don't limit any other work.
+- Without an unknown symbol, `explain` and `longest_matches` make no more searches than "Time and memory" says, and a search compares the query with at most log(rows) rows. Only the index's binary searches and their comparisons are counted. How far a comparison reads isn't, and nor is stepping over rows that are left out.
 
 ## What's only tested
 - **The rest of the work, and the index's memory.** test/work.py counts the work of building and of each query, on four shapes of panel, all of bytes. It fails if 128 times the rows make the same answers over 3 times as costly, or if a longer query, a longer match, more answers or more named rows cost much more than the limits above suggest. It also checks the 4 bytes for each symbol.
@@ -180,6 +181,8 @@ These hold for all rows and queries, with any unknown symbol and gap limit or wi
 - **The comparison with a second panel.** The answers with rows left out are compared with a slow model of one, and those with none left out are compared with the panel's own.
 - **Other types of symbol.** `i16`, `u64`, `i128`, a `Decimal`, `(Bool, Int)`, an array, a `Box`, a `Frozen`, a record that holds text and one that holds itself are compared with a slow model, as the proved types are. Other tuples, lists and records run the same code, but nothing here tries them.
 - **The printed forms** of matches, pieces and refusals have example tests.
+
+The memory that answers take is neither proved nor tested. With many rows left out, it can be far more than 8 bytes for each row that's named, which is a bug that REVIEWS.md describes.
 
 ## What's checked at run time
 As it sorts each position, building checks that every row has that position and that every row's number is in range. With an unknown symbol, building checks the rows' lengths again, and a scan checks the query's. For the proved types, these checks are proved never to fail.
