@@ -2,28 +2,7 @@
 // how long each job took.
 import mosaic { Match, Panel, Piece, Unknown }
 import random
-
-type Rows = List<List<u8>>
-
-// Each row copies long stretches of earlier ones, with a few changes, as relatives do.
-fn related(count: Size, width: Size, edit rng: random.Rng) -> Rows {
-  var rows = unrelated(20, width, 2, edit rng)
-  while rows.size < count {
-    var parent = rng.below(rows.size)
-    row = List.filled_by(width, position => {
-      if rng.below(1000) == 0 { parent = rng.below(rows.size) }
-      rows[parent][position] ^ u8(Int(rng.below(2000) == 0))
-    })
-
-    rows.push(row)
-  }
-
-  rows
-}
-
-fn unrelated(count: Size, width: Size, symbols: Int, edit rng: random.Rng) -> Rows {
-  List.filled_by(count, _ => List.filled_by(width, _ => u8(rng.below(symbols))))
-}
+import ./varieties { Rows, hole, punch_holes, related, unrelated }
 
 // Each row but the last has one run of 0s, a step to the right of the one before. The last is all
 // 0s, so as a query it has thousands of long matches that overlap.
@@ -151,7 +130,7 @@ fn measure_each_row(name: Str, take rows: Rows) {
   Console.print("  from ten rows, {pieces.size} pieces in {finished - matched}")
 }
 
-const unknown = Unknown<u8> { symbol: '?', gap_limit: 2 }
+const unknown = Unknown<u8> { symbol: hole, gap_limit: 2 }
 
 // Gives each row the query's symbol wherever the two agree, so that a scan for equal symbols works.
 fn resolved(rows: [List<u8>], query: [u8]) -> Rows {
@@ -181,15 +160,6 @@ fn check_filling(rows: [List<u8>], query: [u8], matches: [Match], filled: [u8]) 
   }
 
   if filled != expected { panic("the filled query differs from the matches' symbols") }
-}
-
-// Makes about 2% of the symbols unknown.
-fn punch_holes(edit rows: Rows, edit rng: random.Rng) {
-  for edit row in rows {
-    for edit symbol in row {
-      if rng.below(50) == 0 { symbol = unknown.symbol }
-    }
-  }
 }
 
 // The last row is the query, and it gets holes as the others do.
