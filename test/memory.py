@@ -1,0 +1,44 @@
+#!/usr/bin/env python3
+"""Checks the memory that panels and answers take."""
+import os
+import subprocess
+import sys
+import tempfile
+
+MB = 1_000_000
+
+
+def is_within(what, value, limit):
+    is_ok = 0 <= value <= limit
+    print(f"{'ok' if is_ok else 'FAILED'}: {what}: {value:,} bytes, and the limit is {limit:,}")
+    return is_ok
+
+
+def peak(program, job):
+    """Returns the most resident memory that one of programs/peak.stet's jobs takes."""
+    child = subprocess.Popen([program, job], stdout=subprocess.DEVNULL)
+    _, status, usage = os.wait4(child.pid, 0)
+    if status != 0:
+        sys.exit(f"{job} failed")
+
+    return usage.ru_maxrss * (1 if sys.platform == "darwin" else 1024)
+
+
+def full_size_checks():
+    with tempfile.TemporaryDirectory() as folder:
+        program = f"{folder}/peak"
+        subprocess.run(["stet", "build", "test/programs/peak.stet", "-o", program], check=True)
+        for job, limit in [
+            ("mosaics from one row", 130 * MB),
+            ("matches from one row", 130 * MB),
+            ("mosaics from ten founders", 200 * MB),
+        ]:
+            yield job, peak(program, job), limit
+
+
+def main():
+    checks = [*full_size_checks()]
+    sys.exit(0 if all([is_within(*check) for check in checks]) else 1)
+
+
+main()
