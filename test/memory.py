@@ -1,5 +1,6 @@
 #!/usr/bin/env python3
 """Checks the memory that panels and answers take."""
+import json
 import os
 import subprocess
 import sys
@@ -36,8 +37,20 @@ def full_size_checks():
             yield job, peak(program, job), limit
 
 
+def weigh(lines):
+    """Runs calls of held.stet, and yields each with its peak of heap and the number it returns."""
+    command = ["stet", "eval", "test/held.stet", "--cost", "--json", "--for", "5m", *lines]
+    run = subprocess.run(command, stdout=subprocess.PIPE, text=True)
+    if run.returncode != 0:
+        sys.exit(f"couldn't run held.stet: {run.stdout}")
+
+    for line, report in zip(lines, json.loads(run.stdout)["lines"], strict=True):
+        [case] = report["cases"]
+        yield line, case["peak_bytes"], int(case["results"][0])
+
+
 def main():
-    checks = [*full_size_checks()]
+    checks = [*full_size_checks(), *weigh([f"hold_answers({seed})" for seed in range(200)])]
     sys.exit(0 if all([is_within(*check) for check in checks]) else 1)
 
 
