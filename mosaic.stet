@@ -277,7 +277,9 @@ fn scan_for_matches<Symbol: Key + Copy + Owned>(
         longest_is_outermost(rows, query, found.start, found.end, start, end, unknown, left_out)
       }
 
-      matches.push(Match { start, end, rows: numbers.filter(row => starts[row] == start) })
+      var sharers = numbers.filter(row => starts[row] == start)
+      sharers.shrink_to_fit()
+      matches.push(Match { start, end, rows: sharers })
     }
 
     starts = next_starts

@@ -99,11 +99,17 @@ pub inline fn Index.rows_sharing(
   var numbers = order[first..last].map(row => Size(row))
   prove every number, row in @rows { numbers.has(number) == agree(row, query, start, end) }
 
-  if not left_out.is_empty() { numbers.retain(row => keeps(left_out, row)) }
+  // The caller may keep this list, so it mustn't keep room for the rows that were left out.
+  if not left_out.is_empty() {
+    numbers.retain(row => keeps(left_out, row))
+    numbers.shrink_to_fit()
+  }
+
   spec unsorted = numbers
   prove unsorted.all_distinct(row => row)
 
-  numbers.sort_by_int(row => row)
+  // Short pieces are many and often name one row, so sparing them this call is worthwhile.
+  if numbers.size > 1 { numbers.sort_by_int(row => row) }
   numbers
 }
 

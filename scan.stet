@@ -152,5 +152,6 @@ pub fn Table.longest_up_to(
     start -= 1
   }
 
+  sharers.shrink_to_fit()
   (start, sharers)
 }
