@@ -320,6 +320,20 @@ test "a symbol that only rows that are left out have isn't new, and names no row
     == [new_at(0), copied(1, 2, [0]), copied(2, 3, []), copied(3, 4, [])]
 }
 
+test "two parents keep their numbers, and what's new still goes by every row" {
+  panel = panel_of(["wwww", "abxy", "abcd", "wxcd", "qqqq"])
+  expect panel.without([0, 2, 4]).explain("abcd") == [copied(0, 2, [1]), copied(2, 4, [3])]
+  expect panel.without([0, 2, 4]).explain("abqz")
+    == [copied(0, 2, [1]), copied(2, 3, []), new_at(3)]
+}
+
+test "a gap stands in for neither a left-out row's symbol nor a new one" {
+  panel = with_gaps(["ab?d", "abyz"])
+  expect panel.without([1]).explain("abyd")
+    == [copied(0, 2, [0]), copied(2, 3, []), copied(3, 4, [0])]
+  expect panel.without([1]).explain("abqd") == [copied(0, 2, [0]), new_at(2), copied(3, 4, [0])]
+}
+
 test "with every row left out, nothing matches, and the same symbols are new" {
   expect panel_of(["ab", "cd"]).without([0, 1]).longest_matches("ab") == []
   expect panel_of(["ab", "cd"]).without([0, 1]).explain("aq") == [copied(0, 1, []), new_at(1)]

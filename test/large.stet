@@ -216,6 +216,44 @@ fn measure_own_holes(take rows: Rows, edit rng: random.Rng) {
   if slowest > 1s { panic("a call took over a second") }
 }
 
+// Asks rows 0 and 1 about every row in turn, and drops each answer at once.
+fn measure_two_parents(take rows: Rows, unknown_symbol: Unknown<u8>?) {
+  panel = Panel<u8>.new(rows, unknown_symbol)
+  rest = List.filled_by(rows.size - 2, i => i + 2)
+  name = if unknown_symbol is none { "related" } else { "related with unknowns" }
+  Console.print("{name}, each of {rows.size} rows by two parents")
+  time_each_row("matches", rows, query => panel.without(rest).longest_matches(query).size)
+  time_each_row("pieces", rows, query => panel.without(rest).explain(query).size)
+  time_each_row("holes left", rows, query => {
+    panel.without(rest).fill(query).count(symbol => symbol == hole)
+  })
+
+  // The parents come first, so a second panel gives them the same numbers.
+  parents = Panel<u8>.new(copy rows[..2], unknown_symbol)
+  others = panel.without(rest)
+  for query in rows.last_items(20) {
+    pieces = parents.explain(query).map(piece => {
+      if piece.source is :new { Piece { ..piece, source: :copied([]) } } else { piece }
+    })
+
+    if others.longest_matches(query) != parents.longest_matches(query)
+        or others.explain(query) != pieces
+        or others.fill(query) != parents.fill(query) {
+      panic("a second panel answers differently")
+    }
+  }
+}
+
+fn time_each_row<E>(what: Str, rows: [List<u8>], count: fn([u8]) -> Int fails E) {
+  began = Clock.monotonic()
+  total = rows.sum(query => {
+    if Clock.monotonic() - began > 10s { panic("a job took over 10 s") }
+    count(query)
+  })
+
+  Console.print("  {total} {what} in {Clock.monotonic() - began}")
+}
+
 fn main() {
   var rng = random.new(1)
   measure("related", related(2001, 10_000, edit rng))
@@ -236,4 +274,9 @@ fn main() {
   measure_each_row("tall", related(20_000, 200, edit rng))
   measure_each_row("wide", related(40, 500_000, edit rng))
   measure_own_holes(related(2000, 10_000, edit rng), edit rng)
+
+  var varieties = related(2000, 10_000, edit rng)
+  measure_two_parents(varieties, none)
+  punch_holes(edit varieties, edit rng)
+  measure_two_parents(varieties, Unknown<u8> { symbol: hole, gap_limit: 3 })
 }
