@@ -61,6 +61,28 @@ pub fn Sample.with_copies(self, copies: Size) -> Sample {
 
 const unknown = Unknown<u8> { symbol: '?', gap_limit: 1 << 32 }
 
+// The first few rows are kept, and have every other symbol of the query, or else a gap or another
+// symbol. The rest are left out, and have any of the query's symbols, so they crowd the index.
+pub fn parents(kept: Size, count: Size, has_unknown: Bool) -> Sample {
+  var rng = random.new(1)
+  query = List.filled(4 * block, u8(0))
+  rows = List.filled_by(count, number => List.filled_by(query.size, at => {
+    if number >= kept {
+      u8(rng.below(2))
+    } else if at % 2 == 0 {
+      0
+    } else {
+      [2, unknown.symbol][rng.below(2)]
+    }
+  }))
+
+  Sample {
+    panel: Panel<u8>.new(rows, if has_unknown { unknown } else { none }),
+    query,
+    left_out: List.filled_by(count - kept, i => kept + i),
+  }
+}
+
 // Each row agrees with half of the query, starting a step to the right of the one before, so the
 // matches are long and overlap. Every other symbol of the query is unknown.
 pub fn holed_staircase(count: Size) -> Sample {
@@ -89,5 +111,17 @@ pub fn Sample.piece_count(self) -> Size {
 }
 
 pub fn Sample.holes_left(self) -> Size {
-  @panel.fill(@query, @min_size).count(symbol => symbol == unknown.symbol)
+  filled = if @left_out.is_empty() {
+    @panel.fill(@query, @min_size)
+  } else {
+    @panel.without(@left_out).fill(@query, @min_size)
+  }
+
+  filled.count(symbol => symbol == unknown.symbol)
+}
+
+// Does what each of those does before it asks its query.
+pub fn Sample.is_ready(self) -> Bool {
+  if not @left_out.is_empty() { _ = @panel.without(@left_out) }
+  true
 }

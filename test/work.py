@@ -18,10 +18,10 @@ class Cost(NamedTuple):
     peak_bytes: int
 
 
-def measure(sample, match_count, piece_count):
+def measure(sample, match_count, piece_count, baseline="query.size > 0"):
     """Measures one of samples.stet's samples, which has to give the answers that it's made for."""
     calls = {
-        "query.size > 0": "true",
+        baseline: "true",
         "match_count()": match_count,
         "piece_count()": piece_count,
         "holes_left()": 0,
@@ -64,6 +64,12 @@ def stored_speckled(size, copies):
 
 def stored_relatives(rows):
     return measure(f"relatives({rows}, 8).with_copies(1)", 7, 5)
+
+
+def parents(kept, rows, has_unknown):
+    """Leaves out the work of `without`, which is in step with the rows."""
+    sample = f"parents({kept}, {rows}, {str(has_unknown).lower()})"
+    return measure(sample, 32 if kept else 0, 64, baseline="is_ready()")
 
 
 def holed_staircase(rows):
@@ -122,6 +128,15 @@ def main():
         for job in ["matches", "explain"]:
             growth = getattr(more, job) / getattr(less, job)
             checks.append((f"with rows left out, {what} multiply {job} by", growth, limit))
+
+    # With a few rows kept, the others should cost a query no more than a binary search does.
+    for has_unknown in [False, True]:
+        for kept in [0, 1, 2, 7]:
+            less, more = parents(kept, 64, has_unknown), parents(kept, 64 * 128, has_unknown)
+            for job in ["matches", "explain", "fill"]:
+                what = f"with {kept} kept{' and unknowns' * has_unknown}, 128 times the rows"
+                growth = getattr(more, job) / getattr(less, job)
+                checks.append((f"{what} multiply {job} by", growth, 3))
 
     # With an unknown symbol, every job's work is in step with the number of stored symbols.
     low, high = holed_staircase(128), holed_staircase(128 * 4)
