@@ -11,13 +11,17 @@ pub fn keeps(left_out: [Bool], number: Size) -> Bool {
 
 // Returns the numbers of the kept rows, out of `count`, in ascending order.
 pub fn kept_numbers(left_out: [Bool], count: Size) -> List<Size> {
-  claim every number in result { number < count and is_kept(number, left_out) }
-  claim every number in 0..count {
-    if is_kept(number, left_out) { result.has(number) }
-  }
-
-  claim every i in 1..result.size { result[i - 1] < result[i] }
+  claim lists_kept(result, left_out, count)
 
   numbers = List.filled_by(count, number => Size(number))
   if left_out.is_empty() { numbers } else { numbers.filter(number => keeps(left_out, number)) }
+}
+
+// Whether `numbers` has just the kept rows, out of `count`, in ascending order.
+pub spec fn lists_kept(numbers: [Size], left_out: [Bool], count: Int) -> Bool {
+  (every number in numbers { number < count and is_kept(number, left_out) })
+    and (every number in 0..count {
+      if is_kept(number, left_out) { numbers.has(number) }
+    })
+    and every i in 1..numbers.size { numbers[i - 1] < numbers[i] }
 }

@@ -6,6 +6,7 @@ part filling, selection, proofs/filling, proofs/mosaic
 
 must only panic explicitly
 
+import ./marks { kept_numbers, lists_kept }
 import ./pbwt
 import ./scan
 import ./sharing {
@@ -178,7 +179,7 @@ pub inline fn Selection.longest_matches(self, query: [Symbol], min_size: Size = 
 
   @panel.check_size(query)
   match @panel.store {
-    :indexed(index) => search_for_matches(index, query, min_size, @left_out)
+    :indexed(index) => search_for_matches(index, query, min_size, @left_out, @few)
     :scanned(table) => scan_for_matches(table, query, min_size, @left_out)
   }
 }
@@ -188,8 +189,10 @@ inline fn search_for_matches<Symbol: Ordered + Key + Copy + Owned>(
   query: [Symbol],
   min_size: Size,
   left_out: [Bool],
+  few: [Size]?,
 ) -> List<Match> {
   spec rows = index.rows
+  proved require if few is some(kept) { lists_kept(kept, left_out, rows.size) }
   require index.fits(query)
   claim are_the_matches(result, rows, query, min_size, none, left_out)
   claim if succeeds {
@@ -215,9 +218,9 @@ inline fn search_for_matches<Symbol: Ordered + Key + Copy + Owned>(
 
     spec done = end
     end += 1
-    start = index.earliest_start(query, end, left_out)
+    start = index.earliest_start(query, end, left_out, few)
     if start == end { continue }
-    end = index.latest_end(query, start, end, left_out)
+    end = index.latest_end(query, start, end, left_out, few)
 
     proof limit_covers_match(rows, query, done, start, end, left_out)
     proof pbwt.halvings_grow(end - done, end - start)
@@ -228,7 +231,7 @@ inline fn search_for_matches<Symbol: Ordered + Key + Copy + Owned>(
     }
 
     if end - start >= min_size {
-      matches.push(Match { start, end, rows: index.rows_sharing(query, start, end, left_out) })
+      matches.push(Match { start, end, rows: index.rows_sharing(query, start, end, left_out, few) })
     }
   }
 
@@ -417,7 +420,7 @@ pub inline fn Selection.explain(self, query: [Symbol]) -> List<Piece> fails Wron
     invariant pbwt.searches() <= 3 * pieces.size
     decreases end
 
-    piece = @panel.longest_piece_up_to(query, end, @left_out)
+    piece = @panel.longest_piece_up_to(query, end, @left_out, @few)
     end = piece.start
     pieces.push(piece)
   }
@@ -457,7 +460,14 @@ pub inline fn Selection.explain(self, query: [Symbol]) -> List<Piece> fails Wron
 }
 
 // A mosaic may have a piece for each symbol, and inlining makes up for choosing a search each time.
-inline fn Panel.longest_piece_up_to(self, query: [Symbol], end: Size, left_out: [Bool]) -> Piece {
+inline fn Panel.longest_piece_up_to(
+  self,
+  query: [Symbol],
+  end: Size,
+  left_out: [Bool],
+  few: [Size]?,
+) -> Piece {
+  proved require if few is some(kept) { lists_kept(kept, left_out, @rows().size) }
   require @fits(query), 0 < end <= query.size
   claim result.start < result.end == end
     and has_true_source(result, @rows(), query, @unknown(), left_out)
@@ -465,12 +475,12 @@ inline fn Panel.longest_piece_up_to(self, query: [Symbol], end: Size, left_out: 
 
   match @store {
     :indexed(index) => {
-      start = index.earliest_start(query, end, left_out)
+      start = index.earliest_start(query, end, left_out, few)
       if start < end {
         return Piece {
           start,
           end,
-          source: :copied(index.rows_sharing(query, start, end, left_out)),
+          source: :copied(index.rows_sharing(query, start, end, left_out, few)),
         }
       }
     }

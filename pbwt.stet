@@ -3,11 +3,13 @@
 // At each position, the rows are sorted by the symbols before it, read from right to left. Rows
 // that share a stretch which ends at that position are then side by side. A search can be
 // told to leave some rows out, which it steps over. The searches are inlined, so that a caller who
-// leaves none out doesn't pay for that.
+// leaves none out doesn't pay for that. If only a few rows are kept, `few` lists them, and they're
+// searched directly.
 
 part proofs/pbwt
 
-import ./marks { keeps }
+import ./direct
+import ./marks { keeps, lists_kept }
 import ./sharing { agree, is_kept, is_shared, names_sharers }
 
 // The orders take most of an index's memory, so they number the rows in 32 bits.
@@ -72,17 +74,20 @@ pub fn Index.fits(self, query: [Symbol]) -> Bool {
 }
 
 // Returns the kept rows that agree with the query over `start..end`, in ascending order.
-pub inline fn Index.rows_sharing(
+internal inline fn Index.rows_sharing(
   self,
   query: [Symbol],
   start: Size,
   end: Size,
   left_out: [Bool],
+  few: [Size]? = none,
 ) -> List<Size> {
+  proved require if few is some(kept) { lists_kept(kept, left_out, @rows.size) }
   require @fits(query), start <= end <= query.size
   claim names_sharers(result, @rows, query, start, end, none, left_out)
   claim searches() <= 2
 
+  if few is some(kept) { return direct.rows_sharing(@rows, kept, query, start, end) }
   order = @order(end)
   first = @rank(query, start, end, [])
   last = @rank_past(query, start, end)
@@ -115,12 +120,21 @@ pub inline fn Index.rows_sharing(
 
 // Returns the start of the longest stretch up to `end` that a kept row shares with the query.
 // That's `end` itself if none has the symbol before it.
-pub inline fn Index.earliest_start(self, query: [Symbol], end: Size, left_out: [Bool]) -> Size {
+internal inline fn Index.earliest_start(
+  self,
+  query: [Symbol],
+  end: Size,
+  left_out: [Bool],
+  few: [Size]? = none,
+) -> Size {
+  proved require if few is some(kept) { lists_kept(kept, left_out, @rows.size) }
   require @fits(query), end <= query.size
   claim result <= end
   claim result == end or is_shared(@rows, query, result, end, none, left_out)
   claim not is_shared(@rows, query, result - 1, end, none, left_out)
   claim searches() <= 1
+
+  if few is some(kept) { return direct.earliest_start(@rows, kept, query, end) }
 
   // No kept row shares more with the query than the two that it would be sorted between.
   order = @order(end)
@@ -143,13 +157,15 @@ pub inline fn Index.earliest_start(self, query: [Symbol], end: Size, left_out: [
 
 // Returns the end of the longest stretch from `start` that a kept row shares with the query, given
 // that one shares it as far as `known_end`.
-pub inline fn Index.latest_end(
+internal inline fn Index.latest_end(
   self,
   query: [Symbol],
   start: Size,
   known_end: Size,
   left_out: [Bool],
+  few: [Size]? = none,
 ) -> Size {
+  proved require if few is some(kept) { lists_kept(kept, left_out, @rows.size) }
   require @fits(query), start <= known_end <= query.size
   claim known_end <= result <= query.size
   claim if is_shared(@rows, query, start, known_end, none, left_out) {
@@ -158,6 +174,10 @@ pub inline fn Index.latest_end(
 
   claim not is_shared(@rows, query, start, result + 1, none, left_out)
   claim searches() <= 2 * halvings(result - known_end + 1)
+
+  if few is some(kept) {
+    return direct.latest_end(@rows, kept, query, start, known_end)
+  }
 
   // Following one row at a time could take a search for each position. Doubling the step, and then
   // halving the gap to a probe that failed, keeps their number logarithmic in the stretch's size.
@@ -366,8 +386,14 @@ fn shared_from<Symbol: Ordered + Key>(a: [Symbol], b: [Symbol], start: Size, end
 
 // The claims about cost use these definitions, which aren't compiled.
 
-// How many binary searches a call has made so far. A new kind of search has to be added here.
-pub spec fn searches() -> Int { Index.rank.calls.size + Index.rank_past.calls.size }
+// How many searches a call has made so far. A new kind of search has to be added here.
+pub spec fn searches() -> Int {
+  Index.rank.calls.size
+    + Index.rank_past.calls.size
+    + direct.rows_sharing.calls.size
+    + direct.earliest_start.calls.size
+    + direct.latest_end.calls.size
+}
 
 // How many halvings take a number to 0. That's its base-2 logarithm, rounded down, plus 1.
 pub spec fn halvings(number: Int) -> Int {

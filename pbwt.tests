@@ -39,19 +39,20 @@ fn expect_same_as_scan(cells: [[Letter; 5]], letters: [Letter; 5], left_out: [Bo
   query = letters.map(letter => u8(letter))
   index = Index<u8>.new(rows, 5)
   numbers = List.filled_by(rows.size, row => Size(row)).filter(row => left_out.get(row) != true)
+  few: List<Size>? = if each(false, true) { numbers } else { none }
   for end in 0..=5 {
     var earliest = end
     for start in 0..=end {
       sharing = numbers.filter(row => rows[row][start..end] == query[start..end])
-      expect index.rows_sharing(query, start, end, left_out) == sharing
+      expect index.rows_sharing(query, start, end, left_out, few) == sharing
       if not sharing.is_empty() {
         earliest = min(earliest, start)
         reach = sharing.map(row => rows[row][start..].common_prefix(query[start..]).size)
-        expect index.latest_end(query, start, end, left_out) - start == reach.max()
+        expect index.latest_end(query, start, end, left_out, few) - start == reach.max()
       }
     }
 
-    expect index.earliest_start(query, end, left_out) == earliest
+    expect index.earliest_start(query, end, left_out, few) == earliest
   }
 }
 

@@ -3,10 +3,13 @@
 part of mosaic
 
 // A panel with some of its rows left out. It borrows the panel, and the rows keep their numbers.
+// `few` lists the kept rows, if there are no more of them than a binary search would compare.
 pub type Selection<Symbol: Ordered + Key + Copy + Owned> {
   panel: read Panel<Symbol>,
   left_out: List<Bool>,
+  few: List<Size>?,
 }
+  claim if @few is some(kept) { lists_kept(kept, @left_out, @panel.rows().size) }
 
 // A row can't be left out, because the panel has none with that number.
 pub data NoSuchRow { row: Int, row_count: Size }
@@ -43,9 +46,18 @@ pub fn Panel.without(self, numbers: [Int]) -> Selection<Symbol> fails NoSuchRow 
     left_out[row] = true
   }
 
-  Selection { panel: self, left_out }
+  Selection { panel: self, left_out, few: few_kept(left_out, numbers.size) }
+}
+
+// Lists the kept rows, if they're few. They aren't even counted if too few numbers were given for
+// that, so a caller who leaves out one row at a time doesn't pay for it.
+fn few_kept(left_out: [Bool], given: Size) -> List<Size>? {
+  limit = left_out.size.bit_width()
+  if left_out.size - given > limit { return none }
+  if left_out.count(is_left_out => not is_left_out) > limit { return none }
+  kept_numbers(left_out, left_out.size)
 }
 
 // A panel's own calls are those of a selection that leaves nothing out. Its searches of the index
 // are inlined, which drops their tests for rows that are left out.
-fn Panel.whole(self) -> Selection<Symbol> { Selection { panel: self, left_out: [] } }
+fn Panel.whole(self) -> Selection<Symbol> { Selection { panel: self, left_out: [], few: none } }
