@@ -66,7 +66,7 @@ pub fn Selection.fill(self, query: [Symbol], min_size: Size = 1) -> List<Symbol>
 
   @panel.check_size(query)
   :scanned(table) = @panel.store else return copy query
-  matches = scan_for_matches(table, query, min_size, @left_out)
+  matches = scan_for_matches(table, query, min_size, @kept(), @left_out)
 
   var filled = copy query
   for at, symbol in query {

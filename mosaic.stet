@@ -180,7 +180,7 @@ pub inline fn Selection.longest_matches(self, query: [Symbol], min_size: Size = 
   @panel.check_size(query)
   match @panel.store {
     :indexed(index) => search_for_matches(index, query, min_size, @left_out, @few)
-    :scanned(table) => scan_for_matches(table, query, min_size, @left_out)
+    :scanned(table) => scan_for_matches(table, query, min_size, @kept(), @left_out)
   }
 }
 
@@ -238,23 +238,24 @@ inline fn search_for_matches<Symbol: Ordered + Key + Copy + Owned>(
   matches
 }
 
-// This reads each stored symbol once, however many matches overlap there.
+// This reads each symbol of the kept rows at most twice, however many matches overlap there.
 fn scan_for_matches<Symbol: Key + Copy + Owned>(
   table: scan.Table<Symbol>,
   query: [Symbol],
   min_size: Size,
+  kept: [Size],
   left_out: [Bool],
 ) -> List<Match> {
   spec rows = table.rows
   spec unknown = table.unknown
+  proved require lists_kept(kept, left_out, rows.size)
   require table.fits(query)
   claim are_the_matches(result, rows, query, min_size, unknown, left_out)
 
-  // For each row, `starts` says how far back from `end` it agrees with the query.
-  var matches = List<Match>(), starts = List.filled(table.rows.size, Size(0))
-  numbers = List.filled_by(table.rows.size, row => Size(row))
+  // For each kept row, `starts` says how far back from `end` it agrees with the query.
+  var matches = List<Match>(), starts = List.filled(kept.size, Size(0))
   for end in 0..query.size + 1 {
-    invariant table.are_starts(starts, query, end, left_out)
+    invariant table.are_starts(starts, query, end, kept, left_out)
     invariant every found in matches {
       found.end < end
         and is_longest(rows, query, found.start, found.end, unknown, left_out)
@@ -265,14 +266,13 @@ fn scan_for_matches<Symbol: Key + Copy + Owned>(
     invariant lists_longest_up_to(matches, rows, query, min_size, end - 1, unknown, left_out)
     invariant is_left_to_right(matches)
 
-    next_starts = table.advance(starts, query, end, left_out)
+    next_starts = table.advance(starts, query, end, kept, left_out)
     start = starts.min() else end
     if start < end and end - start >= min_size and not next_starts.has(start) {
       // The prover can do without these, but only after a long search for each type of symbol.
       prove is_longest(rows, query, start, end, unknown, left_out)
-      prove every number, row in rows {
-        (starts[number] == start)
-          == (is_kept(number, left_out) and shares(row, rows, query, start, end, unknown, left_out))
+      prove every i, number in kept {
+        (starts[i] == start) == shares(rows[number], rows, query, start, end, unknown, left_out)
       }
 
       // An earlier match that started here or later would lie inside this one.
@@ -280,15 +280,26 @@ fn scan_for_matches<Symbol: Key + Copy + Owned>(
         longest_is_outermost(rows, query, found.start, found.end, start, end, unknown, left_out)
       }
 
-      var sharers = numbers.filter(row => starts[row] == start)
-      sharers.shrink_to_fit()
-      matches.push(Match { start, end, rows: sharers })
+      matches.push(Match { start, end, rows: starting_at(start, starts, kept) })
     }
 
     starts = next_starts
   }
 
   matches
+}
+
+// Returns the kept rows that have this start, in a list that has no room to spare.
+fn starting_at(start: Size, starts: [Size], kept: [Size]) -> List<Size> {
+  require starts.size == kept.size
+
+  var numbers = List<Size>()
+  for i, number in kept {
+    if starts[i] == start { numbers.push(number) }
+  }
+
+  numbers.shrink_to_fit()
+  numbers
 }
 
 // Covers the query from left to right with the fewest pieces possible. Where that leaves a choice,
@@ -403,6 +414,9 @@ pub inline fn Selection.explain(self, query: [Symbol]) -> List<Piece> fails Wron
 
   @panel.check_size(query)
 
+  // A scan needs the kept rows for every piece, so they're listed just once.
+  kept: List<Size> = if @panel.store is :scanned(_) { @kept() } else { [] }
+
   // The index is sorted for looking backward, so this starts from the right.
   var pieces = List<Piece>(), end = query.size
   while end > 0 {
@@ -420,7 +434,7 @@ pub inline fn Selection.explain(self, query: [Symbol]) -> List<Piece> fails Wron
     invariant pbwt.searches() <= 3 * pieces.size
     decreases end
 
-    piece = @panel.longest_piece_up_to(query, end, @left_out, @few)
+    piece = @longest_piece_up_to(query, end, kept)
     end = piece.start
     pieces.push(piece)
   }
@@ -460,37 +474,33 @@ pub inline fn Selection.explain(self, query: [Symbol]) -> List<Piece> fails Wron
 }
 
 // A mosaic may have a piece for each symbol, and inlining makes up for choosing a search each time.
-inline fn Panel.longest_piece_up_to(
-  self,
-  query: [Symbol],
-  end: Size,
-  left_out: [Bool],
-  few: [Size]?,
-) -> Piece {
-  proved require if few is some(kept) { lists_kept(kept, left_out, @rows().size) }
-  require @fits(query), 0 < end <= query.size
+inline fn Selection.longest_piece_up_to(self, query: [Symbol], end: Size, kept: [Size]) -> Piece {
+  spec rows = @panel.rows()
+  spec unknown = @panel.unknown()
+  proved require if @panel.store is :scanned(_) { lists_kept(kept, @left_out, rows.size) }
+  require @panel.fits(query), 0 < end <= query.size
   claim result.start < result.end == end
-    and has_true_source(result, @rows(), query, @unknown(), left_out)
-  claim not is_shared(@rows(), query, result.start - 1, end, @unknown(), left_out)
+    and has_true_source(result, rows, query, unknown, @left_out)
+  claim not is_shared(rows, query, result.start - 1, end, unknown, @left_out)
 
-  match @store {
+  match @panel.store {
     :indexed(index) => {
-      start = index.earliest_start(query, end, left_out, few)
+      start = index.earliest_start(query, end, @left_out, @few)
       if start < end {
         return Piece {
           start,
           end,
-          source: :copied(index.rows_sharing(query, start, end, left_out, few)),
+          source: :copied(index.rows_sharing(query, start, end, @left_out, @few)),
         }
       }
     }
     :scanned(table) => {
-      (start, sharers) = table.longest_up_to(query, end, left_out)
+      (start, sharers) = table.longest_up_to(query, end, kept, @left_out)
       if start < end { return Piece { start, end, source: :copied(sharers) } }
     }
   }
 
-  is_left_out = not left_out.is_empty() and @any_row_agrees(query, end - 1)
+  is_left_out = not @left_out.is_empty() and @panel.any_row_agrees(query, end - 1)
   Piece { start: end - 1, end, source: if is_left_out { :copied([]) } else { :new } }
 }
 
@@ -500,7 +510,7 @@ fn Panel.any_row_agrees(self, query: [Symbol], at: Size) -> Bool {
 
   match @store {
     :indexed(index) => index.row_sharing(query, at, at + 1, []) is not none
-    :scanned(table) => table.agreement(query, at, []).has(true)
+    :scanned(table) => table.any_row_agrees(query, at)
   }
 }
 

@@ -1,11 +1,12 @@
 // Searches rows that may have unknown symbols.
 //
 // An unknown agrees with several symbols, so no sorted order puts the rows that share a stretch
-// side by side. These searches read every row instead, one position at a time.
+// side by side. These searches read every kept row instead, one position at a time. They're given
+// the numbers of those rows, and only their claims read the marks of the others, in `_left_out`.
 
 part proofs/scan
 
-import ./marks { keeps, kept_numbers }
+import ./marks { lists_kept }
 import ./sharing {
   agrees_at, is_in_short_gap, is_kept, is_shared, names_sharers, run_before, run_from, shares,
 }
@@ -63,90 +64,90 @@ pub fn Table.fits(self, query: [Symbol]) -> Bool {
   @rows.is_empty() or @rows[0].size == query.size
 }
 
-// Returns, for each row, whether it agrees with the query at one position. None does past its end,
-// and nor does a row that's left out.
-pub fn Table.agreement(self, query: [Symbol], at: Size, left_out: [Bool]) -> List<Bool> {
-  require @fits(query)
-  claim result.size == @rows.size
-  claim every number, row in @rows {
-    result[number]
-      == (is_kept(number, left_out) and agrees_at(row, @rows, query, at, @unknown, left_out))
-  }
+// Whether any stored row agrees with the query at one position. It stops at the first that does.
+pub fn Table.any_row_agrees(self, query: [Symbol], at: Size) -> Bool {
+  require @fits(query), at < query.size
+  claim result == is_shared(@rows, query, at, at + 1, @unknown, [])
 
-  symbol = query.get(at) else return List.filled(@rows.size, false)
-  agrees = if symbol == @unknown.symbol {
-    List.filled(@rows.size, true)
-  } else {
-    // A gap only stands in for a symbol that a kept row has.
-    is_seen = @has_symbol(symbol, at, left_out)
-    List.filled_by(@rows.size, row => {
-      stored = @rows[row][at]
-      if stored == @unknown.symbol { is_seen and @in_short_gap[row][at] } else { stored == symbol }
-    })
-  }
-
-  // This is a second pass so that it costs nothing for each row if none is left out.
-  if left_out.is_empty() { return agrees }
-  List.filled_by(agrees.size, row => agrees[row] and keeps(left_out, row))
+  @rows.any(row => query[at] == @unknown.symbol or row[at] == query[at])
 }
 
 // Whether a kept row has the symbol at this position.
-fn Table.has_symbol(self, symbol: Symbol, at: Size, left_out: [Bool]) -> Bool {
-  require @rows.is_empty() or at < @rows[0].size
-  claim result == any number, row in @rows { is_kept(number, left_out) and row[at] == symbol }
+fn Table.has_symbol(self, symbol: Symbol, at: Size, kept: [Size]) -> Bool {
+  proved require every number in kept { number < @rows.size and at < @rows[number].size }
+  claim result == any number in kept { @rows[number][at] == symbol }
 
-  for number, row in @rows {
-    if row[at] == symbol and keeps(left_out, number) { return true }
-  }
-
-  false
+  kept.any(number => @rows[number][at] == symbol)
 }
 
-// Given where each row's stretch of agreement up to `end` starts, returns the same for `end + 1`.
-pub fn Table.advance(
+// Whether a row agrees with the query's symbol at one position. A gap only stands in for a symbol
+// that a kept row has, which `is_seen` says.
+inline fn Table.agrees(self, number: Size, symbol: Symbol, at: Size, is_seen: Bool) -> Bool {
+  if symbol == @unknown.symbol { return true }
+  stored = @rows[number][at]
+  if stored == @unknown.symbol { is_seen and @in_short_gap[number][at] } else { stored == symbol }
+}
+
+// Given where each kept row's stretch of agreement up to `end` starts, returns the same for
+// `end + 1`. No row agrees past the query's end.
+internal fn Table.advance(
   self,
   starts: [Size],
   query: [Symbol],
   end: Size,
-  left_out: [Bool],
+  kept: [Size],
+  _left_out: [Bool],
 ) -> List<Size> {
-  require @fits(query), starts.size == @rows.size, end <= query.size
-  claim result.size == @rows.size
-  claim if @are_starts(starts, query, end, left_out) {
-    @are_starts(result, query, end + 1, left_out)
+  proved require lists_kept(kept, _left_out, @rows.size)
+  require @fits(query), starts.size == kept.size, end <= query.size
+  claim result.size == kept.size
+  claim if @are_starts(starts, query, end, kept, _left_out) {
+    @are_starts(result, query, end + 1, kept, _left_out)
   }
 
-  agrees = @agreement(query, end, left_out)
-  List.filled_by(starts.size, row => if agrees[row] { starts[row] } else { end + 1 })
+  symbol = query.get(end) else return List.filled(kept.size, Size(end + 1))
+  is_seen = @has_symbol(symbol, end, kept)
+
+  // In one pass this would branch on whether each row agrees, which is hard to predict.
+  agrees = kept.map(number => @agrees(number, symbol, end, is_seen))
+  List.filled_by(starts.size, i => if agrees[i] { starts[i] } else { end + 1 })
 }
 
 // Returns the start of the longest stretch up to `end` that a kept row shares with the query, and
 // the kept rows that share it. The start is `end` itself if none agrees just before it.
-pub fn Table.longest_up_to(
+internal fn Table.longest_up_to(
   self,
   query: [Symbol],
   end: Size,
-  left_out: [Bool],
+  kept: [Size],
+  _left_out: [Bool],
 ) -> (Size, List<Size>) {
+  proved require lists_kept(kept, _left_out, @rows.size)
   require @fits(query), end <= query.size
-  claim result.0 <= end and names_sharers(result.1, @rows, query, result.0, end, @unknown, left_out)
+  claim result.0 <= end
+    and names_sharers(result.1, @rows, query, result.0, end, @unknown, _left_out)
   claim result.0 == end or result.1.size > 0
-  claim not is_shared(@rows, query, result.0 - 1, end, @unknown, left_out)
+  claim not is_shared(@rows, query, result.0 - 1, end, @unknown, _left_out)
 
-  var start = end, sharers = kept_numbers(left_out, @rows.size)
+  var start = end, sharers = copy kept
   while start > 0 {
     // These are just the rows that share the stretch so far.
-    invariant start <= end and names_sharers(sharers, @rows, query, start, end, @unknown, left_out)
+    invariant start <= end and names_sharers(sharers, @rows, query, start, end, @unknown, _left_out)
     decreases start
 
-    agrees = @agreement(query, start - 1, left_out)
-    remaining = sharers.filter(row => agrees[row])
+    symbol = query[start - 1]
+    is_seen = @has_symbol(symbol, start - 1, kept)
+    remaining = sharers.filter(number => @agrees(number, symbol, start - 1, is_seen))
+    spec agrees = range_list(0, @rows.size).map(number => {
+      is_kept(number, _left_out)
+        and agrees_at(@rows[number], @rows, query, start - 1, @unknown, _left_out)
+    })
 
     // The prover can do without this, but only after a long search for each type of symbol.
     proof filter_keeps_order(sharers, agrees)
 
     // The same goes for this, which matters to importers, since they repeat the search.
-    proof sharers_narrow(sharers, remaining, agrees, @rows, query, start, end, @unknown, left_out)
+    proof sharers_narrow(sharers, remaining, agrees, @rows, query, start, end, @unknown, _left_out)
     if remaining.is_empty() { break }
     sharers = remaining
     start -= 1

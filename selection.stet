@@ -58,6 +58,13 @@ fn few_kept(left_out: [Bool], given: Size) -> List<Size>? {
   kept_numbers(left_out, left_out.size)
 }
 
+// The numbers of the rows that aren't left out, for a scan.
+fn Selection.kept(self) -> List<Size> {
+  claim lists_kept(result, @left_out, @panel.rows().size)
+
+  @few else kept_numbers(@left_out, @panel.rows().size)
+}
+
 // A panel's own calls are those of a selection that leaves nothing out. Its searches of the index
 // are inlined, which drops their tests for rows that are left out.
 fn Panel.whole(self) -> Selection<Symbol> { Selection { panel: self, left_out: [], few: none } }

@@ -10,21 +10,22 @@ spec fn marks_short_gaps<Symbol: Equal>(
   marks.size == row.size and every at, mark in marks { mark == is_in_short_gap(row, at, unknown) }
 }
 
-// Whether each row agrees with the query from its start up to `end`, and not just before its start.
-// A row that's left out agrees nowhere.
+// Whether each kept row agrees with the query from its start up to `end`, and not just before its
+// start.
 pub spec fn Table.are_starts(
   self,
   starts: [Size],
   query: [Symbol],
   end: Int,
+  kept: [Size],
   left_out: [Bool],
 ) -> Bool {
-  starts.size == @rows.size and every number, row in @rows {
-    starts[number] <= end
-      and not (is_kept(number, left_out)
-        and agrees_at(row, @rows, query, starts[number] - 1, @unknown, left_out))
-      and every at in starts[number]..end {
-        is_kept(number, left_out) and agrees_at(row, @rows, query, at, @unknown, left_out)
+  starts.size == kept.size and every i, number in kept {
+    number < @rows.size
+      and starts[i] <= end
+      and not agrees_at(@rows[number], @rows, query, starts[i] - 1, @unknown, left_out)
+      and every at in starts[i]..end {
+        agrees_at(@rows[number], @rows, query, at, @unknown, left_out)
       }
   }
 }
