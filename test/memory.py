@@ -36,6 +36,10 @@ def full_size_checks():
         ]:
             yield job, peak(program, job), limit
 
+        # That's 1 byte for each of 20 million symbols, and a quarter more.
+        added = peak(program, "short rows in a panel") - peak(program, "short rows")
+        yield "a panel of short rows with an unknown symbol", added, 25 * MB
+
 
 def weigh(lines):
     """Runs calls of held.stet, and yields each with its peak of heap and the number it returns."""

@@ -1,5 +1,5 @@
 // Does the job that its argument names, so that memory.py can read the peak memory of each alone.
-import mosaic { Match, Panel, Piece }
+import mosaic { Match, Panel, Piece, Unknown }
 import random
 import ../varieties { related }
 
@@ -35,12 +35,20 @@ fn keep_mosaics_from_founders() {
   Console.print("{mosaics.sum(pieces => pieces.size)} pieces")
 }
 
+// Short rows, as from a survey.
+fn survey() -> List<List<u8>> { List.filled_by(2_000_000, i => List.filled(10, u8(i % 5))) }
+
+fn print_sum(rows: [List<u8>]) { Console.print("{rows.sum(row => Int(row[9]))}") }
+
 fn main() {
   [job] = Env.args() else panic("name one job")
   match job {
     "mosaics from one row" => keep_answers_from_one_row(true)
     "matches from one row" => keep_answers_from_one_row(false)
     "mosaics from ten founders" => keep_mosaics_from_founders()
+    "short rows" => print_sum(survey())
+    "short rows in a panel" =>
+      print_sum(Panel<u8>.new(survey(), Unknown { symbol: '?', gap_limit: 2 }).rows())
     else => panic("there's no such job")
   }
 }
