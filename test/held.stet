@@ -37,6 +37,28 @@ pub fn hold_answers(seed: u32) -> Int {
   weight.size + 48 * (room(answers.matches.size) + room(answers.pieces.size)) + 8 * named
 }
 
+// Builds a panel of a drawn shape, from a single row to single symbols, and returns the bytes that
+// README.md allows for that, with the rows themselves.
+pub fn build_panel(seed: u32) -> Int {
+  var rng = random.new(seed)
+  count = 1 << rng.below(15)
+  width = 1 + rng.below((1 << 15) / count)
+  var rows = unrelated(count, width, 3, edit rng)
+  own = count * (24 + width)
+  if rng.below(2) == 0 {
+    punch_holes(edit rows, edit rng)
+    _ = Panel<u8>.new(rows, Unknown { symbol: hole, gap_limit: 2 })
+    return own + count * width + slack
+  }
+
+  // Sorting a position takes a copy of its symbols, and up to 6 bytes for each row.
+  _ = Panel<u8>.new(rows)
+  own + 4 * count * width + 4 * count + 32 * width + (1 + 6) * count + slack
+}
+
+// This is for lists that are too short to be allocated at just their size.
+const slack = 100
+
 // A list that's pushed to has room for four items at first, and doubles it when that's full.
 fn room(count: Size) -> Int {
   if count == 0 { 0 } else { max(4, 1 << (count - 1).bit_width()) }

@@ -54,7 +54,8 @@ def weigh(lines):
 
 
 def main():
-    checks = [*full_size_checks(), *weigh([f"hold_answers({seed})" for seed in range(200)])]
+    drawn = [f"{call}({seed})" for call in ["hold_answers", "build_panel"] for seed in range(200)]
+    checks = [*full_size_checks(), *weigh(drawn)]
     sys.exit(0 if all([is_within(*check) for check in checks]) else 1)
 
 
