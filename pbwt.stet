@@ -29,6 +29,7 @@ pub fn Index.new(take rows: List<List<Symbol>>, width: Size) -> Index<Symbol> {
   claim identical(result.rows, old rows)
 
   var orders: List<List<u32>> = [List.filled_by(rows.size, row => u32(row))]
+  orders.reserve_exact(width)
   for position in 0..width {
     // Each order is made from the one before it, starting from the rows as they were given.
     invariant orders.size == position + 1

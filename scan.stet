@@ -6,6 +6,7 @@
 
 part proofs/scan
 
+import ./grid { Grid }
 import ./marks { lists_kept }
 import ./sharing {
   agrees_at, is_in_short_gap, is_kept, is_shared, names_sharers, run_before, run_from, shares,
@@ -15,33 +16,47 @@ import ./sharing {
 // those that are no longer than `gap_limit` can stand in for known symbols.
 pub data Unknown<Symbol> { symbol: Symbol, gap_limit: Size }
 
-// `in_short_gap[row][at]` says whether that symbol is in a gap that's within the limit.
+// `in_short_gap` marks each symbol that's in a gap that's within the limit.
 pub type Table<Symbol: Key + Copy + Owned> {
   pub readonly rows: List<List<Symbol>>,
   pub readonly unknown: Unknown<Symbol>,
-  in_short_gap: List<List<Bool>>,
+  in_short_gap: Grid,
 }
-  claim every row in @rows { row.size == @rows[0].size }
-  claim @in_short_gap.size == @rows.size
-    and every number, row in @rows { marks_short_gaps(@in_short_gap[number], row, @unknown) }
+  claim @in_short_gap.row_count == @rows.size
+    and every row in @rows { row.size == @in_short_gap.width }
+  claim marks_rows_before(@in_short_gap, @rows, @rows.size, @unknown)
 
 pub fn Table.new(take rows: List<List<Symbol>>, take unknown: Unknown<Symbol>) -> Table<Symbol> {
   require every row in rows { row.size == rows[0].size }
   claim identical(result.rows, old rows) and identical(result.unknown, old unknown)
 
-  in_short_gap = rows.map(row => mark_short_gaps(row, unknown))
+  width = if rows.is_empty() { 0 } else { rows[0].size }
+  var in_short_gap = Grid.new(rows.size, width)
+  for number, row in rows {
+    invariant in_short_gap.row_count == rows.size and in_short_gap.width == width
+    invariant marks_rows_before(in_short_gap, rows, number, unknown)
+
+    mark_short_gaps(edit in_short_gap, number, row, unknown)
+  }
+
   Table { rows, unknown, in_short_gap }
 }
 
-fn mark_short_gaps<Symbol: Key>(row: [Symbol], unknown: Unknown<Symbol>) -> List<Bool> {
-  claim marks_short_gaps(result, row, unknown)
+// Adds the marks of the row that has this number.
+fn mark_short_gaps<Symbol: Key>(
+  edit marks: Grid,
+  number: Size,
+  row: [Symbol],
+  unknown: Unknown<Symbol>,
+) {
+  require number < marks.row_count, row.size == marks.width
+  claim adds_marks(marks, old marks, number, row, row.size, unknown)
 
-  var marks = List.filled(row.size, false), start = 0
+  var start = 0
   for end in 0..row.size + 1 {
     // `start..end` is the part of a gap that's been read, and the gaps before it are marked.
     invariant start == end - run_before(row, end, unknown.symbol)
-    invariant marks.size == row.size
-      and every at, mark in marks { mark == (at < start and is_in_short_gap(row, at, unknown)) }
+    invariant adds_marks(marks, old marks, number, row, start, unknown)
 
     if end < row.size and row[end] == unknown.symbol { continue }
     prove every at in start..end {
@@ -50,11 +65,16 @@ fn mark_short_gaps<Symbol: Key>(row: [Symbol], unknown: Unknown<Symbol>) -> List
       runs_span_gap(row, start, at, end, unknown.symbol)
     }
 
-    if end - start <= unknown.gap_limit { marks[start..end].fill(true) }
+    if 0 < end - start <= unknown.gap_limit {
+      for at in start..end {
+        invariant adds_marks(marks, old marks, number, row, at, unknown)
+
+        marks.mark(number, at)
+      }
+    }
+
     start = end + 1
   }
-
-  marks
 }
 
 // A table with no rows has no width, so a query of any size fits it.
@@ -85,7 +105,11 @@ fn Table.has_symbol(self, symbol: Symbol, at: Size, kept: [Size]) -> Bool {
 inline fn Table.agrees(self, number: Size, symbol: Symbol, at: Size, is_seen: Bool) -> Bool {
   if symbol == @unknown.symbol { return true }
   stored = @rows[number][at]
-  if stored == @unknown.symbol { is_seen and @in_short_gap[number][at] } else { stored == symbol }
+  if stored == @unknown.symbol {
+    is_seen and @in_short_gap.is_marked(number, at)
+  } else {
+    stored == symbol
+  }
 }
 
 // Given where each kept row's stretch of agreement up to `end` starts, returns the same for

@@ -6,7 +6,8 @@ fn table_of(rows: [Str], gap_limit: Size) -> Table<u8> {
 
 // Draws each symbol of the row that's in a short gap as an x.
 fn marked(row: Str, gap_limit: Size) -> Text {
-  table_of([row], gap_limit).in_short_gap[0].map(mark => if mark { "x" } else { "." }).join("")
+  marks = table_of([row], gap_limit).in_short_gap
+  List.filled_by(row.size, at => if marks.is_marked(0, at) { "x" } else { "." }).join("")
 }
 
 test "a gap is marked whole or not at all, wherever it is in the row" {

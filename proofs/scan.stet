@@ -2,12 +2,38 @@
 
 part of scan
 
-spec fn marks_short_gaps<Symbol: Equal>(
-  marks: [Bool],
-  row: [Symbol],
+// Whether the short gaps of the first `count` rows are marked, and nothing else is.
+spec fn marks_rows_before<Symbol: Equal>(
+  marks: Grid,
+  rows: [List<Symbol>],
+  count: Int,
   unknown: Unknown<Symbol>,
 ) -> Bool {
-  marks.size == row.size and every at, mark in marks { mark == is_in_short_gap(row, at, unknown) }
+  marks.row_count == rows.size and every number in 0..marks.row_count {
+    every at in 0..marks.width {
+      marks.is_marked(number, at) == (number < count and is_in_short_gap(rows[number], at, unknown))
+    }
+  }
+}
+
+// Whether `marks` is `before`, with one row's short gaps marked too, as far as `end`.
+spec fn adds_marks<Symbol: Equal>(
+  marks: Grid,
+  before: Grid,
+  number: Int,
+  row: [Symbol],
+  end: Int,
+  unknown: Unknown<Symbol>,
+) -> Bool {
+  marks.row_count == before.row_count
+    and marks.width == before.width
+    and every other in 0..marks.row_count {
+      every at in 0..marks.width {
+        marks.is_marked(other, at)
+          == (before.is_marked(other, at)
+            or (other == number and at < end and is_in_short_gap(row, at, unknown)))
+      }
+    }
 }
 
 // Whether each kept row agrees with the query from its start up to `end`, and not just before its

@@ -36,9 +36,9 @@ def full_size_checks():
         ]:
             yield job, peak(program, job), limit
 
-        # That's 1 byte for each of 20 million symbols, and a quarter more.
+        # That's within a quarter of 1 byte for each of 20 million symbols.
         added = peak(program, "short rows in a panel") - peak(program, "short rows")
-        yield "a panel of short rows with an unknown symbol", added, 25 * MB
+        yield "a panel of short rows, off its figure by", abs(added - 20 * MB), 5 * MB
 
 
 def weigh(lines):
