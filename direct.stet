@@ -2,6 +2,9 @@
 //
 // The index would step over all the rows that are left out to find these few.
 
+import ./marks { is_ascending }
+import ./sharing { agree }
+
 // Whether each of the numbers is that of a row that's as long as the query.
 spec fn can_compare<Symbol: Exact>(rows: [List<Symbol>], numbers: [Size], query: [Symbol]) -> Bool {
   every number in numbers { number < rows.size and rows[number].size == query.size }
@@ -17,6 +20,15 @@ internal fn rows_sharing<Symbol: Key>(
 ) -> List<Size> {
   proved require can_compare(rows, numbers, query)
   require start <= end <= query.size
+  claim every number in result {
+    numbers.has(number) and agree(rows[number], query, start, end)
+  }
+
+  claim every number in numbers {
+    if agree(rows[number], query, start, end) { result.has(number) }
+  }
+
+  claim if is_ascending(numbers) { is_ascending(result) }
 
   var sharers = numbers.filter(number => rows[number][start..end] == query[start..end])
   sharers.shrink_to_fit()
@@ -33,9 +45,16 @@ internal fn earliest_start<Symbol: Key>(
 ) -> Size {
   proved require can_compare(rows, numbers, query)
   require end <= query.size
+  claim result <= end
+  claim result == end or any number in numbers { agree(rows[number], query, result, end) }
+  claim every number in numbers { not agree(rows[number], query, result - 1, end) }
 
   var start = end
-  for number in numbers {
+  for i, number in numbers {
+    invariant start <= end
+    invariant start == end or any other in numbers { agree(rows[other], query, start, end) }
+    invariant every other in numbers[..i] { not agree(rows[other], query, start - 1, end) }
+
     // One symbol rules out most rows that can't do better, however much they share.
     row = rows[number]
     if start > 0 and row[start - 1] == query[start - 1] {
@@ -57,9 +76,16 @@ internal fn latest_end<Symbol: Key>(
 ) -> Size {
   proved require can_compare(rows, numbers, query)
   require start <= known_end <= query.size
+  claim known_end <= result <= query.size
+  claim result == known_end or any number in numbers { agree(rows[number], query, start, result) }
+  claim every number in numbers { not agree(rows[number], query, start, result + 1) }
 
   var end = known_end
-  for number in numbers {
+  for i, number in numbers {
+    invariant known_end <= end <= query.size
+    invariant end == known_end or any other in numbers { agree(rows[other], query, start, end) }
+    invariant every other in numbers[..i] { not agree(rows[other], query, start, end + 1) }
+
     row = rows[number]
     if end < query.size and row[end] == query[end] {
       end = max(end, start + row[start..].common_prefix(query[start..]).size)

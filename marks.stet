@@ -23,5 +23,11 @@ pub spec fn lists_kept(numbers: [Size], left_out: [Bool], count: Int) -> Bool {
     and (every number in 0..count {
       if is_kept(number, left_out) { numbers.has(number) }
     })
-    and every i in 1..numbers.size { numbers[i - 1] < numbers[i] }
+    and is_ascending(numbers)
+}
+
+pub spec fn is_ascending(numbers: [Size]) -> Bool {
+  every j in 0..numbers.size {
+    every i in 0..j { numbers[i] < numbers[j] }
+  }
 }

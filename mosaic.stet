@@ -6,7 +6,7 @@ part filling, selection, proofs/filling, proofs/mosaic
 
 must only panic explicitly
 
-import ./marks { kept_numbers, lists_kept }
+import ./marks { is_ascending, kept_numbers, lists_kept }
 import ./pbwt
 import ./scan
 import ./sharing {
@@ -292,9 +292,12 @@ fn scan_for_matches<Symbol: Key + Copy + Owned>(
 // Returns the kept rows that have this start, in a list that has no room to spare.
 fn starting_at(start: Size, starts: [Size], kept: [Size]) -> List<Size> {
   require starts.size == kept.size
+  claim are_starting_at(result, start, starts, kept, kept.size)
 
   var numbers = List<Size>()
   for i, number in kept {
+    invariant are_starting_at(numbers, start, starts, kept, i)
+
     if starts[i] == start { numbers.push(number) }
   }
 

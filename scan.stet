@@ -7,7 +7,7 @@
 part proofs/scan
 
 import ./grid { Grid }
-import ./marks { lists_kept }
+import ./marks { is_ascending, lists_kept }
 import ./sharing {
   agrees_at, is_in_short_gap, is_kept, is_shared, names_sharers, run_before, run_from, shares,
 }
@@ -157,21 +157,29 @@ internal fn Table.longest_up_to(
   while start > 0 {
     // These are just the rows that share the stretch so far.
     invariant start <= end and names_sharers(sharers, @rows, query, start, end, @unknown, _left_out)
+    invariant is_ascending(sharers)
     decreases start
 
     symbol = query[start - 1]
     is_seen = @has_symbol(symbol, start - 1, kept)
     remaining = sharers.filter(number => @agrees(number, symbol, start - 1, is_seen))
-    spec agrees = range_list(0, @rows.size).map(number => {
-      is_kept(number, _left_out)
-        and agrees_at(@rows[number], @rows, query, start - 1, @unknown, _left_out)
-    })
 
-    // The prover can do without this, but only after a long search for each type of symbol.
-    proof filter_keeps_order(sharers, agrees)
+    // The prover can do without these, but only after a long search for each type of symbol.
+    prove is_ascending(remaining)
+    prove every number in remaining {
+      sharers.has(number) and @agrees(number, symbol, start - 1, is_seen)
+    }
 
-    // The same goes for this, which matters to importers, since they repeat the search.
-    proof sharers_narrow(sharers, remaining, agrees, @rows, query, start, end, @unknown, _left_out)
+    prove every number in sharers {
+      if @agrees(number, symbol, start - 1, is_seen) { remaining.has(number) }
+    }
+
+    prove every number in sharers {
+      @agrees(number, symbol, start - 1, is_seen)
+        == agrees_at(@rows[number], @rows, query, start - 1, @unknown, _left_out)
+    }
+
+    proof sharers_narrow(sharers, remaining, @rows, query, start, end, @unknown, _left_out)
     if remaining.is_empty() { break }
     sharers = remaining
     start -= 1

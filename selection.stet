@@ -10,6 +10,7 @@ pub type Selection<Symbol: Ordered + Key + Copy + Owned> {
   few: List<Size>?,
 }
   claim if @few is some(kept) { lists_kept(kept, @left_out, @panel.rows().size) }
+  claim if @few is some(kept) { kept.size <= pbwt.halvings(@panel.rows().size) }
 
 // A row can't be left out, because the panel has none with that number.
 pub data NoSuchRow { row: Int, row_count: Size }
@@ -49,13 +50,17 @@ pub fn Panel.without(self, numbers: [Int]) -> Selection<Symbol> fails NoSuchRow 
   Selection { panel: self, left_out, few: few_kept(left_out, numbers.size) }
 }
 
-// Lists the kept rows, if they're few. They aren't even counted if too few numbers were given for
-// that, so a caller who leaves out one row at a time doesn't pay for it.
+// Lists the kept rows, if they're few. They aren't even looked for if too few numbers were given
+// for that, so a caller who leaves out one row at a time doesn't pay for it.
 fn few_kept(left_out: [Bool], given: Size) -> List<Size>? {
+  claim if result is some(kept) { lists_kept(kept, left_out, left_out.size) }
+  claim if result is some(kept) { kept.size <= pbwt.halvings(left_out.size) }
+
   limit = left_out.size.bit_width()
   if left_out.size - given > limit { return none }
-  if left_out.count(is_left_out => not is_left_out) > limit { return none }
-  kept_numbers(left_out, left_out.size)
+  kept = kept_numbers(left_out, left_out.size)
+  proof pbwt.halvings_are_bits(left_out.size)
+  if kept.size <= limit { kept } else { none }
 }
 
 // The numbers of the rows that aren't left out, for a scan.

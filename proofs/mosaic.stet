@@ -134,3 +134,21 @@ proof fn limit_covers_match<Symbol: Equal>(
 
   limit_grows(rows, query, done, end - 1, left_out)
 }
+
+// Whether `numbers` has those of the first `count` kept rows that have this start, in their order.
+spec fn are_starting_at(
+  numbers: [Size],
+  start: Int,
+  starts: [Size],
+  kept: [Size],
+  count: Int,
+) -> Bool {
+  0 <= count <= min(starts.size, kept.size)
+    and (every number in numbers {
+      any i in 0..count { kept[i] == number and starts[i] == start }
+    })
+    and (every i in 0..count {
+      if starts[i] == start { numbers.has(kept[i]) }
+    })
+    and (not is_ascending(kept) or is_ascending(numbers))
+}

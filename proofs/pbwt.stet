@@ -123,3 +123,10 @@ pub proof fn halvings_grow(low: Int, high: Int) {
 
   if 0 < low <= high { halvings_grow(low / 2, high / 2) }
 }
+
+pub proof fn halvings_are_bits(number: Size) {
+  claim halvings(number) == number.bit_width()
+  decreases number
+
+  if number > 0 { halvings_are_bits(number / 2) }
+}

@@ -73,26 +73,10 @@ proof fn runs_span_gap<Symbol: Equal>(
   if at < end { runs_span_gap(row, start, at + 1, end, symbol) }
 }
 
-// Dropping some rows leaves all the others, still in ascending order.
-proof fn filter_keeps_order(numbers: [Size], is_kept: [Bool]) {
-  spec kept = numbers.filter(number => is_kept[number])
-
-  require every number in numbers { number < is_kept.size }
-  require every i in 1..numbers.size { numbers[i - 1] < numbers[i] }
-
-  claim every number in kept { numbers.has(number) and is_kept[number] }
-  claim every number in numbers {
-    if is_kept[number] { kept.has(number) }
-  }
-
-  claim every i in 1..kept.size { kept[i - 1] < kept[i] }
-}
-
 // The rows that share a stretch and agree just before it are those that share the longer stretch.
 proof fn sharers_narrow<Symbol: Equal>(
   sharers: [Size],
   remaining: [Size],
-  agrees: [Bool],
   rows: [List<Symbol>],
   query: [Symbol],
   start: Int,
@@ -101,20 +85,15 @@ proof fn sharers_narrow<Symbol: Equal>(
   left_out: [Bool],
 ) {
   require 0 < start <= end, names_sharers(sharers, rows, query, start, end, unknown, left_out)
-  require agrees.size == rows.size and every number, row in rows {
-    agrees[number]
-      == (is_kept(number, left_out) and agrees_at(row, rows, query, start - 1, unknown, left_out))
-  }
-
   require every number in remaining {
-    sharers.has(number) and number < agrees.size and agrees[number]
+    sharers.has(number) and agrees_at(rows[number], rows, query, start - 1, unknown, left_out)
   }
 
   require every number in sharers {
-    if agrees[number] { remaining.has(number) }
+    if agrees_at(rows[number], rows, query, start - 1, unknown, left_out) { remaining.has(number) }
   }
 
-  require every i in 1..remaining.size { remaining[i - 1] < remaining[i] }
+  require is_ascending(remaining)
 
   claim names_sharers(remaining, rows, query, start - 1, end, unknown, left_out)
 
