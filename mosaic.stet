@@ -4,8 +4,6 @@ pub module
 
 part filling, selection, proofs/filling, proofs/mosaic
 
-must only panic explicitly
-
 import ./marks { is_ascending, kept_numbers, lists_kept }
 import ./pbwt
 import ./scan

@@ -1,5 +1,10 @@
 // A generic function is only proved for the types that it's used with, so this file uses the
 // package with each kind of symbol that README.md offers. The package's users can't import it.
+
+// This covers every module of the package. In one that users import, it would make their releases
+// prove the index sorted for their own symbols, and the prover doesn't know that trees sort.
+must only panic explicitly
+
 import ./mosaic { Match, Panel, Piece, Unknown }
 
 pub data Job<Symbol> {
