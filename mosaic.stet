@@ -478,7 +478,10 @@ pub inline fn Selection.explain(self, query: [Symbol]) -> List<Piece> fails Wron
 inline fn Selection.longest_piece_up_to(self, query: [Symbol], end: Size, kept: [Size]) -> Piece {
   spec rows = @panel.rows()
   spec unknown = @panel.unknown()
-  proved require if @panel.store is :scanned(_) { lists_kept(kept, @left_out, rows.size) }
+
+  // If this called `rows()`, a user's `must not panic` would have to take it on trust that it
+  // returns.
+  proved require if @panel.store is :scanned(table) { lists_kept(kept, @left_out, table.rows.size) }
   require @panel.fits(query), 0 < end <= query.size
   claim result.start < result.end == end
     and has_true_source(result, rows, query, unknown, @left_out)

@@ -64,8 +64,6 @@ WRAPPERS = [
 
 EVERY_CALL = """import local/mosaic { Panel, Unknown }
 
-type Price = Decimal(2)
-
 fn ask<Symbol: Ordered + Key + Copy + Owned>(a: Symbol, b: Symbol) {
   panel = Panel<Symbol>.new([[a, b], [b, b], [b, a]])
   holed = Panel<Symbol>.new([[a, a], [a, b]], Unknown { symbol: b, gap_limit: 1 })
@@ -85,26 +83,26 @@ EVERY_ANSWER = [
 
 def every_kind_of_symbol():
     """Returns a program that uses each plain kind, and each wrapper inside and outside others."""
-    records = []
+    declarations = ["type Price = Decimal(2)\n"]
 
     def wrap(symbol, wrapper):
         kind, *values = symbol
         outer, value, fields = wrapper
-        record = f"Record{len(records)}"
+        record = f"Record{len(declarations)}"
 
         def spell(text, x=""):
             names = {"T": kind, "R": record, "x": x}
             return re.sub(r"\b[TRx]\b", lambda found: names[found[0]], text)
 
         if fields:
-            records.append(f"data {record} {{ {spell(fields)} }}\n{record} is Ordered\n")
+            declarations.append(f"data {record} {{ {spell(fields)} }}\n{record} is Ordered\n")
         return spell(outer), *(spell(value, x) for x in values)
 
     rng = random.Random(1)
     once = [wrap(rng.choice(LEAVES), wrapper) for wrapper in WRAPPERS]
     twice = [wrap(*pair) for pair in zip(once, rng.sample(WRAPPERS, len(WRAPPERS)))]
     calls = [f"  ask<{kind}>({a}, {b})" for kind, a, b in LEAVES + once + twice]
-    return "\n".join([EVERY_CALL, *records, "fn main() {", *calls, "}\n"]), EVERY_ANSWER * len(calls)
+    return "\n".join([EVERY_CALL, *declarations, "fn main() {", *calls, "}\n"]), EVERY_ANSWER * len(calls)
 
 
 def check(name, source, expected):
@@ -133,6 +131,10 @@ def main():
     check("every kind of symbol", *every_kind_of_symbol())
     pieces = ["[0..1 copied from [0], 1..3 copied from [1]]", "[0..1 copied from [1]]"]
     check("trees", TREES, pieces)
+
+    # This one does prove the package's guards again, so it takes longer.
+    strict = f'must not panic\n\n{EVERY_CALL}\nfn main() {{ ask<Text>("a", "b") }}\n'
+    check("must not panic", strict, EVERY_ANSWER)
 
 
 main()
