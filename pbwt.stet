@@ -91,14 +91,10 @@ internal inline fn Index.rows_sharing(
   if few is some(kept) { return direct.rows_sharing(@rows, kept, query, start, end) }
   order = @order(end)
   first = @rank(query, start, end, [])
-  last = @rank_past(query, start, end)
+  last = @rank_past(query, start, end, first)
 
   // The rows that share the stretch are one block of the order.
   prove every i, row in order { agree(@rows[row], query, start, end) == (first <= i < last) } by {
-    ties_agree(@rows[row], query, start, end)
-  }
-
-  prove every i, row in order { not (last <= i < first) } by {
     ties_agree(@rows[row], query, start, end)
   }
 
@@ -339,12 +335,16 @@ fn next_kept(order: [u32], start: Size, left_out: [Bool]) -> Size {
   place
 }
 
-// Returns how many rows sort before the query or tie with it, going by `start..end` alone.
-fn Index.rank_past(self, query: [Symbol], start: Size, end: Size) -> Size {
-  require @fits(query), start <= end <= query.size
-  claim result <= @order(end).size
-  claim every i, row in @order(end) { sorts_before(query, @rows[row], start, end) == (i >= result) }
-  claim precedes.calls.size <= halvings(@rows.size)
+// Returns the first place from `first` on whose row sorts after the query, going by `start..end`
+// alone, or else the order's size.
+fn Index.rank_past(self, query: [Symbol], start: Size, end: Size, first: Size) -> Size {
+  require @fits(query), start <= end <= query.size, first <= @rows.size
+  claim first <= result <= @order(end).size
+  claim every i, row in @order(end) {
+    if i >= first { sorts_before(query, @rows[row], start, end) == (i >= result) }
+  }
+
+  claim if succeeds { precedes.calls.size <= halvings(@rows.size) }
 
   order = @order(end)
   prove every j in 0..order.size {
@@ -361,13 +361,17 @@ fn Index.rank_past(self, query: [Symbol], start: Size, end: Size) -> Size {
     precedes(query, @rows[row], start, end) == sorts_before(query, @rows[row], start, end)
   }
 
-  prove order.is_partitioned(row => not precedes(query, @rows[row], start, end))
-  order.partition_point(row => not precedes(query, @rows[row], start, end))
+  rest = order[first..]
+  prove rest.is_partitioned(row => not precedes(query, @rows[row], start, end))
+  ties = rest.partition_point(row => not precedes(query, @rows[row], start, end))
+  prove precedes.calls.size <= halvings(rest.size)
+  proof halvings_grow(rest.size, order.size)
+  first + ties
 }
 
 // Whether `a` sorts before `b`, when `start..end` of each is read from right to left.
 fn precedes<Symbol: Ordered + Key>(a: [Symbol], b: [Symbol], start: Size, end: Size) -> Bool {
-  require start <= end <= min(a.size, b.size)
+  require start <= end, end <= a.size, end <= b.size
   claim result == sorts_before(a, b, start, end)
   claim never panics
   claim terminates
@@ -378,7 +382,7 @@ fn precedes<Symbol: Ordered + Key>(a: [Symbol], b: [Symbol], start: Size, end: S
 
 // Returns the first position in `start..=end` from which `a` and `b` agree up to `end`.
 fn shared_from<Symbol: Ordered + Key>(a: [Symbol], b: [Symbol], start: Size, end: Size) -> Size {
-  require start <= end <= min(a.size, b.size)
+  require start <= end, end <= a.size, end <= b.size
   claim start <= result <= end and agree(a, b, result, end)
   claim result == start or a[result - 1] != b[result - 1]
 
