@@ -50,11 +50,7 @@ internal fn earliest_start<Symbol: Key>(
   claim every number in numbers { not agree(rows[number], query, result - 1, end) }
 
   var start = end
-  for i, number in numbers {
-    invariant start <= end
-    invariant start == end or any other in numbers { agree(rows[other], query, start, end) }
-    invariant every other in numbers[..i] { not agree(rows[other], query, start - 1, end) }
-
+  for number in numbers {
     // One symbol rules out most rows that can't do better, however much they share.
     row = rows[number]
     if start > 0 and row[start - 1] == query[start - 1] {
@@ -81,11 +77,7 @@ internal fn latest_end<Symbol: Key>(
   claim every number in numbers { not agree(rows[number], query, start, result + 1) }
 
   var end = known_end
-  for i, number in numbers {
-    invariant known_end <= end <= query.size
-    invariant end == known_end or any other in numbers { agree(rows[other], query, start, end) }
-    invariant every other in numbers[..i] { not agree(rows[other], query, start, end + 1) }
-
+  for number in numbers {
     row = rows[number]
     if end < query.size and row[end] == query[end] {
       end = max(end, start + row[start..].common_prefix(query[start..]).size)

@@ -294,6 +294,7 @@ fn starting_at(start: Size, starts: [Size], kept: [Size]) -> List<Size> {
 
   var numbers = List<Size>()
   for i, number in kept {
+    // The rows so far are right, and still in ascending order.
     invariant are_starting_at(numbers, start, starts, kept, i)
 
     if starts[i] == start { numbers.push(number) }

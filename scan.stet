@@ -32,12 +32,7 @@ pub fn Table.new(take rows: List<List<Symbol>>, take unknown: Unknown<Symbol>) -
 
   width = if rows.is_empty() { 0 } else { rows[0].size }
   var in_short_gap = Grid.new(rows.size, width)
-  for number, row in rows {
-    invariant in_short_gap.row_count == rows.size and in_short_gap.width == width
-    invariant marks_rows_before(in_short_gap, rows, number, unknown)
-
-    mark_short_gaps(edit in_short_gap, number, row, unknown)
-  }
+  for number, row in rows { mark_short_gaps(edit in_short_gap, number, row, unknown) }
 
   Table { rows, unknown, in_short_gap }
 }
@@ -54,8 +49,10 @@ fn mark_short_gaps<Symbol: Key>(
 
   var start = 0
   for end in 0..row.size + 1 {
-    // `start..end` is the part of a gap that's been read, and the gaps before it are marked.
+    // `start..end` is the part of a gap that's been read.
     invariant start == end - run_before(row, end, unknown.symbol)
+
+    // The gaps before it are marked, and the other rows' marks are as they were.
     invariant adds_marks(marks, old marks, number, row, start, unknown)
 
     if end < row.size and row[end] == unknown.symbol { continue }
@@ -157,7 +154,6 @@ internal fn Table.longest_up_to(
   while start > 0 {
     // These are just the rows that share the stretch so far.
     invariant start <= end and names_sharers(sharers, @rows, query, start, end, @unknown, _left_out)
-    invariant is_ascending(sharers)
     decreases start
 
     symbol = query[start - 1]
@@ -168,10 +164,6 @@ internal fn Table.longest_up_to(
     prove is_ascending(remaining)
     prove every number in remaining {
       sharers.has(number) and @agrees(number, symbol, start - 1, is_seen)
-    }
-
-    prove every number in sharers {
-      if @agrees(number, symbol, start - 1, is_seen) { remaining.has(number) }
     }
 
     prove every number in sharers {

@@ -96,10 +96,4 @@ proof fn sharers_narrow<Symbol: Equal>(
   require is_ascending(remaining)
 
   claim names_sharers(remaining, rows, query, start - 1, end, unknown, left_out)
-
-  prove every row in rows {
-    shares(row, rows, query, start - 1, end, unknown, left_out)
-      == (shares(row, rows, query, start, end, unknown, left_out)
-        and agrees_at(row, rows, query, start - 1, unknown, left_out))
-  }
 }
