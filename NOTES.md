@@ -1,16 +1,7 @@
 # Notes
 
 ## Open questions
-1. **Should a symbol be new if only rows that were left out have it?** With the rows `abcd` and
-   `abyz`, leave out row 1 and explain `abyd`. A second panel without that row would call `y` new.
-   But rule 5 says that it isn't, and the ticket on leaving rows out doesn't change that rule. So for
-   now it's a piece of its own that's copied and names no row: `2..3 copied from []`. The same goes
-   for an unknown when every row is left out. A variety's own mutations show up this way whenever
-   it's explained by the others. Calling them new would mean rewording rule 5. A third kind of
-   source would break every caller's `match` on one.
-2. **May a gap stand in for a symbol that only rows that were left out have?** For now it may not,
-   so the matches and the filling are those of a second panel without those rows. Otherwise a row
-   that's explained by the others would vouch for its own symbols in all their short gaps.
+None.
 
 ## What must always hold
 1. A row that's named for a stretch agrees with the query at each of its positions, and every row
@@ -21,13 +12,18 @@
 3. A mosaic covers each position of the query once.
 4. No mosaic of the query from the same rows has fewer pieces.
 5. A known symbol is marked as new exactly when no stored row has it at that position. An unknown is
-   never new, unless the panel has no rows.
+   never new, unless the panel has no rows. A symbol that only left-out rows have is a copied piece
+   that names no row, and no gap stands in for it.
 6. Rows or a query of the wrong length are refused, and are never cut or padded to fit.
 7. Filling never changes a known symbol. It writes a symbol only if a row of a covering match has it
    there, and no such row has another.
 8. A row that's left out is never named in an answer, and never supplies a symbol to filling.
 9. Leaving out no rows gives the panel's own answers.
 10. Leaving rows out doesn't change the panel, or the answer to any other call.
+11. Rows that are left out add nothing to the memory that a kept answer takes.
+12. Every type of symbol that README.md allows can be used in a released program. So no module that
+    users import may have a `must` line, and no `pub` function a `proved require`. Either would make
+    their releases prove this package's claims again.
 
 ## Other rules
 - "Can't be extended" in SPEC.md is about matches. A piece is a match that's been cut to fit, and
@@ -38,3 +34,5 @@
   long overlapping matches may be slow.
 - On 2,000 related rows of 10,000 bytes, with no unknown symbol, explaining every row in turn by the
   others takes under a minute in all.
+- On those rows, asking just two of them about every row in turn takes under 10 s for each kind of
+  call, with or without an unknown symbol.

@@ -42,7 +42,7 @@ Rows and positions are numbered from 0, and `start..end` leaves out `end`. Rows 
 - A query that isn't as long as the rows fails with `WrongSize`. A panel with no rows takes any query, and calls all of it new.
 - Each new symbol is a piece of its own.
 - Where several mosaics are equally small, each cut is as far to the left as it can be. So a piece may be just the first part of a match, and name more rows than the match does.
-- A symbol is any value that has `<` and can be a Map's key: an integer, a Bool, a Char, a Text, a tuple or list of those, or a record that `is Ordered`. For a variant's case, use `Int(case)`.
+- A symbol is any value that has `<` and can be a Map's key: an integer, a Bool, a Char, a Text, a tuple or list of those, or a record that `is Ordered`, even one that holds itself, as a tree does. For a variant's case, use `Int(case)`. A program can be released with any of them. But Stet can't prove that trees sort, so with those your own proofs can't rest on this package's claims, and you can't say `must not panic`.
 - A panel doesn't change. To add a row, make a new one.
 
 ## Unknown symbols
@@ -113,14 +113,16 @@ ACGTCA
 - A selection borrows the panel and doesn't change it. You can have several at once, and ask each any number of queries.
 
 ## Time and memory
+An answer takes up to 48 bytes for each match or piece, in a list that may have as much room again to spare, and 8 bytes for each row that it names. Rows that are left out add nothing to that.
+
 ### Without an unknown symbol
-The index is the positional Burrows-Wheeler transform. At each position it keeps the rows sorted by their preceding symbols, so a binary search finds the ones that share a stretch. That takes 4 bytes for each stored symbol, beside the rows themselves, and about 32 bytes for each position, which is the larger part if there are under 8 rows.
+The index is the positional Burrows-Wheeler transform. At each position it keeps the rows sorted by their preceding symbols, so a binary search finds the ones that share a stretch. That takes 4 bytes for each stored symbol, beside the rows themselves. It takes 4 more for each row, and about 32 for each position, which is the larger part if there are under 8 rows. While it's being built, it also needs 6 bytes and a copy of one symbol for each row.
 
 Below, log(n) is the number of binary digits in n, so log(1,000) is 10.
 - A search compares the query with at most log(rows) rows. A comparison reads back as far as the two agree.
 - `explain` makes up to three searches for each piece.
 - `longest_matches` makes up to 3 + 2 log(its length) for each match, and one for each new symbol. A match that's shorter than `min_size` counts too, since it has to be found before it's left out.
-- The rows that an answer names are then sorted, and take 8 bytes each. At worst a query's answers name half the rows at every position, and are as large as the index.
+- The rows that an answer names are then sorted. At worst a query's answers name half the rows at every position, and are as large as the index.
 - Matches that overlap are each read in full. So thousands of long ones over the same positions make `longest_matches` slower than a plain scan of every row. With the last shape below, but `Text` symbols, it takes about 2 s, where a scan takes 0.1 s. `explain` isn't affected, since pieces don't overlap.
 
 test/large.stet measured these times on panels of 20 million bytes:
@@ -134,30 +136,38 @@ test/large.stet measured these times on panels of 20 million bytes:
 
 ### With an unknown symbol
 An unknown agrees with several symbols, so the rows can't be sorted for searching, and each call scans them. That's far slower than the index, even for a query that has no unknowns, so only name an unknown symbol if you need one.
-- Building, `longest_matches`, `explain` and `fill` each take time in step with rows × positions, however many matches overlap and whatever the gap limit is. `fill` also makes two binary searches of the matches for each unknown.
-- The panel takes 1 byte for each stored symbol, beside the rows themselves. A call needs about 25 bytes for each row, and its answer. `fill` holds the list of matches too.
+- Building, `longest_matches`, `explain` and `fill` each take time in step with rows × positions at most, however many matches overlap and whatever the gap limit is. `explain` is often far quicker, since it only follows the rows that still share a piece. `fill` also makes two binary searches of the matches for each unknown.
+- The panel takes 1 byte for each stored symbol, beside the rows themselves, however short they are. A call needs about 25 bytes for each row, and its answer. `fill` holds the list of matches too.
 
 These times are from test/large.stet too, with 2% of the rows' and the query's bytes unknown:
 
 | Rows × positions | Building | `longest_matches` | `explain` | `fill` |
 |-|-|-|-|-|
-| 2,000 × 10,000, related | 50 ms | 130 ms for 42 | 120 ms for 20 | 130 ms |
-| 2,000 × 10,000, random bytes | 55 ms | 150 ms for 7,924 | 190 ms for 5,446 | 150 ms |
-| 100,000 × 200, related | 60 ms | 250 ms for 1 | 220 ms for 1 | 240 ms |
-| 3,162 × 6,326, with thousands of matches overlapping | 50 ms | 190 ms for 2,850 | 170 ms for 4 | 190 ms |
+| 2,000 × 10,000, related | 20 ms | 65 ms for 42 | 2 ms for 20 | 65 ms |
+| 2,000 × 10,000, random bytes | 25 ms | 70 ms for 7,924 | 40 ms for 5,446 | 70 ms |
+| 100,000 × 200, related | 20 ms | 150 ms for 1 | 7 ms for 1 | 150 ms |
+| 3,162 × 6,326, with thousands of matches overlapping | 20 ms | 130 ms for 2,850 | 35 ms for 4 | 130 ms |
 
 ### With rows left out
 Nothing is rebuilt. `without` takes 1 byte for each of the panel's rows, and time in step with those and with the numbers that it's given.
 - Without an unknown symbol, the limits on searches above still hold, if a symbol that only the rows left out have is counted as a new one. A search also steps over the rows left out that it meets, so at worst it takes time in step with their number. It compares the query with one of them over no more than a match or a piece, so a stored row is about as quick to explain as a newcomer.
-- With an unknown symbol, a call scans every row as usual, and takes about as long, however many are left out. That's for each query, so going through all of a 2,000 × 10,000 panel takes about 5 minutes for each kind of call.
+- If no more than log(rows) rows are kept, which is 11 out of 2,000, a search just compares the query with each of them, and steps over nothing. `explain` still makes a binary search of the whole panel for each symbol that none of them has, to see whether it's new. So the slowest choice is a few more rows than that: with 12 of 2,000 related rows, a call takes 5 to 10 ms, and with 11 about 0.5 ms.
+- With an unknown symbol, a call only scans the kept rows, so it takes time in step with kept rows × positions. If more than log(rows) are kept, it first goes through all the rows' numbers once. For each symbol that no kept row has, `explain` also reads the other rows at that position until one has it, so a new symbol costs a read of every row. On 2,000 related rows of 10,000, `longest_matches` or `fill` takes about 55 ms with one row left out, 4 ms with 100 kept and 0.5 ms with ten kept, and `explain` takes up to about 2 ms. That's for each query, so matching or filling every row by all the others takes about 2 minutes.
 
 test/large.stet measured these times on related rows, with no unknown symbol:
 
 | Rows × positions | Building, and explaining every row by the others | `explain`, with all but ten rows left out |
 |-|-|-|
-| 2,000 × 10,000 | 0.4 s for 31,275 pieces | 8 ms for 1,834 |
-| 20,000 × 200 | 0.13 s for 23,137 pieces | 1 ms for 49 |
-| 40 × 500,000 | 1 s for 1,102,105 pieces | 60 ms for 76,429 |
+| 2,000 × 10,000 | 0.4 s for 31,275 pieces | 0.4 ms for 1,834 |
+| 20,000 × 200 | 0.13 s for 23,137 pieces | 0.04 ms for 49 |
+| 40 × 500,000 | 1 s for 1,102,105 pieces | 40 ms for 76,429 |
+
+It also asked rows 0 and 1 about each of 2,000 related rows of 10,000, which took this long in all:
+
+| Unknown symbol | `longest_matches` | `explain` | `fill` |
+|-|-|-|-|
+| None | 0.4 s | 2 s | Nothing to fill |
+| 2% of the symbols | 0.6 s | 0.7 s | 0.7 s |
 
 ## What's proved
 These hold for all rows and queries, with any unknown symbol and gap limit or with none, given that Stet's own library is right. They're proved for nine types of symbol, which proved.stet lists: `u8`, `Int`, `Bool`, `Char`, `Text`, `(Int, Text)`, `List<Int>`, `List<Text>` and a record of two `Int`s. No proof limits time or memory.
@@ -172,17 +182,19 @@ These hold for all rows and queries, with any unknown symbol and gap limit or wi
 - Rows are refused exactly when there are over 2^32 of them, or else when their lengths differ. That refusal names the first row that isn't as long as row 0, and gives both lengths.
 - A query is refused exactly when the panel has rows of another length. The refusal gives both lengths.
 - Building, searching and filling always end, and never panic, unless memory runs out.
-- Without an unknown symbol, `explain` and `longest_matches` make no more searches than "Time and memory" says, and a search compares the query with at most log(rows) rows. Only the index's binary searches and their comparisons are counted. How far a comparison reads isn't, and nor is stepping over rows that are left out.
+- Without an unknown symbol, `explain` and `longest_matches` make no more searches than "Time and memory" says, a binary search compares the query with at most log(rows) rows, and a direct one is given no more rows than that. Only those searches, and a binary search's comparisons, are counted. How far a comparison reads isn't, and nor is stepping over rows that are left out.
 
 ## What's only tested
 - **The rest of the work, and the index's memory.** test/work.py counts the work of building and of each query, on four shapes of panel, all of bytes. It fails if 128 times the rows make the same answers over 3 times as costly, or if a longer query, a longer match, more answers or more named rows cost much more than the limits above suggest. It also checks the 4 bytes for each symbol.
 - **The work with an unknown symbol.** On two more shapes, test/work.py fails if 16 times the symbols make building or a call over 20 times as costly, and on one it checks the 1 byte for each symbol. test/large.stet fails if a call takes over a second on any of four panels of 2,000 × 10,000. The other times above are only measured, and the other sizes are measured or worked out from the code.
-- **The work with rows left out.** test/large.stet fails if explaining each of 2,000 related rows of 10,000 by the others takes over a minute, or if a call with an unknown symbol and one row left out takes over a second. test/work.py fails if the work grows much faster than the answers or the number of rows left out, or if 128 times the rows make it over 3 times as costly.
+- **The work with rows left out.** test/large.stet fails if explaining each of 2,000 related rows of 10,000 by the others takes over a minute, or if a call with an unknown symbol and one row left out takes over a second. test/work.py fails if the work grows much faster than the answers or the number of rows left out, or if 128 times the rows make it over 3 times as costly, whether one row is left out or only up to seven are kept. test/large.stet also fails if a job by two parents takes over 10 s.
+- **The memory of answers and panels.** test/memory.py weighs 200 drawn answers, with none to all of the rows left out, and 200 panels of drawn shapes, all of bytes, against the figures above. That leaves out the allocator's rounding, so it also checks the real memory of four large jobs.
+- **Releasing.** test/release.py releases and runs programs that use 27 types of symbol, including trees, and one with `Text` that says `must not panic`.
 - **The comparison with a second panel.** The answers with rows left out are compared with a slow model of one, and those with none left out are compared with the panel's own.
 - **Other types of symbol.** `i16`, `u64`, `i128`, a `Decimal`, `(Bool, Int)`, an array, a `Box`, a `Frozen`, a record that holds text and one that holds itself are compared with a slow model, as the proved types are. Other tuples, lists and records run the same code, but nothing here tries them.
 - **The printed forms** of matches, pieces and refusals have example tests.
 
-The memory that answers take is neither proved nor tested. With many rows left out, it can be far more than 8 bytes for each row that's named, which is a bug that REVIEWS.md describes.
-
 ## What's checked at run time
-As it sorts each position, building checks that every row has that position and that every row's number is in range. With an unknown symbol, building checks the rows' lengths again, and a scan checks the query's. For the proved types, these checks are proved never to fail.
+As it sorts each position, building checks that every row has that position and that every row's number is in range. With an unknown symbol, building checks the rows' lengths again, and a scan checks the query's. Searches also check rows' numbers and positions as they read them. For the proved types, these checks are proved never to fail.
+
+Your release doesn't prove that again unless you say `must not panic`, so `stet add` and your release's report list those checks as places where the package could panic.
