@@ -42,7 +42,7 @@ Rows and positions are numbered from 0, and `start..end` leaves out `end`. Rows 
 - A query that isn't as long as the rows fails with `WrongSize`. A panel with no rows takes any query, and calls all of it new.
 - Each new symbol is a piece of its own.
 - Where several mosaics are equally small, each cut is as far to the left as it can be. So a piece may be just the first part of a match, and name more rows than the match does.
-- A symbol is any value that has `<` and can be a Map's key: an integer, a Bool, a Char, a Text, a tuple or list of those, or a record that `is Ordered`, even one that holds itself, as a tree does. For a variant's case, use `Int(case)`. A program can be released with any of them. But Stet can't prove that trees sort, so with those your own proofs can't rest on this package's claims, and you can't say `must not panic`.
+- A symbol is any value that has `<` and can be a Map's key: an integer, a Bool, a Char, a Text, a tuple or list of those, or a record that `is Ordered`, even one that holds itself, as a tree does. For a variant's case, use `Int(case)`. A program can be released with any of them. But Stet can't prove that trees sort, so with trees your own proofs can't rest on this package's claims, and you can't say `must not panic`.
 - A panel doesn't change. To add a row, make a new one.
 
 ## Unknown symbols
