@@ -23,7 +23,7 @@ None.
 11. Rows that are left out add nothing to the memory that a kept answer takes.
 12. Every type of symbol that README.md allows can be used in a released program. So no module that
     users import may have a `must` line, and no `pub` function a `proved require`. Either would make
-    their releases prove this package's claims again.
+    their releases prove this package's claims again, which can't be done for trees.
 
 ## Other rules
 - "Can't be extended" in SPEC.md is about matches. A piece is a match that's been cut to fit, and

@@ -42,7 +42,7 @@ Rows and positions are numbered from 0, and `start..end` leaves out `end`. Rows 
 - A query that isn't as long as the rows fails with `WrongSize`. A panel with no rows takes any query, and calls all of it new.
 - Each new symbol is a piece of its own.
 - Where several mosaics are equally small, each cut is as far to the left as it can be. So a piece may be just the first part of a match, and name more rows than the match does.
-- A symbol is any value that has `<` and can be a Map's key: an integer, a Bool, a Char, a Text, a tuple or list of those, or a record that `is Ordered`, even one that holds itself, as a tree does. For a variant's case, use `Int(case)`. A program can be released with any of them. But Stet can't prove that trees sort, so with trees your own proofs can't rest on this package's claims, and you can't say `must not panic`.
+- A symbol is any value that has `<` and can be a Map's key: an integer, a Bool, a Char, a Text, a tuple or list of those, or a record that `is Ordered`, even one that holds itself, as a tree does. For a variant's case, use `Int(case)`. A program can be released with any of them. But Stet can't prove that trees sort. So a release fails if the symbols are trees and you ask for a proof of code that calls this package, by a `claim` on that function or by `must not panic`. If you need one, use each tree's text as the symbol, as in `Panel<Text>.new(rows.map(row => row.map(tree => "{tree}")))`, and do the same to queries. That gives the same answers, if different trees print differently, as `data` records of numbers, text and lists do.
 - A panel doesn't change. To add a row, make a new one.
 
 ## Unknown symbols
@@ -189,7 +189,7 @@ These hold for all rows and queries, with any unknown symbol and gap limit or wi
 - **The work with an unknown symbol.** On two more shapes, test/work.py fails if 16 times the symbols make building or a call over 20 times as costly, and on one it checks the 1 byte for each symbol. test/large.stet fails if a call takes over a second on any of four panels of 2,000 × 10,000. The other times above are only measured, and the other sizes are measured or worked out from the code.
 - **The work with rows left out.** test/large.stet fails if explaining each of 2,000 related rows of 10,000 by the others takes over a minute, or if a call with an unknown symbol and one row left out takes over a second. test/work.py fails if the work grows much faster than the answers or the number of rows left out, or if 128 times the rows make it over 3 times as costly, whether one row is left out or only up to seven are kept. test/large.stet also fails if a job by two parents takes over 10 s.
 - **The memory of answers and panels.** test/memory.py weighs 200 drawn answers, with none to all of the rows left out, and 200 panels of drawn shapes, all of bytes, against the figures above. That leaves out the allocator's rounding, so it also checks the real memory of four large jobs.
-- **Releasing.** test/release.py releases and runs programs that use 27 types of symbol, including trees, and one with `Text` that says `must not panic`.
+- **Releasing.** test/release.py releases and runs programs that use 27 types of symbol, including trees. It does the same for two with `Text`, of which one has a claim and the other says `must not panic`.
 - **The comparison with a second panel.** The answers with rows left out are compared with a slow model of one, and those with none left out are compared with the panel's own.
 - **Other types of symbol.** `i16`, `u64`, `i128`, a `Decimal`, `(Bool, Int)`, an array, a `Box`, a `Frozen`, a record that holds text and one that holds itself are compared with a slow model, as the proved types are. Other tuples, lists and records run the same code, but nothing here tries them.
 - **The printed forms** of matches, pieces and refusals have example tests.

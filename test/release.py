@@ -37,6 +37,31 @@ fn main() {
 }
 """
 
+# README.md's way round for a program that has claims of its own about trees.
+TREES_AS_TEXT = """import local/mosaic { Panel, Piece }
+
+data Tree { value: Int, branches: List<Tree> }
+
+fn tree(value: Int, branches: [Int]) -> Text {
+  "{Tree { value, branches: branches.map(leaf => Tree { value: leaf, branches: [] }) }}"
+}
+
+fn explain(panel: Panel<Text>, query: [Text]) -> List<Piece> {
+  claim if succeeds and query.size > 0 { result.size > 0 }
+
+  panel.explain(query)
+}
+
+fn main() {
+  trees = Panel<Text>.new([
+    [tree(1, []), tree(1, [0]), tree(0, [])],
+    [tree(0, []), tree(1, [0]), tree(1, [1])],
+  ])
+
+  Console.print("{explain(trees, [tree(1, []), tree(1, [0]), tree(1, [1])])}")
+}
+"""
+
 # Each kind of plain symbol, with two different values.
 LEAVES = [
     ("Int", "0", "1"),
@@ -132,7 +157,8 @@ def main():
     pieces = ["[0..1 copied from [0], 1..3 copied from [1]]", "[0..1 copied from [1]]"]
     check("trees", TREES, pieces)
 
-    # This one does prove the package's guards again, so it takes longer.
+    # These do prove some of the package again, so they take longer.
+    check("trees as text", TREES_AS_TEXT, pieces[:1])
     strict = f'must not panic\n\n{EVERY_CALL}\nfn main() {{ ask<Text>("a", "b") }}\n'
     check("must not panic", strict, EVERY_ANSWER)
 
