@@ -655,3 +655,71 @@ test "symbols behind pointers are compared by what they hold" (seed: u32) {
   // Copies of a Frozen share one pointer, but these two don't.
   expect Panel<Frozen<Int>>.new([[Frozen.of(1)]]).explain([Frozen.of(1)]) == [copied(0, 1, [0])]
 }
+
+const relatives: [Str] = [
+  "abcdef", "abcxxx", "xxcdex", "xxxxef", "abxxxx", "xbcdxx", "qqqqqq", "abcdef",
+]
+
+// Of eight rows, five are searched in the index, and four are compared with the query directly.
+test "leaving out a row that no piece uses only drops its match" {
+  panel = panel_of(relatives)
+  five = panel.without([0, 6, 7])
+  expect five.longest_matches("abcdef")
+    == [stretch(0, 3, [1]), stretch(1, 4, [5]), stretch(2, 5, [2]), stretch(4, 6, [3])]
+  expect five.explain("abcdef") == [copied(0, 1, [1, 4]), copied(1, 4, [5]), copied(4, 6, [3])]
+
+  four = panel.without([0, 6, 7, 2])
+  expect four.longest_matches("abcdef")
+    == [stretch(0, 3, [1]), stretch(1, 4, [5]), stretch(4, 6, [3])]
+  expect four.explain("abcdef") == five.explain("abcdef")
+}
+
+test "one mosaic can have copied pieces, a left-out row's symbol and a new one" {
+  expect panel_of(relatives).without([0, 6, 7]).explain("abqdez")
+    == [copied(0, 2, [1, 4]), copied(2, 3, []), copied(3, 5, [2]), new_at(5)]
+}
+
+test "a number that's given more times than there are rows leaves out just its row" {
+  expect panel_of(relatives).without([0; 9]).explain("abcdef") == [copied(0, 6, [7])]
+}
+
+test "a gap stands in at each position by itself, for the kept row that has the symbol" {
+  rows: List<Str> = ["??cd", "wbyz", "axyz"]
+  lenient = with_gaps(rows, gap_limit: 2)
+  expect lenient.explain("abcd") == [copied(0, 4, [0])]
+  expect lenient.without([2]).explain("abcd") == [copied(0, 1, []), copied(1, 4, [0])]
+  expect with_gaps(rows, gap_limit: 1).explain("abcd")
+    == [copied(0, 1, [2]), copied(1, 2, [1]), copied(2, 4, [0])]
+}
+
+test "a mostly blank row with short gaps is the source of everything, until it's left out" {
+  panel = with_gaps(["abcdwxyz", "wxyzefgh", "???d???h"], gap_limit: 3)
+  expect panel.explain("abcdefgh") == [copied(0, 8, [2])]
+  expect panel.without([2]).explain("abcdefgh") == [copied(0, 4, [0]), copied(4, 8, [1])]
+}
+
+test "an unknown between two new symbols is a match, and is filled unless that's too short" {
+  panel = with_gaps(["abc", "dbe"])
+  expect panel.longest_matches("x?z") == [stretch(1, 2, [0, 1])]
+  expect filled(panel, "x?z") == "xbz"
+  expect panel.longest_matches("x?z", min_size: 2) == []
+  expect filled(panel, "x?z", min_size: 2) == "x?z"
+}
+
+test "where every row is unknown, a known symbol is new and an unknown isn't filled" {
+  panel = with_gaps(["a?c", "a?d"])
+  expect panel.explain("abc") == [copied(0, 1, [0, 1]), new_at(1), copied(2, 3, [0])]
+  expect panel.explain("a?c") == [copied(0, 3, [0])]
+  expect filled(panel, "a?c") == "a?c"
+}
+
+test "empty rows with one left out answer the empty query, and refuse any other" {
+  panel = with_gaps(["", ""])
+  others = panel.without([1])
+  expect others.longest_matches("") == []
+  expect others.explain("") == []
+  expect others.fill("") == []
+  expect others.longest_matches("a") fails WrongSize { size: 1, expected: 0 }
+  expect others.explain("a") fails WrongSize { size: 1, expected: 0 }
+  expect others.fill("a") fails WrongSize { size: 1, expected: 0 }
+}
