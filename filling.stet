@@ -73,7 +73,7 @@ pub fn Selection.fill(self, query: [Symbol], min_size: Size = 1) -> List<Symbol>
     invariant filled.size == query.size
     invariant every i, given in query {
       if i < at and given == table.unknown.symbol {
-        is_filled_rightly(filled[i], rows, query, min_size, i, table.unknown, left_out)
+        is_filled_rightly(filled[i], rows, query, min_size, i, table.unknown.rule(), left_out)
       } else {
         filled[i] == given
       }
@@ -90,7 +90,7 @@ pub fn Selection.fill(self, query: [Symbol], min_size: Size = 1) -> List<Symbol>
         query,
         min_size,
         at,
-        table.unknown,
+        table.unknown.rule(),
         left_out,
       )
     }
@@ -163,7 +163,7 @@ spec fn is_donor<Symbol: Equal>(
   query: [Symbol],
   min_size: Int,
   at: Int,
-  unknown: Unknown<Symbol>,
+  unknown: UnknownRule<Symbol>,
   left_out: [Bool],
 ) -> Bool {
   if not (0 <= number < rows.size and is_kept(number, left_out)) { return false }
@@ -185,7 +185,7 @@ spec fn is_filled_rightly<Symbol: Equal>(
   query: [Symbol],
   min_size: Int,
   at: Int,
-  unknown: Unknown<Symbol>,
+  unknown: UnknownRule<Symbol>,
   left_out: [Bool],
 ) -> Bool {
   if written == unknown.symbol {

@@ -8,7 +8,8 @@ import ./marks { is_ascending, kept_numbers, lists_kept }
 import ./pbwt
 import ./scan
 import ./sharing {
-  is_kept, is_longest, is_shared, longest_is_outermost, names_sharers, parts_are_shared, shares,
+  UnknownRule, is_kept, is_longest, is_shared, longest_is_outermost, names_sharers,
+  parts_are_shared, shares,
 }
 
 // Stored rows of one length, ready for searching. Rows and positions are numbered from 0.
@@ -82,7 +83,7 @@ pub fn Panel.new(
   claim terminates
   claim fails == (given.size > 1 << 32 or any row in given { row.size != given[0].size })
   claim if succeeds { identical(result.rows(), given) }
-  claim if succeeds { identical(result.unknown(), old unknown) }
+  claim if succeeds { identical(result.unknown(), (old unknown)?.rule()) }
 
   // A refusal gives a true reason, and names the first uneven row with the real sizes.
   claim (fails :too_many) == (given.size > 1 << 32)
@@ -245,7 +246,7 @@ fn scan_for_matches<Symbol: Key + Copy + Owned>(
   left_out: [Bool],
 ) -> List<Match> {
   spec rows = table.rows
-  spec unknown = table.unknown
+  spec unknown = table.unknown.rule()
   proved require lists_kept(kept, left_out, rows.size)
   require table.fits(query)
   claim are_the_matches(result, rows, query, min_size, unknown, left_out)
@@ -534,8 +535,8 @@ fn Panel.check_size(self, query: [Symbol]) fails WrongSize {
 
 // The claims above use these definitions, and those in sharing.stet. None of them is compiled.
 
-spec fn Panel.unknown(self) -> Unknown<Symbol>? {
-  if @store is :scanned(table) { table.unknown } else { none }
+spec fn Panel.unknown(self) -> UnknownRule<Symbol>? {
+  if @store is :scanned(table) { table.unknown.rule() } else { none }
 }
 
 // A known symbol is new if no row has it at its position. An unknown is only new if there are no
@@ -544,7 +545,7 @@ spec fn is_new<Symbol: Equal>(
   rows: [List<Symbol>],
   query: [Symbol],
   at: Int,
-  unknown: Unknown<Symbol>?,
+  unknown: UnknownRule<Symbol>?,
 ) -> Bool {
   require 0 <= at < query.size, every row in rows { row.size == query.size }
 
@@ -566,7 +567,7 @@ spec fn lists_longest_up_to<Symbol: Equal>(
   query: [Symbol],
   min_size: Int,
   last_end: Int,
-  unknown: Unknown<Symbol>?,
+  unknown: UnknownRule<Symbol>?,
   left_out: [Bool],
 ) -> Bool {
   every end in 0..=last_end {
@@ -620,7 +621,7 @@ spec fn has_true_source<Symbol: Equal>(
   piece: Piece,
   rows: [List<Symbol>],
   query: [Symbol],
-  unknown: Unknown<Symbol>?,
+  unknown: UnknownRule<Symbol>?,
   left_out: [Bool],
 ) -> Bool {
   is_one_symbol = piece.end == piece.start + 1
@@ -636,7 +637,7 @@ spec fn are_allowed<Symbol: Equal>(
   pieces: [Piece],
   rows: [List<Symbol>],
   query: [Symbol],
-  unknown: Unknown<Symbol>?,
+  unknown: UnknownRule<Symbol>?,
   left_out: [Bool],
 ) -> Bool {
   every piece in pieces {

@@ -9,12 +9,20 @@ part proofs/scan
 import ./grid { Grid }
 import ./marks { is_ascending, lists_kept }
 import ./sharing {
-  agrees_at, is_in_short_gap, is_kept, is_shared, names_sharers, run_before, run_from, shares,
+  UnknownRule, agrees_at, is_in_short_gap, is_kept, is_shared, names_sharers, run_before, run_from,
+  shares,
 }
 
 // The symbol that means "unknown". A gap is a whole unbroken run of it in one stored row, and only
 // those that are no longer than `gap_limit` can stand in for known symbols.
+//
+// This has to stay in this file. A program that saves one has recorded where it's declared, and
+// moving it would stop that program's next release.
 pub data Unknown<Symbol> { symbol: Symbol, gap_limit: Size }
+
+internal spec fn Unknown.rule(self) -> UnknownRule<Symbol> {
+  UnknownRule { symbol: @symbol, gap_limit: @gap_limit }
+}
 
 // `in_short_gap` marks each symbol that's in a gap that's within the limit.
 pub type Table<Symbol: Key + Copy + Owned> {
@@ -24,7 +32,7 @@ pub type Table<Symbol: Key + Copy + Owned> {
 }
   claim @in_short_gap.row_count == @rows.size
     and every row in @rows { row.size == @in_short_gap.width }
-  claim marks_rows_before(@in_short_gap, @rows, @rows.size, @unknown)
+  claim marks_rows_before(@in_short_gap, @rows, @rows.size, @unknown.rule())
 
 pub fn Table.new(take rows: List<List<Symbol>>, take unknown: Unknown<Symbol>) -> Table<Symbol> {
   require every row in rows { row.size == rows[0].size }
@@ -45,7 +53,7 @@ fn mark_short_gaps<Symbol: Key>(
   unknown: Unknown<Symbol>,
 ) {
   require number < marks.row_count, row.size == marks.width
-  claim adds_marks(marks, old marks, number, row, row.size, unknown)
+  claim adds_marks(marks, old marks, number, row, row.size, unknown.rule())
 
   var start = 0
   for end in 0..row.size + 1 {
@@ -53,18 +61,18 @@ fn mark_short_gaps<Symbol: Key>(
     invariant start == end - run_before(row, end, unknown.symbol)
 
     // The gaps before it are marked, and the other rows' marks are as they were.
-    invariant adds_marks(marks, old marks, number, row, start, unknown)
+    invariant adds_marks(marks, old marks, number, row, start, unknown.rule())
 
     if end < row.size and row[end] == unknown.symbol { continue }
     prove every at in start..end {
-      is_in_short_gap(row, at, unknown) == (end - start <= unknown.gap_limit)
+      is_in_short_gap(row, at, unknown.rule()) == (end - start <= unknown.gap_limit)
     } by {
       runs_span_gap(row, start, at, end, unknown.symbol)
     }
 
     if 0 < end - start <= unknown.gap_limit {
       for at in start..end {
-        invariant adds_marks(marks, old marks, number, row, at, unknown)
+        invariant adds_marks(marks, old marks, number, row, at, unknown.rule())
 
         marks.mark(number, at)
       }
@@ -84,7 +92,7 @@ pub fn Table.fits(self, query: [Symbol]) -> Bool {
 // Whether any stored row agrees with the query at one position. It stops at the first that does.
 pub fn Table.any_row_agrees(self, query: [Symbol], at: Size) -> Bool {
   require @fits(query), at < query.size
-  claim result == is_shared(@rows, query, at, at + 1, @unknown, [])
+  claim result == is_shared(@rows, query, at, at + 1, @unknown.rule(), [])
 
   @rows.any(row => query[at] == @unknown.symbol or row[at] == query[at])
 }
@@ -146,14 +154,15 @@ internal fn Table.longest_up_to(
   proved require lists_kept(kept, _left_out, @rows.size)
   require @fits(query), end <= query.size
   claim result.0 <= end
-    and names_sharers(result.1, @rows, query, result.0, end, @unknown, _left_out)
+    and names_sharers(result.1, @rows, query, result.0, end, @unknown.rule(), _left_out)
   claim result.0 == end or result.1.size > 0
-  claim not is_shared(@rows, query, result.0 - 1, end, @unknown, _left_out)
+  claim not is_shared(@rows, query, result.0 - 1, end, @unknown.rule(), _left_out)
 
   var start = end, sharers = copy kept
   while start > 0 {
     // These are just the rows that share the stretch so far.
-    invariant start <= end and names_sharers(sharers, @rows, query, start, end, @unknown, _left_out)
+    invariant start <= end
+      and names_sharers(sharers, @rows, query, start, end, @unknown.rule(), _left_out)
     decreases start
 
     symbol = query[start - 1]
@@ -168,10 +177,10 @@ internal fn Table.longest_up_to(
 
     prove every number in sharers {
       @agrees(number, symbol, start - 1, is_seen)
-        == agrees_at(@rows[number], @rows, query, start - 1, @unknown, _left_out)
+        == agrees_at(@rows[number], @rows, query, start - 1, @unknown.rule(), _left_out)
     }
 
-    proof sharers_narrow(sharers, remaining, @rows, query, start, end, @unknown, _left_out)
+    proof sharers_narrow(sharers, remaining, @rows, query, start, end, @unknown.rule(), _left_out)
     if remaining.is_empty() { break }
     sharers = remaining
     start -= 1

@@ -1,7 +1,8 @@
 // What it means for rows to share a stretch with a query. The package's claims are written in these
-// terms, which know nothing of the index and are never compiled.
+// terms, which know nothing of the searches and are never compiled.
 
-import ./scan { Unknown }
+// Which symbol means "unknown", and the longest gap of it that can stand in for known symbols.
+pub spec data UnknownRule<Symbol: Exact> { symbol: Symbol, gap_limit: Int }
 
 // Whether `a` and `b` both have the positions `start..end`, with the same symbol at each.
 pub spec fn agree<Symbol: Exact + Equal>(a: [Symbol], b: [Symbol], start: Int, end: Int) -> Bool {
@@ -36,7 +37,7 @@ pub spec fn run_from<Symbol: Equal>(row: [Symbol], start: Int, symbol: Symbol) -
 pub spec fn is_in_short_gap<Symbol: Equal>(
   row: [Symbol],
   at: Int,
-  unknown: Unknown<Symbol>,
+  unknown: UnknownRule<Symbol>,
 ) -> Bool {
   0 <= at < row.size
     and row[at] == unknown.symbol
@@ -55,7 +56,7 @@ pub spec fn agrees_at<Symbol: Equal>(
   rows: [List<Symbol>],
   query: [Symbol],
   at: Int,
-  unknown: Unknown<Symbol>,
+  unknown: UnknownRule<Symbol>,
   left_out: [Bool],
 ) -> Bool {
   if not (0 <= at < min(row.size, query.size)) { return false }
@@ -73,7 +74,7 @@ pub spec fn shares<Symbol: Equal>(
   query: [Symbol],
   start: Int,
   end: Int,
-  unknown: Unknown<Symbol>?,
+  unknown: UnknownRule<Symbol>?,
   left_out: [Bool],
 ) -> Bool {
   given = unknown else return agree(row, query, start, end)
@@ -87,7 +88,7 @@ pub spec fn is_shared<Symbol: Equal>(
   query: [Symbol],
   start: Int,
   end: Int,
-  unknown: Unknown<Symbol>?,
+  unknown: UnknownRule<Symbol>?,
   left_out: [Bool],
 ) -> Bool {
   any number, row in rows {
@@ -103,7 +104,7 @@ pub spec fn names_sharers<Symbol: Equal>(
   query: [Symbol],
   start: Int,
   end: Int,
-  unknown: Unknown<Symbol>?,
+  unknown: UnknownRule<Symbol>?,
   left_out: [Bool],
 ) -> Bool {
   (every number in named {
@@ -125,7 +126,7 @@ pub spec fn is_longest<Symbol: Equal>(
   query: [Symbol],
   start: Int,
   end: Int,
-  unknown: Unknown<Symbol>?,
+  unknown: UnknownRule<Symbol>?,
   left_out: [Bool],
 ) -> Bool {
   start < end
@@ -141,7 +142,7 @@ pub proof fn parts_are_shared<Symbol: Equal>(
   end: Int,
   part_start: Int,
   part_end: Int,
-  unknown: Unknown<Symbol>?,
+  unknown: UnknownRule<Symbol>?,
   left_out: [Bool],
 ) {
   claim if is_shared(rows, query, start, end, unknown, left_out)
@@ -158,7 +159,7 @@ pub proof fn longest_is_outermost<Symbol: Equal>(
   end: Int,
   outer_start: Int,
   outer_end: Int,
-  unknown: Unknown<Symbol>?,
+  unknown: UnknownRule<Symbol>?,
   left_out: [Bool],
 ) {
   claim if is_longest(rows, query, start, end, unknown, left_out)

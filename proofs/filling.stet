@@ -61,7 +61,7 @@ proof fn donors_have_votes<Symbol: Equal>(
   query: [Symbol],
   min_size: Int,
   at: Int,
-  unknown: Unknown<Symbol>,
+  unknown: UnknownRule<Symbol>,
   left_out: [Bool],
 ) {
   require are_the_matches(matches, rows, query, min_size, unknown, left_out),
@@ -79,7 +79,7 @@ proof fn consensus_fills_rightly<Symbol: Equal>(
   query: [Symbol],
   min_size: Int,
   at: Int,
-  unknown: Unknown<Symbol>,
+  unknown: UnknownRule<Symbol>,
   left_out: [Bool],
 ) {
   require are_the_matches(matches, rows, query, min_size, unknown, left_out),

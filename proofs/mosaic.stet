@@ -9,7 +9,7 @@ spec fn are_the_matches<Symbol: Equal>(
   rows: [List<Symbol>],
   query: [Symbol],
   min_size: Int,
-  unknown: Unknown<Symbol>?,
+  unknown: UnknownRule<Symbol>?,
   left_out: [Bool],
 ) -> Bool {
   (every found in matches {
@@ -26,7 +26,7 @@ spec fn start_early<Symbol: Equal>(
   pieces: [Piece],
   rows: [List<Symbol>],
   query: [Symbol],
-  unknown: Unknown<Symbol>?,
+  unknown: UnknownRule<Symbol>?,
   left_out: [Bool],
 ) -> Bool {
   every piece in pieces {
@@ -43,7 +43,7 @@ proof fn greed_is_best<Symbol: Equal>(
   rival_size: Int,
   rows: [List<Symbol>],
   query: [Symbol],
-  unknown: Unknown<Symbol>?,
+  unknown: UnknownRule<Symbol>?,
   left_out: [Bool],
 ) {
   require covers(greedy, size), start_early(greedy, rows, query, unknown, left_out)
@@ -97,7 +97,7 @@ proof fn new_means_unseen<Symbol: Equal>(
   rows: [List<Symbol>],
   query: [Symbol],
   at: Int,
-  unknown: Unknown<Symbol>?,
+  unknown: UnknownRule<Symbol>?,
   left_out: [Bool],
 ) {
   require every row in rows { row.size == query.size }

@@ -7,7 +7,7 @@ spec fn marks_rows_before<Symbol: Equal>(
   marks: Grid,
   rows: [List<Symbol>],
   count: Int,
-  unknown: Unknown<Symbol>,
+  unknown: UnknownRule<Symbol>,
 ) -> Bool {
   marks.row_count == rows.size and every number in 0..marks.row_count {
     every at in 0..marks.width {
@@ -23,7 +23,7 @@ spec fn adds_marks<Symbol: Equal>(
   number: Int,
   row: [Symbol],
   end: Int,
-  unknown: Unknown<Symbol>,
+  unknown: UnknownRule<Symbol>,
 ) -> Bool {
   marks.row_count == before.row_count
     and marks.width == before.width
@@ -49,9 +49,9 @@ pub spec fn Table.are_starts(
   starts.size == kept.size and every i, number in kept {
     number < @rows.size
       and starts[i] <= end
-      and not agrees_at(@rows[number], @rows, query, starts[i] - 1, @unknown, left_out)
+      and not agrees_at(@rows[number], @rows, query, starts[i] - 1, @unknown.rule(), left_out)
       and every at in starts[i]..end {
-        agrees_at(@rows[number], @rows, query, at, @unknown, left_out)
+        agrees_at(@rows[number], @rows, query, at, @unknown.rule(), left_out)
       }
   }
 }
@@ -81,7 +81,7 @@ proof fn sharers_narrow<Symbol: Equal>(
   query: [Symbol],
   start: Int,
   end: Int,
-  unknown: Unknown<Symbol>,
+  unknown: UnknownRule<Symbol>,
   left_out: [Bool],
 ) {
   require 0 < start <= end, names_sharers(sharers, rows, query, start, end, unknown, left_out)
