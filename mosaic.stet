@@ -515,7 +515,7 @@ fn Panel.any_row_agrees(self, query: [Symbol], at: Size) -> Bool {
   claim result == is_shared(@rows(), query, at, at + 1, @unknown(), [])
 
   match @store {
-    :indexed(index) => index.row_sharing(query, at, at + 1, []) is not none
+    :indexed(index) => index.any_row_agrees(query, at)
     :scanned(table) => table.any_row_agrees(query, at)
   }
 }

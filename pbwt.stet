@@ -212,7 +212,7 @@ internal inline fn Index.latest_end(
 }
 
 // Returns one of the kept rows that agree with the query over `start..end`.
-pub inline fn Index.row_sharing(
+inline fn Index.row_sharing(
   self,
   query: [Symbol],
   start: Size,
@@ -250,6 +250,39 @@ pub inline fn Index.row_sharing(
   row = @rows[try order.get(next)]
   if shared_from(row, query, start, end) == start { row } else { none }
 }
+
+// Whether any stored row has the query's symbol at one position. A mosaic may ask this for most of
+// its symbols, and each probe is likely to miss the cache, so it stops at the first row that does.
+internal fn Index.any_row_agrees(self, query: [Symbol], at: Size) -> Bool {
+  require @fits(query), at < query.size
+  claim result == is_shared(@rows, query, at, at + 1, none, [])
+  claim Index.symbol_at.calls.size <= halvings(@rows.size)
+
+  // Just after a position, the rows are sorted by their symbols there.
+  order = @order(at + 1)
+  var low: Size = 0, high = order.size
+  while low < high {
+    invariant low <= high <= order.size
+    invariant every i, row in order {
+      if @rows[row][at] == query[at] { low <= i < high }
+    }
+
+    invariant Index.symbol_at.calls.size + halvings(high - low) <= halvings(order.size)
+    decreases high - low
+
+    spec width = high - low
+    middle = (low + high) / 2
+    stored = @symbol_at(order[middle], at)
+    if stored == query[at] { return true }
+    if stored < query[at] { low = middle + 1 } else { high = middle }
+    proof halvings_grow(high - low, width / 2)
+  }
+
+  false
+}
+
+// A claim counts the calls of this, to limit a search's comparisons.
+fn Index.symbol_at(self, number: Size, at: Size) -> read Symbol { @rows[number][at] }
 
 fn Index.order(self, end: Size) -> [u32] {
   require @rows.is_empty() or end < @orders.size
@@ -395,6 +428,7 @@ fn shared_from<Symbol: Ordered + Key>(a: [Symbol], b: [Symbol], start: Size, end
 pub spec fn searches() -> Int {
   Index.rank.calls.size
     + Index.rank_past.calls.size
+    + Index.any_row_agrees.calls.size
     + direct.rows_sharing.calls.size
     + direct.earliest_start.calls.size
     + direct.latest_end.calls.size
