@@ -3,7 +3,7 @@
 // The index would step over all the rows that are left out to find these few.
 
 import ./marks { is_ascending }
-import ./sharing { agree }
+import ./sharing { is_equal_over }
 
 // Whether each of the numbers is that of a row that's as long as the query.
 spec fn can_compare<Symbol: Exact>(rows: [List<Symbol>], numbers: [Size], query: [Symbol]) -> Bool {
@@ -21,11 +21,11 @@ internal fn rows_sharing<Symbol: Key>(
   proved require can_compare(rows, numbers, query)
   require start <= end <= query.size
   claim every number in result {
-    numbers.has(number) and agree(rows[number], query, start, end)
+    numbers.has(number) and is_equal_over(rows[number], query, start, end)
   }
 
   claim every number in numbers {
-    if agree(rows[number], query, start, end) { result.has(number) }
+    if is_equal_over(rows[number], query, start, end) { result.has(number) }
   }
 
   claim if is_ascending(numbers) { is_ascending(result) }
@@ -46,8 +46,8 @@ internal fn earliest_start<Symbol: Key>(
   proved require can_compare(rows, numbers, query)
   require end <= query.size
   claim result <= end
-  claim result == end or any number in numbers { agree(rows[number], query, result, end) }
-  claim every number in numbers { not agree(rows[number], query, result - 1, end) }
+  claim result == end or any number in numbers { is_equal_over(rows[number], query, result, end) }
+  claim every number in numbers { not is_equal_over(rows[number], query, result - 1, end) }
 
   var start = end
   for number in numbers {
@@ -73,8 +73,9 @@ internal fn latest_end<Symbol: Key>(
   proved require can_compare(rows, numbers, query)
   require start <= known_end <= query.size
   claim known_end <= result <= query.size
-  claim result == known_end or any number in numbers { agree(rows[number], query, start, result) }
-  claim every number in numbers { not agree(rows[number], query, start, result + 1) }
+  claim result == known_end
+    or any number in numbers { is_equal_over(rows[number], query, start, result) }
+  claim every number in numbers { not is_equal_over(rows[number], query, start, result + 1) }
 
   var end = known_end
   for number in numbers {

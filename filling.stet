@@ -172,7 +172,7 @@ spec fn is_donor<Symbol: Equal>(
     any start in 0..=at {
       is_longest(rows, query, start, end, unknown, left_out)
         and end - start >= min_size
-        and shares(row, rows, query, start, end, unknown, left_out)
+        and agrees_over(row, rows, query, start, end, unknown, left_out)
     }
   }
 }

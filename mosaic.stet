@@ -9,7 +9,7 @@ import ./pbwt
 import ./scan
 import ./sharing {
   UnknownRule, is_kept, is_longest, is_shared, longest_is_outermost, names_sharers,
-  parts_are_shared, shares,
+  parts_are_shared, agrees_over,
 }
 
 // Stored rows of one length, ready for searching. Rows and positions are numbered from 0.
@@ -271,7 +271,8 @@ fn scan_for_matches<Symbol: Key + Copy + Owned>(
       // The prover can do without these, but only after a long search for each type of symbol.
       prove is_longest(rows, query, start, end, unknown, left_out)
       prove every i, number in kept {
-        (starts[i] == start) == shares(rows[number], rows, query, start, end, unknown, left_out)
+        (starts[i] == start)
+          == agrees_over(rows[number], rows, query, start, end, unknown, left_out)
       }
 
       // An earlier match that started here or later would lie inside this one.
@@ -506,17 +507,17 @@ inline fn Selection.longest_piece_up_to(self, query: [Symbol], end: Size, kept: 
     }
   }
 
-  is_left_out = not @left_out.is_empty() and @panel.any_row_agrees(query, end - 1)
-  Piece { start: end - 1, end, source: if is_left_out { :copied([]) } else { :new } }
+  only_left_out_rows_agree = not @left_out.is_empty() and @panel.any_row_agrees_at(query, end - 1)
+  Piece { start: end - 1, end, source: if only_left_out_rows_agree { :copied([]) } else { :new } }
 }
 
-fn Panel.any_row_agrees(self, query: [Symbol], at: Size) -> Bool {
+fn Panel.any_row_agrees_at(self, query: [Symbol], at: Size) -> Bool {
   require @fits(query), at < query.size
   claim result == is_shared(@rows(), query, at, at + 1, @unknown(), [])
 
   match @store {
-    :indexed(index) => index.any_row_agrees(query, at)
-    :scanned(table) => table.any_row_agrees(query, at)
+    :indexed(index) => index.any_row_agrees_at(query, at)
+    :scanned(table) => table.any_row_agrees_at(query, at)
   }
 }
 

@@ -10,7 +10,7 @@ part proofs/pbwt
 
 import ./direct
 import ./marks { keeps, lists_kept }
-import ./sharing { agree, is_kept, is_shared, names_sharers }
+import ./sharing { is_equal_over, is_kept, is_shared, names_sharers }
 
 // The orders take most of an index's memory, so they number the rows in 32 bits.
 pub const max_rows = 1 << 32
@@ -94,12 +94,14 @@ internal inline fn Index.rows_sharing(
   last = @rank_past(query, start, end, first)
 
   // The rows that share the stretch are one block of the order.
-  prove every i, row in order { agree(@rows[row], query, start, end) == (first <= i < last) } by {
-    ties_agree(@rows[row], query, start, end)
+  prove every i, row in order {
+    is_equal_over(@rows[row], query, start, end) == (first <= i < last)
+  } by {
+    ties_are_equal(@rows[row], query, start, end)
   }
 
   var numbers = order[first..last].map(row => Size(row))
-  prove every number, row in @rows { numbers.has(number) == agree(row, query, start, end) }
+  prove every number, row in @rows { numbers.has(number) == is_equal_over(row, query, start, end) }
 
   // The caller may keep this list, so it mustn't keep room for the rows that were left out.
   if not left_out.is_empty() {
@@ -140,13 +142,15 @@ internal inline fn Index.earliest_start(
   above = if rank > 0 { shared_from(@rows[order[rank - 1]], query, 0, end) } else { end }
   below = if next < order.size { shared_from(@rows[order[next]], query, 0, end) } else { end }
   spec start = min(above, below)
-  prove every i in 0..rank { not agree(@rows[order[i]], query, start - 1, end) } by {
-    ties_agree(@rows[order[rank - 1]], query, 0, end)
-    agreement_is_contiguous(@rows[order[i]], @rows[order[rank - 1]], query, start - 1, end)
+  prove every i in 0..rank { not is_equal_over(@rows[order[i]], query, start - 1, end) } by {
+    ties_are_equal(@rows[order[rank - 1]], query, 0, end)
+    equality_is_contiguous(@rows[order[i]], @rows[order[rank - 1]], query, start - 1, end)
   }
 
-  prove every i in next..order.size { not agree(@rows[order[i]], query, start - 1, end) } by {
-    agreement_is_contiguous(query, @rows[order[next]], @rows[order[i]], start - 1, end)
+  prove every i in next..order.size {
+    not is_equal_over(@rows[order[i]], query, start - 1, end)
+  } by {
+    equality_is_contiguous(query, @rows[order[next]], @rows[order[i]], start - 1, end)
   }
 
   min(above, below)
@@ -196,7 +200,7 @@ internal inline fn Index.latest_end(
     spec before = Progress { probes: searches(), gain: end - known_end, gap: limit - end, step }
     step = min(step, (limit - end + 1) / 2)
     probe = end + step
-    if @row_sharing(query, start, probe, left_out) is some(row) {
+    if @find_sharer(query, start, probe, left_out) is some(row) {
       end = probe + row[probe..].common_prefix(query[probe..]).size
       step *= 2
     } else {
@@ -212,7 +216,7 @@ internal inline fn Index.latest_end(
 }
 
 // Returns one of the kept rows that agree with the query over `start..end`.
-inline fn Index.row_sharing(
+inline fn Index.find_sharer(
   self,
   query: [Symbol],
   start: Size,
@@ -223,7 +227,7 @@ inline fn Index.row_sharing(
   require @fits(query), start <= end <= query.size
   claim (result is not none) == is_shared(@rows, query, start, end, none, left_out)
   claim if result is some(row) {
-    agree(row, query, start, end)
+    is_equal_over(row, query, start, end)
       and any number, stored in @rows { is_kept(number, left_out) and stored == row }
   }
 
@@ -235,15 +239,17 @@ inline fn Index.row_sharing(
 
   // If any kept row shares the stretch, the first that doesn't sort before the query does.
   prove every i in 0..rank {
-    if is_kept(order[i], left_out) { not agree(@rows[order[i]], query, start, end) }
+    if is_kept(order[i], left_out) { not is_equal_over(@rows[order[i]], query, start, end) }
   } by {
-    ties_agree(@rows[order[i]], query, start, end)
+    ties_are_equal(@rows[order[i]], query, start, end)
   }
 
   prove every i in next..order.size {
-    if agree(@rows[order[i]], query, start, end) { agree(@rows[order[next]], query, start, end) }
+    if is_equal_over(@rows[order[i]], query, start, end) {
+      is_equal_over(@rows[order[next]], query, start, end)
+    }
   } by {
-    ties_agree(@rows[order[next]], query, start, end)
+    ties_are_equal(@rows[order[next]], query, start, end)
     window_keeps_order(@rows[order[next]], @rows[order[i]], query, start, end)
   }
 
@@ -253,7 +259,7 @@ inline fn Index.row_sharing(
 
 // Whether any stored row has the query's symbol at one position. A mosaic may ask this for most of
 // its symbols, and each probe is likely to miss the cache, so it stops at the first row that does.
-internal fn Index.any_row_agrees(self, query: [Symbol], at: Size) -> Bool {
+internal fn Index.any_row_agrees_at(self, query: [Symbol], at: Size) -> Bool {
   require @fits(query), at < query.size
   claim result == is_shared(@rows, query, at, at + 1, none, [])
   claim Index.symbol_at.calls.size <= halvings(@rows.size)
@@ -416,7 +422,7 @@ fn precedes<Symbol: Ordered + Key>(a: [Symbol], b: [Symbol], start: Size, end: S
 // Returns the first position in `start..=end` from which `a` and `b` agree up to `end`.
 fn shared_from<Symbol: Ordered + Key>(a: [Symbol], b: [Symbol], start: Size, end: Size) -> Size {
   require start <= end, end <= a.size, end <= b.size
-  claim start <= result <= end and agree(a, b, result, end)
+  claim start <= result <= end and is_equal_over(a, b, result, end)
   claim result == start or a[result - 1] != b[result - 1]
 
   end - a[start..end].common_suffix(b[start..end]).size
@@ -428,7 +434,7 @@ fn shared_from<Symbol: Ordered + Key>(a: [Symbol], b: [Symbol], start: Size, end
 pub spec fn searches() -> Int {
   Index.rank.calls.size
     + Index.rank_past.calls.size
-    + Index.any_row_agrees.calls.size
+    + Index.any_row_agrees_at.calls.size
     + direct.rows_sharing.calls.size
     + direct.earliest_start.calls.size
     + direct.latest_end.calls.size

@@ -59,7 +59,7 @@ fn expect_same_as_scan(cells: [[Letter; 5]], letters: [Letter; 5], left_out: [Bo
 test "a symbol is found if any row has it there" (cells: [[Letter; 5]], letters: [Letter; 5]) {
   index = Index<u8>.new(cells.map(row => row.map(letter => u8(letter))), 5)
   for at in 0..5 {
-    expect index.any_row_agrees(letters.map(letter => u8(letter)), at)
+    expect index.any_row_agrees_at(letters.map(letter => u8(letter)), at)
       == cells.any(row => row[at] == letters[at])
   }
 }

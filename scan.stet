@@ -10,7 +10,7 @@ import ./grid { Grid }
 import ./marks { is_ascending, lists_kept }
 import ./sharing {
   UnknownRule, agrees_at, is_in_short_gap, is_kept, is_shared, names_sharers, run_before, run_from,
-  shares,
+  agrees_over,
 }
 
 // The symbol that means "unknown". A gap is a whole unbroken run of it in one stored row, and only
@@ -90,7 +90,7 @@ pub fn Table.fits(self, query: [Symbol]) -> Bool {
 }
 
 // Whether any stored row agrees with the query at one position. It stops at the first that does.
-pub fn Table.any_row_agrees(self, query: [Symbol], at: Size) -> Bool {
+pub fn Table.any_row_agrees_at(self, query: [Symbol], at: Size) -> Bool {
   require @fits(query), at < query.size
   claim result == is_shared(@rows, query, at, at + 1, @unknown.rule(), [])
 
@@ -105,9 +105,9 @@ fn Table.has_symbol(self, symbol: Symbol, at: Size, kept: [Size]) -> Bool {
   kept.any(number => @rows[number][at] == symbol)
 }
 
-// Whether a row agrees with the query's symbol at one position. A gap only stands in for a symbol
-// that a kept row has, which `is_seen` says.
-inline fn Table.agrees(self, number: Size, symbol: Symbol, at: Size, is_seen: Bool) -> Bool {
+// Whether a row can be the source of the query's symbol at one position. This is how a scan works
+// out `agrees_at`, so `is_seen` has to say whether a kept row has the symbol there.
+inline fn Table.row_accepts(self, number: Size, symbol: Symbol, at: Size, is_seen: Bool) -> Bool {
   if symbol == @unknown.symbol { return true }
   stored = @rows[number][at]
   if stored == @unknown.symbol {
@@ -138,7 +138,7 @@ internal fn Table.advance(
   is_seen = @has_symbol(symbol, end, kept)
 
   // In one pass this would branch on whether each row agrees, which is hard to predict.
-  agrees = kept.map(number => @agrees(number, symbol, end, is_seen))
+  agrees = kept.map(number => @row_accepts(number, symbol, end, is_seen))
   List.filled_by(starts.size, i => if agrees[i] { starts[i] } else { end + 1 })
 }
 
@@ -167,16 +167,16 @@ internal fn Table.longest_up_to(
 
     symbol = query[start - 1]
     is_seen = @has_symbol(symbol, start - 1, kept)
-    remaining = sharers.filter(number => @agrees(number, symbol, start - 1, is_seen))
+    remaining = sharers.filter(number => @row_accepts(number, symbol, start - 1, is_seen))
 
     // The prover can do without these, but only after a long search for each type of symbol.
     prove is_ascending(remaining)
     prove every number in remaining {
-      sharers.has(number) and @agrees(number, symbol, start - 1, is_seen)
+      sharers.has(number) and @row_accepts(number, symbol, start - 1, is_seen)
     }
 
     prove every number in sharers {
-      @agrees(number, symbol, start - 1, is_seen)
+      @row_accepts(number, symbol, start - 1, is_seen)
         == agrees_at(@rows[number], @rows, query, start - 1, @unknown.rule(), _left_out)
     }
 

@@ -4,8 +4,14 @@
 // Which symbol means "unknown", and the longest gap of it that can stand in for known symbols.
 pub spec data UnknownRule<Symbol: Exact> { symbol: Symbol, gap_limit: Int }
 
-// Whether `a` and `b` both have the positions `start..end`, with the same symbol at each.
-pub spec fn agree<Symbol: Exact + Equal>(a: [Symbol], b: [Symbol], start: Int, end: Int) -> Bool {
+// Whether `a` and `b` both have the positions `start..end`, with the same symbol at each. That's
+// all that agreeing means if there's no unknown symbol.
+pub spec fn is_equal_over<Symbol: Exact + Equal>(
+  a: [Symbol],
+  b: [Symbol],
+  start: Int,
+  end: Int,
+) -> Bool {
   0 <= start <= end <= min(a.size, b.size) and every at in start..end { a[at] == b[at] }
 }
 
@@ -49,8 +55,8 @@ pub spec fn is_kept(number: Int, left_out: [Bool]) -> Bool {
   not (0 <= number < left_out.size and left_out[number])
 }
 
-// Whether one of the rows agrees with the query at a position, given an unknown symbol. A gap only
-// stands in for a symbol that a kept row has.
+// Whether `row` agrees with the query at one position, given an unknown symbol. A gap only stands
+// in for a symbol that a kept one of `rows` has.
 pub spec fn agrees_at<Symbol: Equal>(
   row: [Symbol],
   rows: [List<Symbol>],
@@ -67,8 +73,9 @@ pub spec fn agrees_at<Symbol: Equal>(
     })
 }
 
-// Whether one of the rows agrees with the query at each of the positions `start..end`.
-pub spec fn shares<Symbol: Equal>(
+// Whether `row` agrees with the query at each of the positions `start..end`, with or without an
+// unknown symbol. It's then said to share that stretch.
+pub spec fn agrees_over<Symbol: Equal>(
   row: [Symbol],
   rows: [List<Symbol>],
   query: [Symbol],
@@ -77,7 +84,7 @@ pub spec fn shares<Symbol: Equal>(
   unknown: UnknownRule<Symbol>?,
   left_out: [Bool],
 ) -> Bool {
-  given = unknown else return agree(row, query, start, end)
+  given = unknown else return is_equal_over(row, query, start, end)
   0 <= start <= end <= min(row.size, query.size)
     and every at in start..end { agrees_at(row, rows, query, at, given, left_out) }
 }
@@ -92,7 +99,7 @@ pub spec fn is_shared<Symbol: Equal>(
   left_out: [Bool],
 ) -> Bool {
   any number, row in rows {
-    is_kept(number, left_out) and shares(row, rows, query, start, end, unknown, left_out)
+    is_kept(number, left_out) and agrees_over(row, rows, query, start, end, unknown, left_out)
   }
 }
 
@@ -110,10 +117,11 @@ pub spec fn names_sharers<Symbol: Equal>(
   (every number in named {
     number < rows.size
       and is_kept(number, left_out)
-      and shares(rows[number], rows, query, start, end, unknown, left_out)
+      and agrees_over(rows[number], rows, query, start, end, unknown, left_out)
   })
     and (every number, row in rows {
-      if is_kept(number, left_out) and shares(row, rows, query, start, end, unknown, left_out) {
+      if is_kept(number, left_out)
+          and agrees_over(row, rows, query, start, end, unknown, left_out) {
         named.has(number)
       }
     })

@@ -35,15 +35,15 @@ spec fn is_order<Symbol: Exact + Ordered>(order: [u32], rows: [List<Symbol>], en
   }
 }
 
-// Of any two sequences, one sorts first, or else they agree.
-proof fn ties_agree<Symbol: Exact + Ordered>(a: [Symbol], b: [Symbol], start: Int, end: Int) {
+// Of any two sequences, one sorts first, or else they're equal.
+proof fn ties_are_equal<Symbol: Exact + Ordered>(a: [Symbol], b: [Symbol], start: Int, end: Int) {
   require 0 <= start <= end <= min(a.size, b.size)
-  claim agree(a, b, start, end)
+  claim is_equal_over(a, b, start, end)
     == not (sorts_before(a, b, start, end) or sorts_before(b, a, start, end))
   claim not (sorts_before(a, b, start, end) and sorts_before(b, a, start, end))
   decreases end
 
-  if start < end { ties_agree(a, b, start, end - 1) }
+  if start < end { ties_are_equal(a, b, start, end - 1) }
 }
 
 // Rows that are sorted by all their symbols before `end` are also sorted by the last few, so a
@@ -67,7 +67,7 @@ proof fn window_keeps_order<Symbol: Exact + Ordered>(
 }
 
 // Whatever is sorted between two sequences shares every stretch up to `end` that they do.
-proof fn agreement_is_contiguous<Symbol: Exact + Ordered>(
+proof fn equality_is_contiguous<Symbol: Exact + Ordered>(
   low: [Symbol],
   middle: [Symbol],
   high: [Symbol],
@@ -76,14 +76,14 @@ proof fn agreement_is_contiguous<Symbol: Exact + Ordered>(
 ) {
   require 0 <= end <= min(low.size, min(middle.size, high.size))
   require not sorts_before(middle, low, 0, end), not sorts_before(high, middle, 0, end)
-  claim if agree(low, high, start, end) {
-    agree(low, middle, start, end) and agree(middle, high, start, end)
+  claim if is_equal_over(low, high, start, end) {
+    is_equal_over(low, middle, start, end) and is_equal_over(middle, high, start, end)
   }
 
   decreases end
 
-  if 0 <= start < end and agree(low, high, start, end) {
-    agreement_is_contiguous(low, middle, high, start, end - 1)
+  if 0 <= start < end and is_equal_over(low, high, start, end) {
+    equality_is_contiguous(low, middle, high, start, end - 1)
   }
 }
 
