@@ -4,6 +4,7 @@ pub module
 
 part filling, selection, proofs/filling, proofs/mosaic
 
+import ./fitting { fits }
 import ./marks { is_ascending, kept_numbers, lists_kept }
 import ./pbwt
 import ./scan
@@ -103,7 +104,9 @@ pub fn Panel.new(
 
   match take unknown {
     none => Panel { store: :indexed(pbwt.Index<Symbol>.new(rows, width)) }
-    some(given_unknown) => Panel { store: :scanned(scan.Table<Symbol>.new(rows, given_unknown)) }
+    some(given_unknown) => Panel {
+      store: :scanned(scan.Table<Symbol>.new(rows, width, given_unknown)),
+    }
   }
 }
 
@@ -192,7 +195,7 @@ inline fn search_for_matches<Symbol: Ordered + Key + Copy + Owned>(
 ) -> List<Match> {
   spec rows = index.rows
   proved require if few is some(kept) { lists_kept(kept, left_out, rows.size) }
-  require index.fits(query)
+  require fits(index.rows, query)
   claim are_the_matches(result, rows, query, min_size, none, left_out)
   claim if succeeds {
     pbwt.searches() <= search_limit(rows, query, query.size, left_out)
@@ -248,7 +251,7 @@ fn scan_for_matches<Symbol: Key + Copy + Owned>(
   spec rows = table.rows
   spec unknown = table.unknown.rule()
   proved require lists_kept(kept, left_out, rows.size)
-  require table.fits(query)
+  require fits(table.rows, query)
   claim are_the_matches(result, rows, query, min_size, unknown, left_out)
 
   // For each kept row, `starts` says how far back from `end` it agrees with the query.
@@ -485,7 +488,7 @@ inline fn Selection.longest_piece_up_to(self, query: [Symbol], end: Size, kept: 
   // If this called `rows()`, a user's `must not panic` would have to take it on trust that it
   // returns.
   proved require if @panel.store is :scanned(table) { lists_kept(kept, @left_out, table.rows.size) }
-  require @panel.fits(query), 0 < end <= query.size
+  require fits(@panel.rows(), query), 0 < end <= query.size
   claim result.start < result.end == end
     and has_true_source(result, rows, query, unknown, @left_out)
   claim not is_shared(rows, query, result.start - 1, end, unknown, @left_out)
@@ -512,7 +515,7 @@ inline fn Selection.longest_piece_up_to(self, query: [Symbol], end: Size, kept: 
 }
 
 fn Panel.any_row_agrees_at(self, query: [Symbol], at: Size) -> Bool {
-  require @fits(query), at < query.size
+  require fits(@rows(), query), at < query.size
   claim result == is_shared(@rows(), query, at, at + 1, @unknown(), [])
 
   match @store {
@@ -521,15 +524,8 @@ fn Panel.any_row_agrees_at(self, query: [Symbol], at: Size) -> Bool {
   }
 }
 
-fn Panel.fits(self, query: [Symbol]) -> Bool {
-  match @store {
-    :indexed(index) => index.fits(query)
-    :scanned(table) => table.fits(query)
-  }
-}
-
 fn Panel.check_size(self, query: [Symbol]) fails WrongSize {
-  if not @fits(query) {
+  if not fits(@rows(), query) {
     fail WrongSize { size: query.size, expected: @rows()[0].size }
   }
 }

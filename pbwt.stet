@@ -9,6 +9,7 @@
 part proofs/pbwt
 
 import ./direct
+import ./fitting { fits }
 import ./marks { keeps, lists_kept }
 import ./sharing { is_equal_over, is_kept, is_shared, names_sharers }
 
@@ -67,13 +68,6 @@ fn next_order<Symbol: Ordered + Key + Copy + Owned>(
   next
 }
 
-// An index with no rows has no width, so a query of any size fits it.
-pub fn Index.fits(self, query: [Symbol]) -> Bool {
-  claim result == every row in @rows { row.size == query.size }
-
-  @rows.is_empty() or @rows[0].size == query.size
-}
-
 // Returns the kept rows that agree with the query over `start..end`, in ascending order.
 internal inline fn Index.rows_sharing(
   self,
@@ -84,7 +78,7 @@ internal inline fn Index.rows_sharing(
   few: [Size]? = none,
 ) -> List<Size> {
   proved require if few is some(kept) { lists_kept(kept, left_out, @rows.size) }
-  require @fits(query), start <= end <= query.size
+  require fits(@rows, query), start <= end <= query.size
   claim names_sharers(result, @rows, query, start, end, none, left_out)
   claim searches() <= 2
 
@@ -127,7 +121,7 @@ internal inline fn Index.earliest_start(
   few: [Size]? = none,
 ) -> Size {
   proved require if few is some(kept) { lists_kept(kept, left_out, @rows.size) }
-  require @fits(query), end <= query.size
+  require fits(@rows, query), end <= query.size
   claim result <= end
   claim result == end or is_shared(@rows, query, result, end, none, left_out)
   claim not is_shared(@rows, query, result - 1, end, none, left_out)
@@ -167,7 +161,7 @@ internal inline fn Index.latest_end(
   few: [Size]? = none,
 ) -> Size {
   proved require if few is some(kept) { lists_kept(kept, left_out, @rows.size) }
-  require @fits(query), start <= known_end <= query.size
+  require fits(@rows, query), start <= known_end <= query.size
   claim known_end <= result <= query.size
   claim if is_shared(@rows, query, start, known_end, none, left_out) {
     is_shared(@rows, query, start, result, none, left_out)
@@ -224,7 +218,7 @@ inline fn Index.find_sharer(
   left_out: [Bool],
 ) -> [Symbol]? {
   from self
-  require @fits(query), start <= end <= query.size
+  require fits(@rows, query), start <= end <= query.size
   claim (result is not none) == is_shared(@rows, query, start, end, none, left_out)
   claim if result is some(row) {
     is_equal_over(row, query, start, end)
@@ -260,7 +254,7 @@ inline fn Index.find_sharer(
 // Whether any stored row has the query's symbol at one position. A mosaic may ask this for most of
 // its symbols, and each probe is likely to miss the cache, so it stops at the first row that does.
 internal fn Index.any_row_agrees_at(self, query: [Symbol], at: Size) -> Bool {
-  require @fits(query), at < query.size
+  require fits(@rows, query), at < query.size
   claim result == is_shared(@rows, query, at, at + 1, none, [])
   claim Index.symbol_at.calls.size <= halvings(@rows.size)
 
@@ -303,7 +297,7 @@ fn Index.order(self, end: Size) -> [u32] {
 // This never compares the query with a row that's left out. The query is often a copy of one, and
 // the comparison would then read back to the start of the row, for every piece.
 inline fn Index.rank(self, query: [Symbol], start: Size, end: Size, left_out: [Bool]) -> Size {
-  require @fits(query), start <= end <= query.size
+  require fits(@rows, query), start <= end <= query.size
   claim result <= @order(end).size
   claim result == 0 or is_kept(@order(end)[result - 1], left_out)
   claim every i, row in @order(end) {
@@ -377,7 +371,7 @@ fn next_kept(order: [u32], start: Size, left_out: [Bool]) -> Size {
 // Returns the first place from `first` on whose row sorts after the query, going by `start..end`
 // alone, or else the order's size.
 fn Index.rank_past(self, query: [Symbol], start: Size, end: Size, first: Size) -> Size {
-  require @fits(query), start <= end <= query.size, first <= @rows.size
+  require fits(@rows, query), start <= end <= query.size, first <= @rows.size
   claim first <= result <= @order(end).size
   claim every i, row in @order(end) {
     if i >= first { sorts_before(query, @rows[row], start, end) == (i >= result) }

@@ -6,6 +6,7 @@
 
 part proofs/scan
 
+import ./fitting { fits }
 import ./grid { Grid }
 import ./marks { is_ascending, lists_kept }
 import ./sharing {
@@ -34,11 +35,14 @@ pub type Table<Symbol: Key + Copy + Owned> {
     and every row in @rows { row.size == @in_short_gap.width }
   claim marks_rows_before(@in_short_gap, @rows, @rows.size, @unknown.rule())
 
-pub fn Table.new(take rows: List<List<Symbol>>, take unknown: Unknown<Symbol>) -> Table<Symbol> {
-  require every row in rows { row.size == rows[0].size }
+pub fn Table.new(
+  take rows: List<List<Symbol>>,
+  width: Size,
+  take unknown: Unknown<Symbol>,
+) -> Table<Symbol> {
+  require every row in rows { row.size == width }
   claim identical(result.rows, old rows) and identical(result.unknown, old unknown)
 
-  width = if rows.is_empty() { 0 } else { rows[0].size }
   var in_short_gap = Grid.new(rows.size, width)
   for number, row in rows { mark_short_gaps(edit in_short_gap, number, row, unknown) }
 
@@ -82,16 +86,9 @@ fn mark_short_gaps<Symbol: Key>(
   }
 }
 
-// A table with no rows has no width, so a query of any size fits it.
-pub fn Table.fits(self, query: [Symbol]) -> Bool {
-  claim result == every row in @rows { row.size == query.size }
-
-  @rows.is_empty() or @rows[0].size == query.size
-}
-
 // Whether any stored row agrees with the query at one position. It stops at the first that does.
 pub fn Table.any_row_agrees_at(self, query: [Symbol], at: Size) -> Bool {
-  require @fits(query), at < query.size
+  require fits(@rows, query), at < query.size
   claim result == is_shared(@rows, query, at, at + 1, @unknown.rule(), [])
 
   @rows.any(row => query[at] == @unknown.symbol or row[at] == query[at])
@@ -128,7 +125,7 @@ internal fn Table.advance(
   _left_out: [Bool],
 ) -> List<Size> {
   proved require lists_kept(kept, _left_out, @rows.size)
-  require @fits(query), starts.size == kept.size, end <= query.size
+  require fits(@rows, query), starts.size == kept.size, end <= query.size
   claim result.size == kept.size
   claim if @are_starts(starts, query, end, kept, _left_out) {
     @are_starts(result, query, end + 1, kept, _left_out)
@@ -152,7 +149,7 @@ internal fn Table.longest_up_to(
   _left_out: [Bool],
 ) -> (Size, List<Size>) {
   proved require lists_kept(kept, _left_out, @rows.size)
-  require @fits(query), end <= query.size
+  require fits(@rows, query), end <= query.size
   claim result.0 <= end
     and names_sharers(result.1, @rows, query, result.0, end, @unknown.rule(), _left_out)
   claim result.0 == end or result.1.size > 0

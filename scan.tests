@@ -1,7 +1,7 @@
 import ./marks { kept_numbers }
 
 fn table_of(rows: [Str], gap_limit: Size) -> Table<u8> {
-  Table<u8>.new(rows.map(row => copy row.bytes), Unknown { symbol: '?', gap_limit })
+  Table<u8>.new(rows.map(row => copy row.bytes), rows[0].size, Unknown { symbol: '?', gap_limit })
 }
 
 // Draws each symbol of the row that's in a short gap as an x.
