@@ -23,7 +23,7 @@ pub fn Panel.fill(self, query: [Symbol], min_size: Size = 1) -> List<Symbol> fai
   claim if succeeds and @unknown() is some(unknown) {
     every at, symbol in query {
       if symbol == unknown.symbol {
-        is_filled_rightly(result[at], rows, query, min_size, at, unknown, [])
+        is_filled_rightly(result[at], rows, query, min_size, at, unknown, all_rows)
       }
     }
   }
@@ -34,7 +34,7 @@ pub fn Panel.fill(self, query: [Symbol], min_size: Size = 1) -> List<Symbol> fai
 // Fills in the query from its matches with the rows that weren't left out.
 pub fn Selection.fill(self, query: [Symbol], min_size: Size = 1) -> List<Symbol> fails WrongSize {
   spec rows = @panel.rows()
-  spec left_out = @left_out
+  spec kept = @kept
   claim never panics
   claim terminates
   claim fails == any row in rows { row.size != query.size }
@@ -51,7 +51,7 @@ pub fn Selection.fill(self, query: [Symbol], min_size: Size = 1) -> List<Symbol>
   claim if succeeds and @panel.unknown() is some(unknown) {
     every at, symbol in query {
       if symbol == unknown.symbol {
-        is_filled_rightly(result[at], rows, query, min_size, at, unknown, left_out)
+        is_filled_rightly(result[at], rows, query, min_size, at, unknown, kept)
       }
     }
   }
@@ -60,20 +60,20 @@ pub fn Selection.fill(self, query: [Symbol], min_size: Size = 1) -> List<Symbol>
   claim if succeeds {
     every at, symbol in query {
       result[at] == symbol
-        or any number, row in rows { is_kept(number, left_out) and row[at] == result[at] }
+        or any number, row in rows { is_kept(number, kept) and row[at] == result[at] }
     }
   }
 
   @panel.check_size(query)
   :scanned(table) = @panel.store else return copy query
-  matches = scan_for_matches(table, query, min_size, @kept(), @left_out)
+  matches = scan_for_matches(table, query, min_size, @kept.list(@panel.rows().size), @kept)
 
   var filled = copy query
   for at, symbol in query {
     invariant filled.size == query.size
     invariant every i, given in query {
       if i < at and given == table.unknown.symbol {
-        is_filled_rightly(filled[i], rows, query, min_size, i, table.unknown.rule(), left_out)
+        is_filled_rightly(filled[i], rows, query, min_size, i, table.unknown.rule(), kept)
       } else {
         filled[i] == given
       }
@@ -91,7 +91,7 @@ pub fn Selection.fill(self, query: [Symbol], min_size: Size = 1) -> List<Symbol>
         min_size,
         at,
         table.unknown.rule(),
-        left_out,
+        kept,
       )
     }
   }
@@ -164,15 +164,15 @@ spec fn is_donor<Symbol: Equal>(
   min_size: Int,
   at: Int,
   unknown: UnknownRule<Symbol>,
-  left_out: [Bool],
+  kept: Kept,
 ) -> Bool {
-  if not (0 <= number < rows.size and is_kept(number, left_out)) { return false }
+  if not (0 <= number < rows.size and is_kept(number, kept)) { return false }
   row = rows[number]
   0 <= at < row.size and row[at] != unknown.symbol and any end in at + 1..=query.size {
     any start in 0..=at {
-      is_longest(rows, query, start, end, unknown, left_out)
+      is_longest(rows, query, start, end, unknown, kept)
         and end - start >= min_size
-        and agrees_over(row, rows, query, start, end, unknown, left_out)
+        and agrees_over(row, rows, query, start, end, unknown, kept)
     }
   }
 }
@@ -186,25 +186,21 @@ spec fn is_filled_rightly<Symbol: Equal>(
   min_size: Int,
   at: Int,
   unknown: UnknownRule<Symbol>,
-  left_out: [Bool],
+  kept: Kept,
 ) -> Bool {
   if written == unknown.symbol {
     return every number in 0..rows.size {
-      if is_donor(number, rows, query, min_size, at, unknown, left_out) {
+      if is_donor(number, rows, query, min_size, at, unknown, kept) {
         any other in 0..rows.size {
-          is_donor(other, rows, query, min_size, at, unknown, left_out)
+          is_donor(other, rows, query, min_size, at, unknown, kept)
             and rows[other][at] != rows[number][at]
         }
       }
     }
   }
 
-  (any number in 0..rows.size {
-    is_donor(number, rows, query, min_size, at, unknown, left_out)
-  })
+  (any number in 0..rows.size { is_donor(number, rows, query, min_size, at, unknown, kept) })
     and every number in 0..rows.size {
-      if is_donor(number, rows, query, min_size, at, unknown, left_out) {
-        rows[number][at] == written
-      }
+      if is_donor(number, rows, query, min_size, at, unknown, kept) { rows[number][at] == written }
     }
 }

@@ -2,15 +2,16 @@
 
 pub module
 
-part filling, selection, proofs/filling, proofs/mosaic
+part filling, search, selection, proofs/filling, proofs/mosaic
 
+import ./direct { Direct }
 import ./fitting { fits }
-import ./marks { is_ascending, kept_numbers, lists_kept }
+import ./kept { Kept, all_rows, is_ascending, is_kept, lists_kept }
 import ./pbwt
 import ./scan
 import ./sharing {
-  UnknownRule, is_kept, is_longest, is_shared, longest_is_outermost, names_sharers,
-  parts_are_shared, agrees_over,
+  UnknownRule, is_longest, is_shared, longest_is_outermost, names_sharers, parts_are_shared,
+  agrees_over,
 }
 
 // Stored rows of one length, ready for searching. Rows and positions are numbered from 0.
@@ -130,18 +131,20 @@ pub fn Panel.longest_matches(self, query: [Symbol], min_size: Size = 1) -> List<
   claim if fails WrongSize(refusal) { has_true_sizes(refusal, rows, query) }
   claim if succeeds {
     every found in result {
-      is_longest(rows, query, found.start, found.end, unknown, [])
+      is_longest(rows, query, found.start, found.end, unknown, all_rows)
         and found.end - found.start >= min_size
-        and names_sharers(found.rows, rows, query, found.start, found.end, unknown, [])
+        and names_sharers(found.rows, rows, query, found.start, found.end, unknown, all_rows)
     }
   }
 
   claim if succeeds {
-    lists_longest_up_to(result, rows, query, min_size, query.size, unknown, [])
+    lists_longest_up_to(result, rows, query, min_size, query.size, unknown, all_rows)
   }
 
   claim if succeeds { is_left_to_right(result) }
-  claim if succeeds { pbwt.searches() <= search_limit(rows, query, query.size, []) }
+  claim if succeeds {
+    searches() <= search_limit(rows, query, query.size, all_rows)
+  }
 
   @whole().longest_matches(query, min_size)
 }
@@ -151,89 +154,84 @@ pub inline fn Selection.longest_matches(self, query: [Symbol], min_size: Size = 
     fails WrongSize {
   spec rows = @panel.rows()
   spec unknown = @panel.unknown()
-  spec left_out = @left_out
+  spec kept = @kept
   claim never panics
   claim terminates
   claim fails == any row in rows { row.size != query.size }
   claim if fails WrongSize(refusal) { has_true_sizes(refusal, rows, query) }
   claim if succeeds {
     every found in result {
-      is_longest(rows, query, found.start, found.end, unknown, left_out)
+      is_longest(rows, query, found.start, found.end, unknown, kept)
         and found.end - found.start >= min_size
-        and names_sharers(found.rows, rows, query, found.start, found.end, unknown, left_out)
+        and names_sharers(found.rows, rows, query, found.start, found.end, unknown, kept)
     }
   }
 
   claim if succeeds {
-    lists_longest_up_to(result, rows, query, min_size, query.size, unknown, left_out)
+    lists_longest_up_to(result, rows, query, min_size, query.size, unknown, kept)
   }
 
   claim if succeeds {
     every found in result {
-      every number in found.rows { is_kept(number, left_out) }
+      every number in found.rows { is_kept(number, kept) }
     }
   }
 
   claim if succeeds { is_left_to_right(result) }
-  claim if succeeds {
-    pbwt.searches() <= search_limit(rows, query, query.size, left_out)
-  }
+  claim if succeeds { searches() <= search_limit(rows, query, query.size, kept) }
 
   @panel.check_size(query)
   match @panel.store {
-    :indexed(index) => search_for_matches(index, query, min_size, @left_out, @few)
-    :scanned(table) => scan_for_matches(table, query, min_size, @kept(), @left_out)
+    :indexed(index) => search_for_matches(exact_search(index, @kept), query, min_size)
+    :scanned(table) =>
+      scan_for_matches(table, query, min_size, @kept.list(@panel.rows().size), @kept)
   }
 }
 
 inline fn search_for_matches<Symbol: Ordered + Key + Copy + Owned>(
-  index: pbwt.Index<Symbol>,
+  search: ExactSearch<Symbol>,
   query: [Symbol],
   min_size: Size,
-  left_out: [Bool],
-  few: [Size]?,
 ) -> List<Match> {
-  spec rows = index.rows
-  proved require if few is some(kept) { lists_kept(kept, left_out, rows.size) }
-  require fits(index.rows, query)
-  claim are_the_matches(result, rows, query, min_size, none, left_out)
-  claim if succeeds {
-    pbwt.searches() <= search_limit(rows, query, query.size, left_out)
-  }
+  spec rows = search.rows()
+  spec kept = search.kept()
+  require fits(search.rows(), query)
+  claim are_the_matches(result, rows, query, min_size, none, kept)
+  claim if succeeds { searches() <= search_limit(rows, query, query.size, kept) }
 
   // No match contains another, so the next one starts as early as any that reaches past the last.
   var matches = List<Match>(), end: Size = 0
   while end < query.size {
     invariant every found in matches {
       found.end <= end
-        and is_longest(rows, query, found.start, found.end, none, left_out)
+        and is_longest(rows, query, found.start, found.end, none, kept)
         and found.end - found.start >= min_size
-        and names_sharers(found.rows, rows, query, found.start, found.end, none, left_out)
+        and names_sharers(found.rows, rows, query, found.start, found.end, none, kept)
     }
 
     // No match that ends by here has been missed.
-    invariant lists_longest_up_to(matches, rows, query, min_size, end, none, left_out)
+    invariant lists_longest_up_to(matches, rows, query, min_size, end, none, kept)
 
     // Each pass gets past a new symbol or a whole match, which pays for its searches.
-    invariant pbwt.searches() <= search_limit(rows, query, end, left_out)
+    invariant searches() <= search_limit(rows, query, end, kept)
     decreases query.size - end
 
     spec done = end
     end += 1
-    start = index.earliest_start(query, end, left_out, few)
+    start = search.earliest_start(query, end)
     if start == end { continue }
-    end = index.latest_end(query, start, end, left_out, few)
+    end = search.latest_end(query, start, end)
 
-    proof limit_covers_match(rows, query, done, start, end, left_out)
+    proof limit_covers_match(rows, query, done, start, end, kept)
     proof pbwt.halvings_grow(end - done, end - start)
 
     // An earlier match that started here or later would lie inside this one.
     prove every found in matches { found.start < start } by {
-      longest_is_outermost(rows, query, found.start, found.end, start, end, none, left_out)
+      longest_is_outermost(rows, query, found.start, found.end, start, end, none, kept)
     }
 
     if end - start >= min_size {
-      matches.push(Match { start, end, rows: index.rows_sharing(query, start, end, left_out, few) })
+      matches.push(Match { start, end, rows: search.rows_sharing(query, start, end) })
     }
   }
 
@@ -245,45 +243,44 @@ fn scan_for_matches<Symbol: Key + Copy + Owned>(
   table: scan.Table<Symbol>,
   query: [Symbol],
   min_size: Size,
-  kept: [Size],
-  left_out: [Bool],
+  listed: [Size],
+  kept: Kept,
 ) -> List<Match> {
   spec rows = table.rows
   spec unknown = table.unknown.rule()
-  proved require lists_kept(kept, left_out, rows.size)
+  proved require lists_kept(listed, kept, rows.size)
   require fits(table.rows, query)
-  claim are_the_matches(result, rows, query, min_size, unknown, left_out)
+  claim are_the_matches(result, rows, query, min_size, unknown, kept)
 
   // For each kept row, `starts` says how far back from `end` it agrees with the query.
-  var matches = List<Match>(), starts = List.filled(kept.size, Size(0))
+  var matches = List<Match>(), starts = List.filled(listed.size, Size(0))
   for end in 0..query.size + 1 {
-    invariant table.are_starts(starts, query, end, kept, left_out)
+    invariant table.are_starts(starts, query, end, listed, kept)
     invariant every found in matches {
       found.end < end
-        and is_longest(rows, query, found.start, found.end, unknown, left_out)
+        and is_longest(rows, query, found.start, found.end, unknown, kept)
         and found.end - found.start >= min_size
-        and names_sharers(found.rows, rows, query, found.start, found.end, unknown, left_out)
+        and names_sharers(found.rows, rows, query, found.start, found.end, unknown, kept)
     }
 
-    invariant lists_longest_up_to(matches, rows, query, min_size, end - 1, unknown, left_out)
+    invariant lists_longest_up_to(matches, rows, query, min_size, end - 1, unknown, kept)
     invariant is_left_to_right(matches)
 
-    next_starts = table.advance(starts, query, end, kept, left_out)
+    next_starts = table.advance(starts, query, end, listed, kept)
     start = starts.min() else end
     if start < end and end - start >= min_size and not next_starts.has(start) {
       // The prover can do without these, but only after a long search for each type of symbol.
-      prove is_longest(rows, query, start, end, unknown, left_out)
-      prove every i, number in kept {
-        (starts[i] == start)
-          == agrees_over(rows[number], rows, query, start, end, unknown, left_out)
+      prove is_longest(rows, query, start, end, unknown, kept)
+      prove every i, number in listed {
+        (starts[i] == start) == agrees_over(rows[number], rows, query, start, end, unknown, kept)
       }
 
       // An earlier match that started here or later would lie inside this one.
       prove every found in matches { found.start < start } by {
-        longest_is_outermost(rows, query, found.start, found.end, start, end, unknown, left_out)
+        longest_is_outermost(rows, query, found.start, found.end, start, end, unknown, kept)
       }
 
-      matches.push(Match { start, end, rows: starting_at(start, starts, kept) })
+      matches.push(Match { start, end, rows: starting_at(start, starts, listed) })
     }
 
     starts = next_starts
@@ -293,14 +290,14 @@ fn scan_for_matches<Symbol: Key + Copy + Owned>(
 }
 
 // Returns the kept rows that have this start, in a list that has no room to spare.
-fn starting_at(start: Size, starts: [Size], kept: [Size]) -> List<Size> {
-  require starts.size == kept.size
-  claim are_starting_at(result, start, starts, kept, kept.size)
+fn starting_at(start: Size, starts: [Size], listed: [Size]) -> List<Size> {
+  require starts.size == listed.size
+  claim are_starting_at(result, start, starts, listed, listed.size)
 
   var numbers = List<Size>()
-  for i, number in kept {
+  for i, number in listed {
     // The rows so far are right, and still in ascending order.
-    invariant are_starting_at(numbers, start, starts, kept, i)
+    invariant are_starting_at(numbers, start, starts, listed, i)
 
     if starts[i] == start { numbers.push(number) }
   }
@@ -320,13 +317,13 @@ pub fn Panel.explain(self, query: [Symbol]) -> List<Piece> fails WrongSize {
   claim if fails WrongSize(refusal) { has_true_sizes(refusal, rows, query) }
   claim if succeeds { covers(result, query.size) }
   claim if succeeds {
-    every piece in result { has_true_source(piece, rows, query, unknown, []) }
+    every piece in result { has_true_source(piece, rows, query, unknown, all_rows) }
   }
 
   // A rival may have any pieces that are shared or are one symbol long, whatever their sources say.
   claim if succeeds {
     every rival: List<Piece> {
-      if covers(rival, query.size) and are_allowed(rival, rows, query, unknown, []) {
+      if covers(rival, query.size) and are_allowed(rival, rows, query, unknown, all_rows) {
         result.size <= rival.size
       }
     }
@@ -336,7 +333,7 @@ pub fn Panel.explain(self, query: [Symbol]) -> List<Piece> fails WrongSize {
   claim if succeeds {
     every rival: List<Piece> {
       if covers(rival, query.size)
-          and are_allowed(rival, rows, query, unknown, [])
+          and are_allowed(rival, rows, query, unknown, all_rows)
           and rival.size == result.size {
         cuts_no_later(result, rival)
       }
@@ -356,7 +353,7 @@ pub fn Panel.explain(self, query: [Symbol]) -> List<Piece> fails WrongSize {
     }
   }
 
-  claim if succeeds { pbwt.searches() <= 3 * result.size }
+  claim if succeeds { searches() <= 3 * result.size }
 
   @whole().explain(query)
 }
@@ -366,20 +363,20 @@ pub fn Panel.explain(self, query: [Symbol]) -> List<Piece> fails WrongSize {
 pub inline fn Selection.explain(self, query: [Symbol]) -> List<Piece> fails WrongSize {
   spec rows = @panel.rows()
   spec unknown = @panel.unknown()
-  spec left_out = @left_out
+  spec kept = @kept
   claim never panics
   claim terminates
   claim fails == any row in rows { row.size != query.size }
   claim if fails WrongSize(refusal) { has_true_sizes(refusal, rows, query) }
   claim if succeeds { covers(result, query.size) }
   claim if succeeds {
-    every piece in result { has_true_source(piece, rows, query, unknown, left_out) }
+    every piece in result { has_true_source(piece, rows, query, unknown, kept) }
   }
 
   claim if succeeds {
     every piece in result {
       if piece.source is :copied(named) {
-        every number in named { is_kept(number, left_out) }
+        every number in named { is_kept(number, kept) }
       }
     }
   }
@@ -387,7 +384,7 @@ pub inline fn Selection.explain(self, query: [Symbol]) -> List<Piece> fails Wron
   // No rival that's made from the same rows is smaller.
   claim if succeeds {
     every rival: List<Piece> {
-      if covers(rival, query.size) and are_allowed(rival, rows, query, unknown, left_out) {
+      if covers(rival, query.size) and are_allowed(rival, rows, query, unknown, kept) {
         result.size <= rival.size
       }
     }
@@ -397,7 +394,7 @@ pub inline fn Selection.explain(self, query: [Symbol]) -> List<Piece> fails Wron
   claim if succeeds {
     every rival: List<Piece> {
       if covers(rival, query.size)
-          and are_allowed(rival, rows, query, unknown, left_out)
+          and are_allowed(rival, rows, query, unknown, kept)
           and rival.size == result.size {
         cuts_no_later(result, rival)
       }
@@ -417,12 +414,12 @@ pub inline fn Selection.explain(self, query: [Symbol]) -> List<Piece> fails Wron
     }
   }
 
-  claim if succeeds { pbwt.searches() <= 3 * result.size }
+  claim if succeeds { searches() <= 3 * result.size }
 
   @panel.check_size(query)
 
   // A scan needs the kept rows for every piece, so they're listed just once.
-  kept: List<Size> = if @panel.store is :scanned(_) { @kept() } else { [] }
+  listed: List<Size> = if @panel.store is :scanned(_) { @kept.list(@panel.rows().size) } else { [] }
 
   // The index is sorted for looking backward, so this starts from the right.
   var pieces = List<Piece>(), end = query.size
@@ -432,37 +429,36 @@ pub inline fn Selection.explain(self, query: [Symbol]) -> List<Piece> fails Wron
     invariant pieces.is_empty() or pieces[0].end == query.size
     invariant every i in 1..pieces.size { pieces[i].end == pieces[i - 1].start }
     invariant every piece in pieces {
-      piece.start < piece.end <= query.size
-        and has_true_source(piece, rows, query, unknown, left_out)
+      piece.start < piece.end <= query.size and has_true_source(piece, rows, query, unknown, kept)
     }
 
     // This is what makes the mosaic the smallest, and puts its cuts furthest to the left.
-    invariant start_early(pieces, rows, query, unknown, left_out)
-    invariant pbwt.searches() <= 3 * pieces.size
+    invariant start_early(pieces, rows, query, unknown, kept)
+    invariant searches() <= 3 * pieces.size
     decreases end
 
-    piece = @longest_piece_up_to(query, end, kept)
+    piece = @longest_piece_up_to(query, end, listed)
     end = piece.start
     pieces.push(piece)
   }
 
   pieces.reverse()
   prove every rival: List<Piece> {
-    if covers(rival, query.size) and are_allowed(rival, rows, query, unknown, left_out) {
+    if covers(rival, query.size) and are_allowed(rival, rows, query, unknown, kept) {
       pieces.size <= rival.size
     }
   } by {
-    greed_is_best(pieces, query.size, rival, query.size, rows, query, unknown, left_out)
+    greed_is_best(pieces, query.size, rival, query.size, rows, query, unknown, kept)
   }
 
   prove every rival: List<Piece> {
     if covers(rival, query.size)
-        and are_allowed(rival, rows, query, unknown, left_out)
+        and are_allowed(rival, rows, query, unknown, kept)
         and rival.size == pieces.size {
       cuts_no_later(pieces, rival)
     }
   } by {
-    greed_is_best(pieces, query.size, rival, query.size, rows, query, unknown, left_out)
+    greed_is_best(pieces, query.size, rival, query.size, rows, query, unknown, kept)
   }
 
   prove every at in 0..query.size { pieces.count(piece => piece.start <= at < piece.end) == 1 } by {
@@ -474,49 +470,45 @@ pub inline fn Selection.explain(self, query: [Symbol]) -> List<Piece> fails Wron
       (piece.source is :new) == is_new(rows, query, at, unknown)
     }
   } by {
-    new_means_unseen(piece, rows, query, at, unknown, left_out)
+    new_means_unseen(piece, rows, query, at, unknown, kept)
   }
 
   pieces
 }
 
 // A mosaic may have a piece for each symbol, and inlining makes up for choosing a search each time.
-inline fn Selection.longest_piece_up_to(self, query: [Symbol], end: Size, kept: [Size]) -> Piece {
+inline fn Selection.longest_piece_up_to(self, query: [Symbol], end: Size, listed: [Size]) -> Piece {
   spec rows = @panel.rows()
   spec unknown = @panel.unknown()
 
   // If this called `rows()`, a user's `must not panic` would have to take it on trust that it
   // returns.
-  proved require if @panel.store is :scanned(table) { lists_kept(kept, @left_out, table.rows.size) }
+  proved require if @panel.store is :scanned(table) { lists_kept(listed, @kept, table.rows.size) }
   require fits(@panel.rows(), query), 0 < end <= query.size
-  claim result.start < result.end == end
-    and has_true_source(result, rows, query, unknown, @left_out)
-  claim not is_shared(rows, query, result.start - 1, end, unknown, @left_out)
+  claim result.start < result.end == end and has_true_source(result, rows, query, unknown, @kept)
+  claim not is_shared(rows, query, result.start - 1, end, unknown, @kept)
 
   match @panel.store {
     :indexed(index) => {
-      start = index.earliest_start(query, end, @left_out, @few)
+      search = exact_search(index, @kept)
+      start = search.earliest_start(query, end)
       if start < end {
-        return Piece {
-          start,
-          end,
-          source: :copied(index.rows_sharing(query, start, end, @left_out, @few)),
-        }
+        return Piece { start, end, source: :copied(search.rows_sharing(query, start, end)) }
       }
     }
     :scanned(table) => {
-      (start, sharers) = table.longest_up_to(query, end, kept, @left_out)
+      (start, sharers) = table.longest_up_to(query, end, listed, @kept)
       if start < end { return Piece { start, end, source: :copied(sharers) } }
     }
   }
 
-  only_left_out_rows_agree = not @left_out.is_empty() and @panel.any_row_agrees_at(query, end - 1)
+  only_left_out_rows_agree = @kept.may_leave_out() and @panel.any_row_agrees_at(query, end - 1)
   Piece { start: end - 1, end, source: if only_left_out_rows_agree { :copied([]) } else { :new } }
 }
 
 fn Panel.any_row_agrees_at(self, query: [Symbol], at: Size) -> Bool {
   require fits(@rows(), query), at < query.size
-  claim result == is_shared(@rows(), query, at, at + 1, @unknown(), [])
+  claim result == is_shared(@rows(), query, at, at + 1, @unknown(), all_rows)
 
   match @store {
     :indexed(index) => index.any_row_agrees_at(query, at)
@@ -565,11 +557,11 @@ spec fn lists_longest_up_to<Symbol: Equal>(
   min_size: Int,
   last_end: Int,
   unknown: UnknownRule<Symbol>?,
-  left_out: [Bool],
+  kept: Kept,
 ) -> Bool {
   every end in 0..=last_end {
     every start in 0..end {
-      if is_longest(rows, query, start, end, unknown, left_out) and end - start >= min_size {
+      if is_longest(rows, query, start, end, unknown, kept) and end - start >= min_size {
         any found in matches { found.start == start and found.end == end }
       }
     }
@@ -588,21 +580,21 @@ spec fn search_limit<Symbol: Equal>(
   rows: [List<Symbol>],
   query: [Symbol],
   end: Int,
-  left_out: [Bool],
+  kept: Kept,
 ) -> Int {
   claim result >= 0
 
   if end <= 0 { return 0 }
-  for_new = Int(not is_shared(rows, query, end - 1, end, none, left_out))
+  for_new = Int(not is_shared(rows, query, end - 1, end, none, kept))
   for_match = range_list(0, end).sum(start => {
-    if is_longest(rows, query, start, end, none, left_out) {
+    if is_longest(rows, query, start, end, none, kept) {
       3 + 2 * pbwt.halvings(end - start)
     } else {
       0
     }
   })
 
-  search_limit(rows, query, end - 1, left_out) + for_new + for_match
+  search_limit(rows, query, end - 1, kept) + for_new + for_match
 }
 
 // Whether the pieces run from 0 to `size`, each starting where the one before it ends.
@@ -619,12 +611,12 @@ spec fn has_true_source<Symbol: Equal>(
   rows: [List<Symbol>],
   query: [Symbol],
   unknown: UnknownRule<Symbol>?,
-  left_out: [Bool],
+  kept: Kept,
 ) -> Bool {
   is_one_symbol = piece.end == piece.start + 1
-  is_in_panel = is_shared(rows, query, piece.start, piece.end, unknown, [])
+  is_in_panel = is_shared(rows, query, piece.start, piece.end, unknown, all_rows)
   match piece.source {
-    :copied(named) => names_sharers(named, rows, query, piece.start, piece.end, unknown, left_out)
+    :copied(named) => names_sharers(named, rows, query, piece.start, piece.end, unknown, kept)
       and (named.size > 0 or (is_one_symbol and is_in_panel))
     :new => is_one_symbol and not is_in_panel
   }
@@ -635,11 +627,10 @@ spec fn are_allowed<Symbol: Equal>(
   rows: [List<Symbol>],
   query: [Symbol],
   unknown: UnknownRule<Symbol>?,
-  left_out: [Bool],
+  kept: Kept,
 ) -> Bool {
   every piece in pieces {
-    piece.end == piece.start + 1
-      or is_shared(rows, query, piece.start, piece.end, unknown, left_out)
+    piece.end == piece.start + 1 or is_shared(rows, query, piece.start, piece.end, unknown, kept)
   }
 }
 

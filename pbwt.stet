@@ -3,15 +3,13 @@
 // At each position, the rows are sorted by the symbols before it, read from right to left. Rows
 // that share a stretch which ends at that position are then side by side. A search can be
 // told to leave some rows out, which it steps over. The searches are inlined, so that a caller who
-// leaves none out doesn't pay for that. If only a few rows are kept, `few` lists them, and they're
-// searched directly.
+// leaves none out doesn't pay for that.
 
 part proofs/pbwt
 
-import ./direct
 import ./fitting { fits }
-import ./marks { keeps, lists_kept }
-import ./sharing { is_equal_over, is_kept, is_shared, names_sharers }
+import ./kept { Kept, all_rows, is_kept }
+import ./sharing { is_equal_over, is_shared, names_sharers }
 
 // The orders take most of an index's memory, so they number the rows in 32 bits.
 pub const max_rows = 1 << 32
@@ -69,22 +67,19 @@ fn next_order<Symbol: Ordered + Key + Copy + Owned>(
 }
 
 // Returns the kept rows that agree with the query over `start..end`, in ascending order.
-internal inline fn Index.rows_sharing(
+pub inline fn Index.rows_sharing(
   self,
   query: [Symbol],
   start: Size,
   end: Size,
-  left_out: [Bool],
-  few: [Size]? = none,
+  kept: Kept,
 ) -> List<Size> {
-  proved require if few is some(kept) { lists_kept(kept, left_out, @rows.size) }
   require fits(@rows, query), start <= end <= query.size
-  claim names_sharers(result, @rows, query, start, end, none, left_out)
+  claim names_sharers(result, @rows, query, start, end, none, kept)
   claim searches() <= 2
 
-  if few is some(kept) { return direct.rows_sharing(@rows, kept, query, start, end) }
   order = @order(end)
-  first = @rank(query, start, end, [])
+  first = @rank(query, start, end, all_rows)
   last = @rank_past(query, start, end, first)
 
   // The rows that share the stretch are one block of the order.
@@ -98,8 +93,8 @@ internal inline fn Index.rows_sharing(
   prove every number, row in @rows { numbers.has(number) == is_equal_over(row, query, start, end) }
 
   // The caller may keep this list, so it mustn't keep room for the rows that were left out.
-  if not left_out.is_empty() {
-    numbers.retain(row => keeps(left_out, row))
+  if kept.may_leave_out() {
+    numbers.retain(row => kept.has(row))
     numbers.shrink_to_fit()
   }
 
@@ -113,26 +108,17 @@ internal inline fn Index.rows_sharing(
 
 // Returns the start of the longest stretch up to `end` that a kept row shares with the query.
 // That's `end` itself if none has the symbol before it.
-internal inline fn Index.earliest_start(
-  self,
-  query: [Symbol],
-  end: Size,
-  left_out: [Bool],
-  few: [Size]? = none,
-) -> Size {
-  proved require if few is some(kept) { lists_kept(kept, left_out, @rows.size) }
+pub inline fn Index.earliest_start(self, query: [Symbol], end: Size, kept: Kept) -> Size {
   require fits(@rows, query), end <= query.size
   claim result <= end
-  claim result == end or is_shared(@rows, query, result, end, none, left_out)
-  claim not is_shared(@rows, query, result - 1, end, none, left_out)
+  claim result == end or is_shared(@rows, query, result, end, none, kept)
+  claim not is_shared(@rows, query, result - 1, end, none, kept)
   claim searches() <= 1
-
-  if few is some(kept) { return direct.earliest_start(@rows, kept, query, end) }
 
   // No kept row shares more with the query than the two that it would be sorted between.
   order = @order(end)
-  rank = @rank(query, 0, end, left_out)
-  next = next_kept(order, rank, left_out)
+  rank = @rank(query, 0, end, kept)
+  next = next_kept(order, rank, kept)
   above = if rank > 0 { shared_from(@rows[order[rank - 1]], query, 0, end) } else { end }
   below = if next < order.size { shared_from(@rows[order[next]], query, 0, end) } else { end }
   spec start = min(above, below)
@@ -152,34 +138,28 @@ internal inline fn Index.earliest_start(
 
 // Returns the end of the longest stretch from `start` that a kept row shares with the query, given
 // that one shares it as far as `known_end`.
-internal inline fn Index.latest_end(
+pub inline fn Index.latest_end(
   self,
   query: [Symbol],
   start: Size,
   known_end: Size,
-  left_out: [Bool],
-  few: [Size]? = none,
+  kept: Kept,
 ) -> Size {
-  proved require if few is some(kept) { lists_kept(kept, left_out, @rows.size) }
   require fits(@rows, query), start <= known_end <= query.size
   claim known_end <= result <= query.size
-  claim if is_shared(@rows, query, start, known_end, none, left_out) {
-    is_shared(@rows, query, start, result, none, left_out)
+  claim if is_shared(@rows, query, start, known_end, none, kept) {
+    is_shared(@rows, query, start, result, none, kept)
   }
 
-  claim not is_shared(@rows, query, start, result + 1, none, left_out)
+  claim not is_shared(@rows, query, start, result + 1, none, kept)
   claim searches() <= 2 * halvings(result - known_end + 1)
-
-  if few is some(kept) {
-    return direct.latest_end(@rows, kept, query, start, known_end)
-  }
 
   // Following one row at a time could take a search for each position. Doubling the step, and then
   // halving the gap to a probe that failed, keeps their number logarithmic in the stretch's size.
   var end = known_end, limit = query.size, step = 1
   while end < limit {
     // No kept row shares the stretch past the limit.
-    invariant not is_shared(@rows, query, start, limit + 1, none, left_out)
+    invariant not is_shared(@rows, query, start, limit + 1, none, kept)
 
     // The probes so far, and those that the gap may still take, are within the claim.
     invariant is_on_course(Progress {
@@ -194,7 +174,7 @@ internal inline fn Index.latest_end(
     spec before = Progress { probes: searches(), gain: end - known_end, gap: limit - end, step }
     step = min(step, (limit - end + 1) / 2)
     probe = end + step
-    if @find_sharer(query, start, probe, left_out) is some(row) {
+    if @find_sharer(query, start, probe, kept) is some(row) {
       end = probe + row[probe..].common_prefix(query[probe..]).size
       step *= 2
     } else {
@@ -215,25 +195,25 @@ inline fn Index.find_sharer(
   query: [Symbol],
   start: Size,
   end: Size,
-  left_out: [Bool],
+  kept: Kept,
 ) -> [Symbol]? {
   from self
   require fits(@rows, query), start <= end <= query.size
-  claim (result is not none) == is_shared(@rows, query, start, end, none, left_out)
+  claim (result is not none) == is_shared(@rows, query, start, end, none, kept)
   claim if result is some(row) {
     is_equal_over(row, query, start, end)
-      and any number, stored in @rows { is_kept(number, left_out) and stored == row }
+      and any number, stored in @rows { is_kept(number, kept) and stored == row }
   }
 
   claim searches() <= 1
 
   order = @order(end)
-  rank = @rank(query, start, end, left_out)
-  next = next_kept(order, rank, left_out)
+  rank = @rank(query, start, end, kept)
+  next = next_kept(order, rank, kept)
 
   // If any kept row shares the stretch, the first that doesn't sort before the query does.
   prove every i in 0..rank {
-    if is_kept(order[i], left_out) { not is_equal_over(@rows[order[i]], query, start, end) }
+    if is_kept(order[i], kept) { not is_equal_over(@rows[order[i]], query, start, end) }
   } by {
     ties_are_equal(@rows[order[i]], query, start, end)
   }
@@ -253,9 +233,9 @@ inline fn Index.find_sharer(
 
 // Whether any stored row has the query's symbol at one position. A mosaic may ask this for most of
 // its symbols, and each probe is likely to miss the cache, so it stops at the first row that does.
-internal fn Index.any_row_agrees_at(self, query: [Symbol], at: Size) -> Bool {
+pub fn Index.any_row_agrees_at(self, query: [Symbol], at: Size) -> Bool {
   require fits(@rows, query), at < query.size
-  claim result == is_shared(@rows, query, at, at + 1, none, [])
+  claim result == is_shared(@rows, query, at, at + 1, none, all_rows)
   claim Index.symbol_at.calls.size <= halvings(@rows.size)
 
   // Just after a position, the rows are sorted by their symbols there.
@@ -296,12 +276,12 @@ fn Index.order(self, end: Size) -> [u32] {
 //
 // This never compares the query with a row that's left out. The query is often a copy of one, and
 // the comparison would then read back to the start of the row, for every piece.
-inline fn Index.rank(self, query: [Symbol], start: Size, end: Size, left_out: [Bool]) -> Size {
+inline fn Index.rank(self, query: [Symbol], start: Size, end: Size, kept: Kept) -> Size {
   require fits(@rows, query), start <= end <= query.size
   claim result <= @order(end).size
-  claim result == 0 or is_kept(@order(end)[result - 1], left_out)
+  claim result == 0 or is_kept(@order(end)[result - 1], kept)
   claim every i, row in @order(end) {
-    if is_kept(row, left_out) { sorts_before(@rows[row], query, start, end) == (i < result) }
+    if is_kept(row, kept) { sorts_before(@rows[row], query, start, end) == (i < result) }
   }
 
   claim precedes.calls.size <= halvings(@rows.size)
@@ -318,7 +298,7 @@ inline fn Index.rank(self, query: [Symbol], start: Size, end: Size, left_out: [B
   }
 
   // The library's search is a little faster than the one below, but can't step over rows.
-  if left_out.is_empty() {
+  if not kept.may_leave_out() {
     prove every row in order {
       precedes(@rows[row], query, start, end) == sorts_before(@rows[row], query, start, end)
     }
@@ -331,9 +311,9 @@ inline fn Index.rank(self, query: [Symbol], start: Size, end: Size, left_out: [B
   var low: Size = 0, high = order.size
   while low < high {
     invariant low <= high <= order.size
-    invariant low == 0 or is_kept(order[low - 1], left_out)
+    invariant low == 0 or is_kept(order[low - 1], kept)
     invariant every i, row in order {
-      if is_kept(row, left_out) and not (low <= i < high) {
+      if is_kept(row, kept) and not (low <= i < high) {
         sorts_before(@rows[row], query, start, end) == (i < low)
       }
     }
@@ -343,7 +323,7 @@ inline fn Index.rank(self, query: [Symbol], start: Size, end: Size, left_out: [B
 
     spec width = high - low
     middle = (low + high) / 2
-    probe = next_kept(order[..high], middle, left_out)
+    probe = next_kept(order[..high], middle, kept)
     if probe < high and precedes(@rows[order[probe]], query, start, end) {
       low = probe + 1
     } else {
@@ -357,14 +337,14 @@ inline fn Index.rank(self, query: [Symbol], start: Size, end: Size, left_out: [B
 }
 
 // Returns the first place from `start` on that holds a kept row, or else the order's size.
-fn next_kept(order: [u32], start: Size, left_out: [Bool]) -> Size {
+fn next_kept(order: [u32], start: Size, kept: Kept) -> Size {
   require start <= order.size
   claim start <= result <= order.size
-  claim result == order.size or is_kept(order[result], left_out)
-  claim every i in start..result { not is_kept(order[i], left_out) }
+  claim result == order.size or is_kept(order[result], kept)
+  claim every i in start..result { not is_kept(order[i], kept) }
 
   var place = start
-  while place < order.size and not keeps(left_out, order[place]) { place += 1 }
+  while place < order.size and not kept.has(order[place]) { place += 1 }
   place
 }
 
@@ -424,14 +404,9 @@ fn shared_from<Symbol: Ordered + Key>(a: [Symbol], b: [Symbol], start: Size, end
 
 // The claims about cost use these definitions, which aren't compiled.
 
-// How many searches a call has made so far. A new kind of search has to be added here.
+// How many searches of an index a call has made so far. A new kind has to be added here.
 pub spec fn searches() -> Int {
-  Index.rank.calls.size
-    + Index.rank_past.calls.size
-    + Index.any_row_agrees_at.calls.size
-    + direct.rows_sharing.calls.size
-    + direct.earliest_start.calls.size
-    + direct.latest_end.calls.size
+  Index.rank.calls.size + Index.rank_past.calls.size + Index.any_row_agrees_at.calls.size
 }
 
 // How many halvings take a number to 0. That's its base-2 logarithm, rounded down, plus 1.

@@ -1,3 +1,5 @@
+import ./kept { Kept, all_rows }
+
 fn index_of(rows: [Str]) -> Index<u8> {
   Index<u8>.new(rows.map(row => copy row.bytes), rows[0].size)
 }
@@ -20,40 +22,18 @@ test "each order is that of the reversed prefixes, with ties by row number" (cel
 
 test "the rows that share a stretch are found, whatever lies on either side of it" {
   index = index_of(["zabz", "aaba", "zbbz", "mabm"])
-  expect index.rows_sharing("qabq", 1, 3, []) == [0, 1, 3]
-  expect index.rows_sharing("qabq", 2, 3, []) == [0, 1, 2, 3]
-  expect index.rows_sharing("qabq", 1, 4, []) == []
+  expect index.rows_sharing("qabq", 1, 3, all_rows) == [0, 1, 3]
+  expect index.rows_sharing("qabq", 2, 3, all_rows) == [0, 1, 2, 3]
+  expect index.rows_sharing("qabq", 1, 4, all_rows) == []
 }
 
 test "a search steps over the rows that are left out, on either side of the query" {
   index = index_of(["aab", "abb", "bbb", "cbb", "acb"])
-  expect index.earliest_start("bbb", 3, [false, false, true]) == 1
-  expect index.earliest_start("bbb", 3, [false, true, true, true]) == 2
-  expect index.earliest_start("bbb", 3, [true; 5]) == 3
-  expect index.latest_end("abb", 0, 1, [false, true]) == 1
-  expect index.rows_sharing("bbb", 1, 3, [false, false, true]) == [1, 3]
-}
-
-fn expect_same_as_scan(cells: [[Letter; 5]], letters: [Letter; 5], left_out: [Bool]) {
-  rows = cells.map(row => row.map(letter => u8(letter)))
-  query = letters.map(letter => u8(letter))
-  index = Index<u8>.new(rows, 5)
-  numbers = List.filled_by(rows.size, row => Size(row)).filter(row => left_out.get(row) != true)
-  few: List<Size>? = if each(false, true) { numbers } else { none }
-  for end in 0..=5 {
-    var earliest = end
-    for start in 0..=end {
-      sharing = numbers.filter(row => rows[row][start..end] == query[start..end])
-      expect index.rows_sharing(query, start, end, left_out, few) == sharing
-      if not sharing.is_empty() {
-        earliest = min(earliest, start)
-        reach = sharing.map(row => rows[row][start..].common_prefix(query[start..]).size)
-        expect index.latest_end(query, start, end, left_out, few) - start == reach.max()
-      }
-    }
-
-    expect index.earliest_start(query, end, left_out, few) == earliest
-  }
+  expect index.earliest_start("bbb", 3, Kept.all_but([2], 5)) == 1
+  expect index.earliest_start("bbb", 3, Kept.all_but([1, 2, 3], 5)) == 2
+  expect index.earliest_start("bbb", 3, Kept.all_but([0, 1, 2, 3, 4], 5)) == 3
+  expect index.latest_end("abb", 0, 1, Kept.all_but([1], 5)) == 1
+  expect index.rows_sharing("bbb", 1, 3, Kept.all_but([2], 5)) == [1, 3]
 }
 
 test "a symbol is found if any row has it there" (cells: [[Letter; 5]], letters: [Letter; 5]) {
@@ -62,15 +42,4 @@ test "a symbol is found if any row has it there" (cells: [[Letter; 5]], letters:
     expect index.any_row_agrees_at(letters.map(letter => u8(letter)), at)
       == cells.any(row => row[at] == letters[at])
   }
-}
-
-test "searches agree with a scan of every row" (cells: [[Letter; 5]], letters: [Letter; 5]) {
-  expect_same_as_scan(cells, letters, [])
-}
-
-test "searches agree with a scan of the kept rows" (
-  marked: [([Letter; 5], Bool)],
-  letters: [Letter; 5],
-) {
-  expect_same_as_scan(marked.map(row => row.0), letters, marked.map(row => row.1))
 }

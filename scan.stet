@@ -2,15 +2,15 @@
 //
 // An unknown agrees with several symbols, so no sorted order puts the rows that share a stretch
 // side by side. These searches read every kept row instead, one position at a time. They're given
-// the numbers of those rows, and only their claims read the marks of the others, in `_left_out`.
+// the numbers of those rows, and only their claims read `_kept`.
 
 part proofs/scan
 
 import ./fitting { fits }
 import ./grid { Grid }
-import ./marks { is_ascending, lists_kept }
+import ./kept { Kept, all_rows, is_ascending, lists_kept }
 import ./sharing {
-  UnknownRule, agrees_at, is_in_short_gap, is_kept, is_shared, names_sharers, run_before, run_from,
+  UnknownRule, agrees_at, is_in_short_gap, is_shared, names_sharers, run_before, run_from,
   agrees_over,
 }
 
@@ -89,17 +89,17 @@ fn mark_short_gaps<Symbol: Key>(
 // Whether any stored row agrees with the query at one position. It stops at the first that does.
 pub fn Table.any_row_agrees_at(self, query: [Symbol], at: Size) -> Bool {
   require fits(@rows, query), at < query.size
-  claim result == is_shared(@rows, query, at, at + 1, @unknown.rule(), [])
+  claim result == is_shared(@rows, query, at, at + 1, @unknown.rule(), all_rows)
 
   @rows.any(row => query[at] == @unknown.symbol or row[at] == query[at])
 }
 
 // Whether a kept row has the symbol at this position.
-fn Table.has_symbol(self, symbol: Symbol, at: Size, kept: [Size]) -> Bool {
-  proved require every number in kept { number < @rows.size and at < @rows[number].size }
-  claim result == any number in kept { @rows[number][at] == symbol }
+fn Table.has_symbol(self, symbol: Symbol, at: Size, listed: [Size]) -> Bool {
+  proved require every number in listed { number < @rows.size and at < @rows[number].size }
+  claim result == any number in listed { @rows[number][at] == symbol }
 
-  kept.any(number => @rows[number][at] == symbol)
+  listed.any(number => @rows[number][at] == symbol)
 }
 
 // Whether a row can be the source of the query's symbol at one position. This is how a scan works
@@ -121,21 +121,21 @@ internal fn Table.advance(
   starts: [Size],
   query: [Symbol],
   end: Size,
-  kept: [Size],
-  _left_out: [Bool],
+  listed: [Size],
+  _kept: Kept,
 ) -> List<Size> {
-  proved require lists_kept(kept, _left_out, @rows.size)
-  require fits(@rows, query), starts.size == kept.size, end <= query.size
-  claim result.size == kept.size
-  claim if @are_starts(starts, query, end, kept, _left_out) {
-    @are_starts(result, query, end + 1, kept, _left_out)
+  proved require lists_kept(listed, _kept, @rows.size)
+  require fits(@rows, query), starts.size == listed.size, end <= query.size
+  claim result.size == listed.size
+  claim if @are_starts(starts, query, end, listed, _kept) {
+    @are_starts(result, query, end + 1, listed, _kept)
   }
 
-  symbol = query.get(end) else return List.filled(kept.size, Size(end + 1))
-  is_seen = @has_symbol(symbol, end, kept)
+  symbol = query.get(end) else return List.filled(listed.size, Size(end + 1))
+  is_seen = @has_symbol(symbol, end, listed)
 
   // In one pass this would branch on whether each row agrees, which is hard to predict.
-  agrees = kept.map(number => @row_accepts(number, symbol, end, is_seen))
+  agrees = listed.map(number => @row_accepts(number, symbol, end, is_seen))
   List.filled_by(starts.size, i => if agrees[i] { starts[i] } else { end + 1 })
 }
 
@@ -145,25 +145,25 @@ internal fn Table.longest_up_to(
   self,
   query: [Symbol],
   end: Size,
-  kept: [Size],
-  _left_out: [Bool],
+  listed: [Size],
+  _kept: Kept,
 ) -> (Size, List<Size>) {
-  proved require lists_kept(kept, _left_out, @rows.size)
+  proved require lists_kept(listed, _kept, @rows.size)
   require fits(@rows, query), end <= query.size
   claim result.0 <= end
-    and names_sharers(result.1, @rows, query, result.0, end, @unknown.rule(), _left_out)
+    and names_sharers(result.1, @rows, query, result.0, end, @unknown.rule(), _kept)
   claim result.0 == end or result.1.size > 0
-  claim not is_shared(@rows, query, result.0 - 1, end, @unknown.rule(), _left_out)
+  claim not is_shared(@rows, query, result.0 - 1, end, @unknown.rule(), _kept)
 
-  var start = end, sharers = copy kept
+  var start = end, sharers = copy listed
   while start > 0 {
     // These are just the rows that share the stretch so far.
     invariant start <= end
-      and names_sharers(sharers, @rows, query, start, end, @unknown.rule(), _left_out)
+      and names_sharers(sharers, @rows, query, start, end, @unknown.rule(), _kept)
     decreases start
 
     symbol = query[start - 1]
-    is_seen = @has_symbol(symbol, start - 1, kept)
+    is_seen = @has_symbol(symbol, start - 1, listed)
     remaining = sharers.filter(number => @row_accepts(number, symbol, start - 1, is_seen))
 
     // The prover can do without these, but only after a long search for each type of symbol.
@@ -174,10 +174,10 @@ internal fn Table.longest_up_to(
 
     prove every number in sharers {
       @row_accepts(number, symbol, start - 1, is_seen)
-        == agrees_at(@rows[number], @rows, query, start - 1, @unknown.rule(), _left_out)
+        == agrees_at(@rows[number], @rows, query, start - 1, @unknown.rule(), _kept)
     }
 
-    proof sharers_narrow(sharers, remaining, @rows, query, start, end, @unknown.rule(), _left_out)
+    proof sharers_narrow(sharers, remaining, @rows, query, start, end, @unknown.rule(), _kept)
     if remaining.is_empty() { break }
     sharers = remaining
     start -= 1

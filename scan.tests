@@ -1,5 +1,3 @@
-import ./marks { kept_numbers }
-
 fn table_of(rows: [Str], gap_limit: Size) -> Table<u8> {
   Table<u8>.new(rows.map(row => copy row.bytes), rows[0].size, Unknown { symbol: '?', gap_limit })
 }
@@ -21,10 +19,11 @@ test "a gap is marked whole or not at all, wherever it is in the row" {
 }
 
 // For each row, whether a scan takes it to agree with the query at one position.
-fn Table.agreement(self, query: [Symbol], at: Size, left_out: [Bool]) -> List<Bool> {
-  kept = kept_numbers(left_out, @rows.size)
-  starts = @advance(List.filled(kept.size, at), query, at, kept, left_out)
-  List.filled_by(@rows.size, number => kept.find(number) is some(i) and starts[i] == at)
+fn Table.agreement(self, query: [Symbol], at: Size, left_out: [Int]) -> List<Bool> {
+  kept = Kept.all_but(left_out, @rows.size)
+  listed = kept.list(@rows.size)
+  starts = @advance(List.filled(listed.size, at), query, at, listed, kept)
+  List.filled_by(@rows.size, number => listed.find(number) is some(i) and starts[i] == at)
 }
 
 test "a row agrees if the query is unknown, the two are the same, or a short gap stands in" {
@@ -37,8 +36,8 @@ test "a row agrees if the query is unknown, the two are the same, or a short gap
 
 test "a row that's left out agrees nowhere, and no gap stands in for a symbol that only it has" {
   panel = table_of(["abc", "a?c", "axc"], 1)
-  expect panel.agreement("a?c", 1, [true]) == [false, true, true]
-  expect panel.agreement("abc", 1, [true]) == [false, false, false]
-  expect panel.agreement("abc", 1, [false, true]) == [true, false, false]
-  expect panel.longest_up_to("abc", 3, [1, 2], [true]) == (2, [1, 2])
+  expect panel.agreement("a?c", 1, [0]) == [false, true, true]
+  expect panel.agreement("abc", 1, [0]) == [false, false, false]
+  expect panel.agreement("abc", 1, [1]) == [true, false, false]
+  expect panel.longest_up_to("abc", 3, [1, 2], Kept.all_but([0], 3)) == (2, [1, 2])
 }

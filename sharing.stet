@@ -1,6 +1,8 @@
 // What it means for rows to share a stretch with a query. The package's claims are written in these
 // terms, which know nothing of the searches and are never compiled.
 
+import ./kept { Kept, is_kept }
+
 // Which symbol means "unknown", and the longest gap of it that can stand in for known symbols.
 pub spec data UnknownRule<Symbol: Exact> { symbol: Symbol, gap_limit: Int }
 
@@ -50,11 +52,6 @@ pub spec fn is_in_short_gap<Symbol: Equal>(
     and run_before(row, at, unknown.symbol) + run_from(row, at, unknown.symbol) <= unknown.gap_limit
 }
 
-// Whether the row with this number takes part in a search.
-pub spec fn is_kept(number: Int, left_out: [Bool]) -> Bool {
-  not (0 <= number < left_out.size and left_out[number])
-}
-
 // Whether `row` agrees with the query at one position, given an unknown symbol. A gap only stands
 // in for a symbol that a kept one of `rows` has.
 pub spec fn agrees_at<Symbol: Equal>(
@@ -63,13 +60,13 @@ pub spec fn agrees_at<Symbol: Equal>(
   query: [Symbol],
   at: Int,
   unknown: UnknownRule<Symbol>,
-  left_out: [Bool],
+  kept: Kept,
 ) -> Bool {
   if not (0 <= at < min(row.size, query.size)) { return false }
   query[at] == unknown.symbol
     or row[at] == query[at]
     or (is_in_short_gap(row, at, unknown) and any number, other in rows {
-      is_kept(number, left_out) and at < other.size and other[at] == query[at]
+      is_kept(number, kept) and at < other.size and other[at] == query[at]
     })
 }
 
@@ -82,11 +79,11 @@ pub spec fn agrees_over<Symbol: Equal>(
   start: Int,
   end: Int,
   unknown: UnknownRule<Symbol>?,
-  left_out: [Bool],
+  kept: Kept,
 ) -> Bool {
   given = unknown else return is_equal_over(row, query, start, end)
   0 <= start <= end <= min(row.size, query.size)
-    and every at in start..end { agrees_at(row, rows, query, at, given, left_out) }
+    and every at in start..end { agrees_at(row, rows, query, at, given, kept) }
 }
 
 // Whether a kept row agrees with the query over `start..end`. None does if that sticks out of it.
@@ -96,10 +93,10 @@ pub spec fn is_shared<Symbol: Equal>(
   start: Int,
   end: Int,
   unknown: UnknownRule<Symbol>?,
-  left_out: [Bool],
+  kept: Kept,
 ) -> Bool {
   any number, row in rows {
-    is_kept(number, left_out) and agrees_over(row, rows, query, start, end, unknown, left_out)
+    is_kept(number, kept) and agrees_over(row, rows, query, start, end, unknown, kept)
   }
 }
 
@@ -112,16 +109,15 @@ pub spec fn names_sharers<Symbol: Equal>(
   start: Int,
   end: Int,
   unknown: UnknownRule<Symbol>?,
-  left_out: [Bool],
+  kept: Kept,
 ) -> Bool {
   (every number in named {
     number < rows.size
-      and is_kept(number, left_out)
-      and agrees_over(rows[number], rows, query, start, end, unknown, left_out)
+      and is_kept(number, kept)
+      and agrees_over(rows[number], rows, query, start, end, unknown, kept)
   })
     and (every number, row in rows {
-      if is_kept(number, left_out)
-          and agrees_over(row, rows, query, start, end, unknown, left_out) {
+      if is_kept(number, kept) and agrees_over(row, rows, query, start, end, unknown, kept) {
         named.has(number)
       }
     })
@@ -135,12 +131,12 @@ pub spec fn is_longest<Symbol: Equal>(
   start: Int,
   end: Int,
   unknown: UnknownRule<Symbol>?,
-  left_out: [Bool],
+  kept: Kept,
 ) -> Bool {
   start < end
-    and is_shared(rows, query, start, end, unknown, left_out)
-    and not is_shared(rows, query, start - 1, end, unknown, left_out)
-    and not is_shared(rows, query, start, end + 1, unknown, left_out)
+    and is_shared(rows, query, start, end, unknown, kept)
+    and not is_shared(rows, query, start - 1, end, unknown, kept)
+    and not is_shared(rows, query, start, end + 1, unknown, kept)
 }
 
 pub proof fn parts_are_shared<Symbol: Equal>(
@@ -151,11 +147,11 @@ pub proof fn parts_are_shared<Symbol: Equal>(
   part_start: Int,
   part_end: Int,
   unknown: UnknownRule<Symbol>?,
-  left_out: [Bool],
+  kept: Kept,
 ) {
-  claim if is_shared(rows, query, start, end, unknown, left_out)
+  claim if is_shared(rows, query, start, end, unknown, kept)
       and start <= part_start <= part_end <= end {
-    is_shared(rows, query, part_start, part_end, unknown, left_out)
+    is_shared(rows, query, part_start, part_end, unknown, kept)
   }
 }
 
@@ -168,10 +164,10 @@ pub proof fn longest_is_outermost<Symbol: Equal>(
   outer_start: Int,
   outer_end: Int,
   unknown: UnknownRule<Symbol>?,
-  left_out: [Bool],
+  kept: Kept,
 ) {
-  claim if is_longest(rows, query, start, end, unknown, left_out)
-      and is_shared(rows, query, outer_start, outer_end, unknown, left_out)
+  claim if is_longest(rows, query, start, end, unknown, kept)
+      and is_shared(rows, query, outer_start, outer_end, unknown, kept)
       and outer_start <= start
       and end <= outer_end {
     start == outer_start and end == outer_end

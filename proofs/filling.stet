@@ -62,12 +62,12 @@ proof fn donors_have_votes<Symbol: Equal>(
   min_size: Int,
   at: Int,
   unknown: UnknownRule<Symbol>,
-  left_out: [Bool],
+  kept: Kept,
 ) {
-  require are_the_matches(matches, rows, query, min_size, unknown, left_out),
+  require are_the_matches(matches, rows, query, min_size, unknown, kept),
     are_covering(around, matches, at)
   require 0 <= number < rows.size
-  claim is_donor(number, rows, query, min_size, at, unknown, left_out)
+  claim is_donor(number, rows, query, min_size, at, unknown, kept)
     == has_vote(number, rows, around, at, unknown.symbol)
 }
 
@@ -80,17 +80,17 @@ proof fn consensus_fills_rightly<Symbol: Equal>(
   min_size: Int,
   at: Int,
   unknown: UnknownRule<Symbol>,
-  left_out: [Bool],
+  kept: Kept,
 ) {
-  require are_the_matches(matches, rows, query, min_size, unknown, left_out),
+  require are_the_matches(matches, rows, query, min_size, unknown, kept),
     are_covering(around, matches, at)
   require is_consensus(written, rows, around, at, unknown.symbol)
-  claim is_filled_rightly(written, rows, query, min_size, at, unknown, left_out)
+  claim is_filled_rightly(written, rows, query, min_size, at, unknown, kept)
 
   prove every number in 0..rows.size {
-    is_donor(number, rows, query, min_size, at, unknown, left_out)
+    is_donor(number, rows, query, min_size, at, unknown, kept)
       == has_vote(number, rows, around, at, unknown.symbol)
   } by {
-    donors_have_votes(number, around, matches, rows, query, min_size, at, unknown, left_out)
+    donors_have_votes(number, around, matches, rows, query, min_size, at, unknown, kept)
   }
 }

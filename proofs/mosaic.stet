@@ -10,14 +10,14 @@ spec fn are_the_matches<Symbol: Equal>(
   query: [Symbol],
   min_size: Int,
   unknown: UnknownRule<Symbol>?,
-  left_out: [Bool],
+  kept: Kept,
 ) -> Bool {
   (every found in matches {
-    is_longest(rows, query, found.start, found.end, unknown, left_out)
+    is_longest(rows, query, found.start, found.end, unknown, kept)
       and found.end - found.start >= min_size
-      and names_sharers(found.rows, rows, query, found.start, found.end, unknown, left_out)
+      and names_sharers(found.rows, rows, query, found.start, found.end, unknown, kept)
   })
-    and lists_longest_up_to(matches, rows, query, min_size, query.size, unknown, left_out)
+    and lists_longest_up_to(matches, rows, query, min_size, query.size, unknown, kept)
     and is_left_to_right(matches)
 }
 
@@ -27,10 +27,10 @@ spec fn start_early<Symbol: Equal>(
   rows: [List<Symbol>],
   query: [Symbol],
   unknown: UnknownRule<Symbol>?,
-  left_out: [Bool],
+  kept: Kept,
 ) -> Bool {
   every piece in pieces {
-    not is_shared(rows, query, piece.start - 1, piece.end, unknown, left_out)
+    not is_shared(rows, query, piece.start - 1, piece.end, unknown, kept)
   }
 }
 
@@ -44,11 +44,11 @@ proof fn greed_is_best<Symbol: Equal>(
   rows: [List<Symbol>],
   query: [Symbol],
   unknown: UnknownRule<Symbol>?,
-  left_out: [Bool],
+  kept: Kept,
 ) {
-  require covers(greedy, size), start_early(greedy, rows, query, unknown, left_out)
+  require covers(greedy, size), start_early(greedy, rows, query, unknown, kept)
   require covers(rival, rival_size),
-    are_allowed(rival, rows, query, unknown, left_out),
+    are_allowed(rival, rows, query, unknown, kept),
     size <= rival_size
   claim greedy.size <= rival.size
   claim if greedy.size == rival.size { cuts_no_later(greedy, rival) }
@@ -67,7 +67,7 @@ proof fn greed_is_best<Symbol: Equal>(
       last.start - 1,
       last.end,
       unknown,
-      left_out,
+      kept,
     )
     greed_is_best(
       greedy[..greedy.size - 1],
@@ -77,7 +77,7 @@ proof fn greed_is_best<Symbol: Equal>(
       rows,
       query,
       unknown,
-      left_out,
+      kept,
     )
   }
 }
@@ -98,10 +98,10 @@ proof fn new_means_unseen<Symbol: Equal>(
   query: [Symbol],
   at: Int,
   unknown: UnknownRule<Symbol>?,
-  left_out: [Bool],
+  kept: Kept,
 ) {
   require every row in rows { row.size == query.size }
-  require has_true_source(piece, rows, query, unknown, left_out),
+  require has_true_source(piece, rows, query, unknown, kept),
     piece.start <= at < piece.end <= query.size
   claim (piece.source is :new) == is_new(rows, query, at, unknown)
 }
@@ -111,13 +111,13 @@ proof fn limit_grows<Symbol: Equal>(
   query: [Symbol],
   low: Int,
   high: Int,
-  left_out: [Bool],
+  kept: Kept,
 ) {
   require 0 <= low <= high
-  claim search_limit(rows, query, low, left_out) <= search_limit(rows, query, high, left_out)
+  claim search_limit(rows, query, low, kept) <= search_limit(rows, query, high, kept)
   decreases high
 
-  if low < high { limit_grows(rows, query, low, high - 1, left_out) }
+  if low < high { limit_grows(rows, query, low, high - 1, kept) }
 }
 
 proof fn limit_covers_match<Symbol: Equal>(
@@ -126,13 +126,13 @@ proof fn limit_covers_match<Symbol: Equal>(
   done: Int,
   start: Int,
   end: Int,
-  left_out: [Bool],
+  kept: Kept,
 ) {
-  require 0 <= done < end, is_longest(rows, query, start, end, none, left_out)
-  claim search_limit(rows, query, end, left_out)
-    >= search_limit(rows, query, done, left_out) + 3 + 2 * pbwt.halvings(end - start)
+  require 0 <= done < end, is_longest(rows, query, start, end, none, kept)
+  claim search_limit(rows, query, end, kept)
+    >= search_limit(rows, query, done, kept) + 3 + 2 * pbwt.halvings(end - start)
 
-  limit_grows(rows, query, done, end - 1, left_out)
+  limit_grows(rows, query, done, end - 1, kept)
 }
 
 // Whether `numbers` has those of the first `count` kept rows that have this start, in their order.
@@ -140,15 +140,15 @@ spec fn are_starting_at(
   numbers: [Size],
   start: Int,
   starts: [Size],
-  kept: [Size],
+  listed: [Size],
   count: Int,
 ) -> Bool {
-  0 <= count <= min(starts.size, kept.size)
+  0 <= count <= min(starts.size, listed.size)
     and (every number in numbers {
-      any i in 0..count { kept[i] == number and starts[i] == start }
+      any i in 0..count { listed[i] == number and starts[i] == start }
     })
     and (every i in 0..count {
-      if starts[i] == start { numbers.has(kept[i]) }
+      if starts[i] == start { numbers.has(listed[i]) }
     })
-    and (not is_ascending(kept) or is_ascending(numbers))
+    and (not is_ascending(listed) or is_ascending(numbers))
 }

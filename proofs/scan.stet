@@ -43,15 +43,15 @@ pub spec fn Table.are_starts(
   starts: [Size],
   query: [Symbol],
   end: Int,
-  kept: [Size],
-  left_out: [Bool],
+  listed: [Size],
+  kept: Kept,
 ) -> Bool {
-  starts.size == kept.size and every i, number in kept {
+  starts.size == listed.size and every i, number in listed {
     number < @rows.size
       and starts[i] <= end
-      and not agrees_at(@rows[number], @rows, query, starts[i] - 1, @unknown.rule(), left_out)
+      and not agrees_at(@rows[number], @rows, query, starts[i] - 1, @unknown.rule(), kept)
       and every at in starts[i]..end {
-        agrees_at(@rows[number], @rows, query, at, @unknown.rule(), left_out)
+        agrees_at(@rows[number], @rows, query, at, @unknown.rule(), kept)
       }
   }
 }
@@ -82,18 +82,18 @@ proof fn sharers_narrow<Symbol: Equal>(
   start: Int,
   end: Int,
   unknown: UnknownRule<Symbol>,
-  left_out: [Bool],
+  kept: Kept,
 ) {
-  require 0 < start <= end, names_sharers(sharers, rows, query, start, end, unknown, left_out)
+  require 0 < start <= end, names_sharers(sharers, rows, query, start, end, unknown, kept)
   require every number in remaining {
-    sharers.has(number) and agrees_at(rows[number], rows, query, start - 1, unknown, left_out)
+    sharers.has(number) and agrees_at(rows[number], rows, query, start - 1, unknown, kept)
   }
 
   require every number in sharers {
-    if agrees_at(rows[number], rows, query, start - 1, unknown, left_out) { remaining.has(number) }
+    if agrees_at(rows[number], rows, query, start - 1, unknown, kept) { remaining.has(number) }
   }
 
   require is_ascending(remaining)
 
-  claim names_sharers(remaining, rows, query, start - 1, end, unknown, left_out)
+  claim names_sharers(remaining, rows, query, start - 1, end, unknown, kept)
 }
