@@ -65,8 +65,9 @@ pub fn Selection.fill(self, query: [Symbol], min_size: Size = 1) -> List<Symbol>
   }
 
   @panel.check_size(query)
-  :scanned(table) = @panel.store else return copy query
-  matches = scan_for_matches(table, query, min_size, @kept.list(@panel.rows().size), @kept)
+  :scanning(search) = @search() else return copy query
+  table = search.table
+  matches = scan_for_matches(search, query, min_size)
 
   var filled = copy query
   for at, symbol in query {

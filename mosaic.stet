@@ -6,9 +6,9 @@ part filling, search, selection, proofs/filling, proofs/mosaic
 
 import ./direct { Direct }
 import ./fitting { fits }
-import ./kept { Kept, all_rows, is_ascending, is_kept, lists_kept }
+import ./kept { Kept, all_rows, is_ascending, is_kept }
 import ./pbwt
-import ./scan
+import ./scan { Scan }
 import ./sharing {
   UnknownRule, is_longest, is_shared, longest_is_outermost, names_sharers, parts_are_shared,
   agrees_over,
@@ -181,10 +181,9 @@ pub inline fn Selection.longest_matches(self, query: [Symbol], min_size: Size = 
   claim if succeeds { searches() <= search_limit(rows, query, query.size, kept) }
 
   @panel.check_size(query)
-  match @panel.store {
-    :indexed(index) => search_for_matches(exact_search(index, @kept), query, min_size)
-    :scanned(table) =>
-      scan_for_matches(table, query, min_size, @kept.list(@panel.rows().size), @kept)
+  match @search() {
+    :exact(search) => search_for_matches(search, query, min_size)
+    :scanning(search) => scan_for_matches(search, query, min_size)
   }
 }
 
@@ -240,22 +239,20 @@ inline fn search_for_matches<Symbol: Ordered + Key + Copy + Owned>(
 
 // This reads each symbol of the kept rows at most twice, however many matches overlap there.
 fn scan_for_matches<Symbol: Key + Copy + Owned>(
-  table: scan.Table<Symbol>,
+  search: Scan<Symbol>,
   query: [Symbol],
   min_size: Size,
-  listed: [Size],
-  kept: Kept,
 ) -> List<Match> {
-  spec rows = table.rows
-  spec unknown = table.unknown.rule()
-  proved require lists_kept(listed, kept, rows.size)
-  require fits(table.rows, query)
+  spec rows = search.table.rows
+  spec unknown = search.table.unknown.rule()
+  spec kept = search.kept
+  require fits(search.table.rows, query)
   claim are_the_matches(result, rows, query, min_size, unknown, kept)
 
   // For each kept row, `starts` says how far back from `end` it agrees with the query.
-  var matches = List<Match>(), starts = List.filled(listed.size, Size(0))
+  var matches = List<Match>(), starts = List.filled(search.numbers.size, Size(0))
   for end in 0..query.size + 1 {
-    invariant table.are_starts(starts, query, end, listed, kept)
+    invariant search.are_starts(starts, query, end)
     invariant every found in matches {
       found.end < end
         and is_longest(rows, query, found.start, found.end, unknown, kept)
@@ -266,12 +263,12 @@ fn scan_for_matches<Symbol: Key + Copy + Owned>(
     invariant lists_longest_up_to(matches, rows, query, min_size, end - 1, unknown, kept)
     invariant is_left_to_right(matches)
 
-    next_starts = table.advance(starts, query, end, listed, kept)
+    next_starts = search.advance(starts, query, end)
     start = starts.min() else end
     if start < end and end - start >= min_size and not next_starts.has(start) {
       // The prover can do without these, but only after a long search for each type of symbol.
       prove is_longest(rows, query, start, end, unknown, kept)
-      prove every i, number in listed {
+      prove every i, number in search.numbers {
         (starts[i] == start) == agrees_over(rows[number], rows, query, start, end, unknown, kept)
       }
 
@@ -280,7 +277,7 @@ fn scan_for_matches<Symbol: Key + Copy + Owned>(
         longest_is_outermost(rows, query, found.start, found.end, start, end, unknown, kept)
       }
 
-      matches.push(Match { start, end, rows: starting_at(start, starts, listed) })
+      matches.push(Match { start, end, rows: starting_at(start, starts, search.numbers) })
     }
 
     starts = next_starts
@@ -417,9 +414,7 @@ pub inline fn Selection.explain(self, query: [Symbol]) -> List<Piece> fails Wron
   claim if succeeds { searches() <= 3 * result.size }
 
   @panel.check_size(query)
-
-  // A scan needs the kept rows for every piece, so they're listed just once.
-  listed: List<Size> = if @panel.store is :scanned(_) { @kept.list(@panel.rows().size) } else { [] }
+  search = @search()
 
   // The index is sorted for looking backward, so this starts from the right.
   var pieces = List<Piece>(), end = query.size
@@ -437,7 +432,7 @@ pub inline fn Selection.explain(self, query: [Symbol]) -> List<Piece> fails Wron
     invariant searches() <= 3 * pieces.size
     decreases end
 
-    piece = @longest_piece_up_to(query, end, listed)
+    piece = search.longest_piece_up_to(query, end) else @unshared_piece(query, end - 1)
     end = piece.start
     pieces.push(piece)
   }
@@ -476,34 +471,42 @@ pub inline fn Selection.explain(self, query: [Symbol]) -> List<Piece> fails Wron
   pieces
 }
 
-// A mosaic may have a piece for each symbol, and inlining makes up for choosing a search each time.
-inline fn Selection.longest_piece_up_to(self, query: [Symbol], end: Size, listed: [Size]) -> Piece {
-  spec rows = @panel.rows()
-  spec unknown = @panel.unknown()
-
-  // If this called `rows()`, a user's `must not panic` would have to take it on trust that it
-  // returns.
-  proved require if @panel.store is :scanned(table) { lists_kept(listed, @kept, table.rows.size) }
-  require fits(@panel.rows(), query), 0 < end <= query.size
-  claim result.start < result.end == end and has_true_source(result, rows, query, unknown, @kept)
-  claim not is_shared(rows, query, result.start - 1, end, unknown, @kept)
-
-  match @panel.store {
-    :indexed(index) => {
-      search = exact_search(index, @kept)
-      start = search.earliest_start(query, end)
-      if start < end {
-        return Piece { start, end, source: :copied(search.rows_sharing(query, start, end)) }
-      }
-    }
-    :scanned(table) => {
-      (start, sharers) = table.longest_up_to(query, end, listed, @kept)
-      if start < end { return Piece { start, end, source: :copied(sharers) } }
-    }
+// Returns the longest piece up to `end` that's copied from kept rows, or none if no kept row agrees
+// with the symbol before it.
+inline fn Search.longest_piece_up_to(self, query: [Symbol], end: Size) -> Piece? {
+  spec rows = @rows()
+  spec unknown = @unknown()
+  require fits(@rows(), query), 0 < end <= query.size
+  claim if result is some(piece) {
+    piece.start < piece.end == end
+      and has_true_source(piece, rows, query, unknown, @kept())
+      and not is_shared(rows, query, piece.start - 1, end, unknown, @kept())
+  } else {
+    not is_shared(rows, query, end - 1, end, unknown, @kept())
   }
 
-  only_left_out_rows_agree = @kept.may_leave_out() and @panel.any_row_agrees_at(query, end - 1)
-  Piece { start: end - 1, end, source: if only_left_out_rows_agree { :copied([]) } else { :new } }
+  match self {
+    :exact(search) => {
+      start = search.earliest_start(query, end)
+      if start == end { return none }
+      Piece { start, end, source: :copied(search.rows_sharing(query, start, end)) }
+    }
+    :scanning(search) => {
+      (start, sharers) = search.longest_up_to(query, end)
+      if start == end { return none }
+      Piece { start, end, source: :copied(sharers) }
+    }
+  }
+}
+
+// Returns the piece for a symbol that no kept row agrees with.
+inline fn Selection.unshared_piece(self, query: [Symbol], at: Size) -> Piece {
+  only_left_out_rows_agree = @kept.may_leave_out() and @panel.any_row_agrees_at(query, at)
+  Piece {
+    start: at,
+    end: at + 1,
+    source: if only_left_out_rows_agree { :copied([]) } else { :new },
+  }
 }
 
 fn Panel.any_row_agrees_at(self, query: [Symbol], at: Size) -> Bool {

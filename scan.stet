@@ -1,8 +1,7 @@
 // Searches rows that may have unknown symbols.
 //
 // An unknown agrees with several symbols, so no sorted order puts the rows that share a stretch
-// side by side. These searches read every kept row instead, one position at a time. They're given
-// the numbers of those rows, and only their claims read `_kept`.
+// side by side. These searches read every kept row instead, one position at a time.
 
 part proofs/scan
 
@@ -94,21 +93,34 @@ pub fn Table.any_row_agrees_at(self, query: [Symbol], at: Size) -> Bool {
   @rows.any(row => query[at] == @unknown.symbol or row[at] == query[at])
 }
 
-// Whether a kept row has the symbol at this position.
-fn Table.has_symbol(self, symbol: Symbol, at: Size, listed: [Size]) -> Bool {
-  proved require every number in listed { number < @rows.size and at < @rows[number].size }
-  claim result == any number in listed { @rows[number][at] == symbol }
+// A search of a table's kept rows. It lists them once, since it reads them at every position.
+pub type Scan<Symbol: Key + Copy + Owned> {
+  pub readonly table: read Table<Symbol>,
+  pub readonly kept: read Kept,
+  pub readonly numbers: List<Size>,
+}
+  claim lists_kept(@numbers, @kept, @table.rows.size)
 
-  listed.any(number => @rows[number][at] == symbol)
+internal fn Scan.new(table: Table<Symbol>, kept: Kept) -> Scan<Symbol> {
+  proved require kept.is_for(table.rows.size)
+
+  Scan { table, kept, numbers: kept.list(table.rows.size) }
+}
+
+// Whether a kept row has the symbol at this position.
+fn Scan.has_symbol(self, symbol: Symbol, at: Size) -> Bool {
+  claim result == any number in @numbers { @table.rows[number][at] == symbol }
+
+  @numbers.any(number => @table.rows[number][at] == symbol)
 }
 
 // Whether a row can be the source of the query's symbol at one position. This is how a scan works
 // out `agrees_at`, so `is_seen` has to say whether a kept row has the symbol there.
-inline fn Table.row_accepts(self, number: Size, symbol: Symbol, at: Size, is_seen: Bool) -> Bool {
-  if symbol == @unknown.symbol { return true }
-  stored = @rows[number][at]
-  if stored == @unknown.symbol {
-    is_seen and @in_short_gap.is_marked(number, at)
+inline fn Scan.row_accepts(self, number: Size, symbol: Symbol, at: Size, is_seen: Bool) -> Bool {
+  if symbol == @table.unknown.symbol { return true }
+  stored = @table.rows[number][at]
+  if stored == @table.unknown.symbol {
+    is_seen and @table.in_short_gap.is_marked(number, at)
   } else {
     stored == symbol
   }
@@ -116,54 +128,37 @@ inline fn Table.row_accepts(self, number: Size, symbol: Symbol, at: Size, is_see
 
 // Given where each kept row's stretch of agreement up to `end` starts, returns the same for
 // `end + 1`. No row agrees past the query's end.
-internal fn Table.advance(
-  self,
-  starts: [Size],
-  query: [Symbol],
-  end: Size,
-  listed: [Size],
-  _kept: Kept,
-) -> List<Size> {
-  proved require lists_kept(listed, _kept, @rows.size)
-  require fits(@rows, query), starts.size == listed.size, end <= query.size
-  claim result.size == listed.size
-  claim if @are_starts(starts, query, end, listed, _kept) {
-    @are_starts(result, query, end + 1, listed, _kept)
-  }
+pub fn Scan.advance(self, starts: [Size], query: [Symbol], end: Size) -> List<Size> {
+  require fits(@table.rows, query), starts.size == @numbers.size, end <= query.size
+  claim result.size == @numbers.size
+  claim if @are_starts(starts, query, end) { @are_starts(result, query, end + 1) }
 
-  symbol = query.get(end) else return List.filled(listed.size, Size(end + 1))
-  is_seen = @has_symbol(symbol, end, listed)
+  symbol = query.get(end) else return List.filled(@numbers.size, Size(end + 1))
+  is_seen = @has_symbol(symbol, end)
 
   // In one pass this would branch on whether each row agrees, which is hard to predict.
-  agrees = listed.map(number => @row_accepts(number, symbol, end, is_seen))
+  agrees = @numbers.map(number => @row_accepts(number, symbol, end, is_seen))
   List.filled_by(starts.size, i => if agrees[i] { starts[i] } else { end + 1 })
 }
 
 // Returns the start of the longest stretch up to `end` that a kept row shares with the query, and
 // the kept rows that share it. The start is `end` itself if none agrees just before it.
-internal fn Table.longest_up_to(
-  self,
-  query: [Symbol],
-  end: Size,
-  listed: [Size],
-  _kept: Kept,
-) -> (Size, List<Size>) {
-  proved require lists_kept(listed, _kept, @rows.size)
-  require fits(@rows, query), end <= query.size
-  claim result.0 <= end
-    and names_sharers(result.1, @rows, query, result.0, end, @unknown.rule(), _kept)
+pub fn Scan.longest_up_to(self, query: [Symbol], end: Size) -> (Size, List<Size>) {
+  spec rows = @table.rows
+  spec unknown = @table.unknown.rule()
+  require fits(@table.rows, query), end <= query.size
+  claim result.0 <= end and names_sharers(result.1, rows, query, result.0, end, unknown, @kept)
   claim result.0 == end or result.1.size > 0
-  claim not is_shared(@rows, query, result.0 - 1, end, @unknown.rule(), _kept)
+  claim not is_shared(rows, query, result.0 - 1, end, unknown, @kept)
 
-  var start = end, sharers = copy listed
+  var start = end, sharers = copy @numbers
   while start > 0 {
     // These are just the rows that share the stretch so far.
-    invariant start <= end
-      and names_sharers(sharers, @rows, query, start, end, @unknown.rule(), _kept)
+    invariant start <= end and names_sharers(sharers, rows, query, start, end, unknown, @kept)
     decreases start
 
     symbol = query[start - 1]
-    is_seen = @has_symbol(symbol, start - 1, listed)
+    is_seen = @has_symbol(symbol, start - 1)
     remaining = sharers.filter(number => @row_accepts(number, symbol, start - 1, is_seen))
 
     // The prover can do without these, but only after a long search for each type of symbol.
@@ -174,10 +169,10 @@ internal fn Table.longest_up_to(
 
     prove every number in sharers {
       @row_accepts(number, symbol, start - 1, is_seen)
-        == agrees_at(@rows[number], @rows, query, start - 1, @unknown.rule(), _kept)
+        == agrees_at(rows[number], rows, query, start - 1, unknown, @kept)
     }
 
-    proof sharers_narrow(sharers, remaining, @rows, query, start, end, @unknown.rule(), _kept)
+    proof sharers_narrow(sharers, remaining, rows, query, start, end, unknown, @kept)
     if remaining.is_empty() { break }
     sharers = remaining
     start -= 1

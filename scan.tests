@@ -18,26 +18,29 @@ test "a gap is marked whole or not at all, wherever it is in the row" {
   expect marked("", 1) == ""
 }
 
-// For each row, whether a scan takes it to agree with the query at one position.
-fn Table.agreement(self, query: [Symbol], at: Size, left_out: [Int]) -> List<Bool> {
-  kept = Kept.all_but(left_out, @rows.size)
-  listed = kept.list(@rows.size)
-  starts = @advance(List.filled(listed.size, at), query, at, listed, kept)
-  List.filled_by(@rows.size, number => listed.find(number) is some(i) and starts[i] == at)
+// Advances a scan of the kept rows over one position, from stretches that all start there. A row's
+// stretch still starts at `at` if it agrees, and otherwise starts again at `at + 1`.
+fn starts_after(table: Table<u8>, query: Str, at: Size, left_out: [Int] = []) -> List<Size> {
+  kept = Kept.all_but(left_out, table.rows.size)
+  scan = Scan<u8>.new(table, kept)
+  scan.advance(List.filled(scan.numbers.size, at), query, at)
 }
 
 test "a row agrees if the query is unknown, the two are the same, or a short gap stands in" {
-  panel = table_of(["abc", "a?c", "??c", "axc"], 1)
-  expect panel.agreement("a?c", 1, []) == [true, true, true, true]
-  expect panel.agreement("abc", 1, []) == [true, true, false, false]
-  expect panel.agreement("aqc", 1, []) == [false, false, false, false]
-  expect panel.agreement("abc", 3, []) == [false, false, false, false]
+  table = table_of(["abc", "a?c", "??c", "axc"], 1)
+  expect starts_after(table, "a?c", 1) == [1, 1, 1, 1]
+  expect starts_after(table, "abc", 1) == [1, 1, 2, 2]
+  expect starts_after(table, "aqc", 1) == [2, 2, 2, 2]
+  expect starts_after(table, "abc", 3) == [4, 4, 4, 4]
 }
 
-test "a row that's left out agrees nowhere, and no gap stands in for a symbol that only it has" {
-  panel = table_of(["abc", "a?c", "axc"], 1)
-  expect panel.agreement("a?c", 1, [0]) == [false, true, true]
-  expect panel.agreement("abc", 1, [0]) == [false, false, false]
-  expect panel.agreement("abc", 1, [1]) == [true, false, false]
-  expect panel.longest_up_to("abc", 3, [1, 2], Kept.all_but([0], 3)) == (2, [1, 2])
+test "a row that's left out isn't scanned, and no gap stands in for a symbol that only it has" {
+  table = table_of(["abc", "a?c", "axc"], 1)
+  expect starts_after(table, "a?c", 1, left_out: [0]) == [1, 1]
+  expect starts_after(table, "abc", 1, left_out: [0]) == [2, 2]
+  expect starts_after(table, "abc", 1, left_out: [1]) == [1, 2]
+
+  others = Kept.all_but([0], 3)
+  expect Scan<u8>.new(table, others).numbers == [1, 2]
+  expect Scan<u8>.new(table, others).longest_up_to("abc", 3) == (2, [1, 2])
 }

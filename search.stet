@@ -5,19 +5,39 @@
 
 part of mosaic
 
+type Search<Symbol: Ordered + Key + Copy + Owned> =
+  | exact(ExactSearch<Symbol>)
+  | scanning(Scan<Symbol>)
+
 // The two ways to search rows that have no unknown symbol. They give the same answers.
 type ExactSearch<Symbol: Ordered + Key + Copy + Owned> =
   | indexed(read pbwt.Index<Symbol>, read Kept)
   | direct(Direct<Symbol>)
 
-inline fn exact_search<Symbol: Ordered + Key + Copy + Owned>(
-  index: pbwt.Index<Symbol>,
-  kept: Kept,
-) -> ExactSearch<Symbol> {
-  proved require kept.is_for(index.rows.size)
+// This is the one place where a search is chosen.
+inline fn Selection.search(self) -> Search<Symbol> {
+  claim identical(result.rows(), @panel.rows())
+  claim identical(result.unknown(), @panel.unknown())
+  claim identical(result.kept(), @kept)
 
-  few = kept.list_if_few() else return :indexed(index, kept)
-  :direct(Direct<Symbol>.new(index.rows, kept, few))
+  // A direct search compares no more rows than a binary one may.
+  claim if result is :exact(:direct(few)) { few.numbers.size <= pbwt.halvings(few.rows.size) }
+
+  match @panel.store {
+    :scanned(table) => :scanning(Scan<Symbol>.new(table, @kept))
+    :indexed(index) => {
+      numbers = @kept.list_if_few() else return :exact(:indexed(index, @kept))
+      proof pbwt.halvings_are_bits(index.rows.size)
+      :exact(:direct(Direct<Symbol>.new(index.rows, @kept, numbers)))
+    }
+  }
+}
+
+inline fn Search.rows(self) -> [List<Symbol>] {
+  match self {
+    :exact(search) => search.rows()
+    :scanning(search) => search.table.rows
+  }
 }
 
 inline fn ExactSearch.rows(self) -> [List<Symbol>] {
@@ -49,6 +69,17 @@ inline fn ExactSearch.rows_sharing(self, query: [Symbol], start: Size, end: Size
 }
 
 // The claims use these definitions, which aren't compiled.
+
+spec fn Search.unknown(self) -> UnknownRule<Symbol>? {
+  if self is :scanning(search) { search.table.unknown.rule() } else { none }
+}
+
+spec fn Search.kept(self) -> Kept {
+  match self {
+    :exact(search) => search.kept()
+    :scanning(search) => search.kept
+  }
+}
 
 spec fn ExactSearch.kept(self) -> Kept {
   match self {

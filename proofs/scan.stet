@@ -38,21 +38,14 @@ spec fn adds_marks<Symbol: Equal>(
 
 // Whether each kept row agrees with the query from its start up to `end`, and not just before its
 // start.
-pub spec fn Table.are_starts(
-  self,
-  starts: [Size],
-  query: [Symbol],
-  end: Int,
-  listed: [Size],
-  kept: Kept,
-) -> Bool {
-  starts.size == listed.size and every i, number in listed {
-    number < @rows.size
+pub spec fn Scan.are_starts(self, starts: [Size], query: [Symbol], end: Int) -> Bool {
+  rows = @table.rows
+  unknown = @table.unknown.rule()
+  starts.size == @numbers.size and every i, number in @numbers {
+    number < rows.size
       and starts[i] <= end
-      and not agrees_at(@rows[number], @rows, query, starts[i] - 1, @unknown.rule(), kept)
-      and every at in starts[i]..end {
-        agrees_at(@rows[number], @rows, query, at, @unknown.rule(), kept)
-      }
+      and not agrees_at(rows[number], rows, query, starts[i] - 1, unknown, @kept)
+      and every at in starts[i]..end { agrees_at(rows[number], rows, query, at, unknown, @kept) }
   }
 }
 
