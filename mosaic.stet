@@ -131,9 +131,7 @@ pub fn Panel.longest_matches(self, query: [Symbol], min_size: Size = 1) -> List<
   claim if fails WrongSize(refusal) { has_true_sizes(refusal, rows, query) }
   claim if succeeds {
     every found in result {
-      is_longest(rows, query, found.start, found.end, unknown, all_rows)
-        and found.end - found.start >= min_size
-        and names_sharers(found.rows, rows, query, found.start, found.end, unknown, all_rows)
+      is_right_match(found, rows, query, min_size, unknown, all_rows)
     }
   }
 
@@ -160,11 +158,7 @@ pub inline fn Selection.longest_matches(self, query: [Symbol], min_size: Size = 
   claim fails == any row in rows { row.size != query.size }
   claim if fails WrongSize(refusal) { has_true_sizes(refusal, rows, query) }
   claim if succeeds {
-    every found in result {
-      is_longest(rows, query, found.start, found.end, unknown, kept)
-        and found.end - found.start >= min_size
-        and names_sharers(found.rows, rows, query, found.start, found.end, unknown, kept)
-    }
+    every found in result { is_right_match(found, rows, query, min_size, unknown, kept) }
   }
 
   claim if succeeds {
@@ -202,10 +196,7 @@ inline fn search_for_matches<Symbol: Ordered + Key + Copy + Owned>(
   var matches = List<Match>(), end: Size = 0
   while end < query.size {
     invariant every found in matches {
-      found.end <= end
-        and is_longest(rows, query, found.start, found.end, none, kept)
-        and found.end - found.start >= min_size
-        and names_sharers(found.rows, rows, query, found.start, found.end, none, kept)
+      found.end <= end and is_right_match(found, rows, query, min_size, none, kept)
     }
 
     // No match that ends by here has been missed.
@@ -254,10 +245,7 @@ fn scan_for_matches<Symbol: Key + Copy + Owned>(
   for end in 0..query.size + 1 {
     invariant search.are_starts(starts, query, end)
     invariant every found in matches {
-      found.end < end
-        and is_longest(rows, query, found.start, found.end, unknown, kept)
-        and found.end - found.start >= min_size
-        and names_sharers(found.rows, rows, query, found.start, found.end, unknown, kept)
+      found.end < end and is_right_match(found, rows, query, min_size, unknown, kept)
     }
 
     invariant lists_longest_up_to(matches, rows, query, min_size, end - 1, unknown, kept)
@@ -551,6 +539,20 @@ spec fn has_true_sizes<Symbol: Exact>(
   query: [Symbol],
 ) -> Bool {
   refusal.size == query.size and every row in rows { row.size == refusal.expected }
+}
+
+// Whether the match can't be extended, has at least the least size, and names the right rows.
+spec fn is_right_match<Symbol: Equal>(
+  found: Match,
+  rows: [List<Symbol>],
+  query: [Symbol],
+  min_size: Int,
+  unknown: UnknownRule<Symbol>?,
+  kept: Kept,
+) -> Bool {
+  is_longest(rows, query, found.start, found.end, unknown, kept)
+    and found.end - found.start >= min_size
+    and names_sharers(found.rows, rows, query, found.start, found.end, unknown, kept)
 }
 
 spec fn lists_longest_up_to<Symbol: Equal>(

@@ -12,11 +12,7 @@ spec fn are_the_matches<Symbol: Equal>(
   unknown: UnknownRule<Symbol>?,
   kept: Kept,
 ) -> Bool {
-  (every found in matches {
-    is_longest(rows, query, found.start, found.end, unknown, kept)
-      and found.end - found.start >= min_size
-      and names_sharers(found.rows, rows, query, found.start, found.end, unknown, kept)
-  })
+  (every found in matches { is_right_match(found, rows, query, min_size, unknown, kept) })
     and lists_longest_up_to(matches, rows, query, min_size, query.size, unknown, kept)
     and is_left_to_right(matches)
 }
