@@ -153,55 +153,3 @@ fn consensus<Symbol: Key + Copy + Owned>(
 
   agreed
 }
-
-// The claims above use these definitions, which aren't compiled.
-
-// Whether the row has a known symbol at this position, and is named by a match that covers it and
-// has at least the least size.
-spec fn is_donor<Symbol: Equal>(
-  number: Int,
-  rows: [List<Symbol>],
-  query: [Symbol],
-  min_size: Int,
-  at: Int,
-  unknown: UnknownRule<Symbol>,
-  kept: Kept,
-) -> Bool {
-  if not (0 <= number < rows.size and is_kept(number, kept)) { return false }
-  row = rows[number]
-  0 <= at < row.size and row[at] != unknown.symbol and any end in at + 1..=query.size {
-    any start in 0..=at {
-      is_longest(rows, query, start, end, unknown, kept)
-        and end - start >= min_size
-        and agrees_over(row, rows, query, start, end, unknown, kept)
-    }
-  }
-}
-
-// A symbol is written only if a donor has it and no donor has another. The position stays unknown
-// only if each donor, if there are any, has another that differs from it.
-spec fn is_filled_rightly<Symbol: Equal>(
-  written: Symbol,
-  rows: [List<Symbol>],
-  query: [Symbol],
-  min_size: Int,
-  at: Int,
-  unknown: UnknownRule<Symbol>,
-  kept: Kept,
-) -> Bool {
-  if written == unknown.symbol {
-    return every number in 0..rows.size {
-      if is_donor(number, rows, query, min_size, at, unknown, kept) {
-        any other in 0..rows.size {
-          is_donor(other, rows, query, min_size, at, unknown, kept)
-            and rows[other][at] != rows[number][at]
-        }
-      }
-    }
-  }
-
-  (any number in 0..rows.size { is_donor(number, rows, query, min_size, at, unknown, kept) })
-    and every number in 0..rows.size {
-      if is_donor(number, rows, query, min_size, at, unknown, kept) { rows[number][at] == written }
-    }
-}
