@@ -2,7 +2,7 @@
 
 pub module
 
-part definitions, filling, search, selection, proofs/filling, proofs/mosaic
+part covering, definitions, filling, matching, search, selection, proofs/filling, proofs/mosaic
 
 import ./direct { Direct }
 import ./fitting { fits }
@@ -181,116 +181,6 @@ pub inline fn Selection.longest_matches(self, query: [Symbol], min_size: Size = 
   }
 }
 
-inline fn search_for_matches<Symbol: Ordered + Key + Copy + Owned>(
-  search: ExactSearch<Symbol>,
-  query: [Symbol],
-  min_size: Size,
-) -> List<Match> {
-  spec rows = search.rows()
-  spec kept = search.kept()
-  require fits(search.rows(), query)
-  claim are_the_matches(result, rows, query, min_size, none, kept)
-  claim if succeeds { searches() <= search_limit(rows, query, query.size, kept) }
-
-  // No match contains another, so the next one starts as early as any that reaches past the last.
-  var matches = List<Match>(), end: Size = 0
-  while end < query.size {
-    invariant every found in matches {
-      found.end <= end and is_right_match(found, rows, query, min_size, none, kept)
-    }
-
-    // No match that ends by here has been missed.
-    invariant lists_longest_up_to(matches, rows, query, min_size, end, none, kept)
-
-    // Each pass gets past a new symbol or a whole match, which pays for its searches.
-    invariant searches() <= search_limit(rows, query, end, kept)
-    decreases query.size - end
-
-    spec done = end
-    end += 1
-    start = search.earliest_start(query, end)
-    if start == end { continue }
-    end = search.latest_end(query, start, end)
-
-    proof limit_covers_match(rows, query, done, start, end, kept)
-    proof pbwt.halvings_grow(end - done, end - start)
-
-    // An earlier match that started here or later would lie inside this one.
-    prove every found in matches { found.start < start } by {
-      longest_is_outermost(rows, query, found.start, found.end, start, end, none, kept)
-    }
-
-    if end - start >= min_size {
-      matches.push(Match { start, end, rows: search.rows_sharing(query, start, end) })
-    }
-  }
-
-  matches
-}
-
-// This reads each symbol of the kept rows at most twice, however many matches overlap there.
-fn scan_for_matches<Symbol: Key + Copy + Owned>(
-  search: Scan<Symbol>,
-  query: [Symbol],
-  min_size: Size,
-) -> List<Match> {
-  spec rows = search.table.rows
-  spec unknown = search.table.unknown.rule()
-  spec kept = search.kept
-  require fits(search.table.rows, query)
-  claim are_the_matches(result, rows, query, min_size, unknown, kept)
-
-  // For each kept row, `starts` says how far back from `end` it agrees with the query.
-  var matches = List<Match>(), starts = List.filled(search.numbers.size, Size(0))
-  for end in 0..query.size + 1 {
-    invariant search.are_starts(starts, query, end)
-    invariant every found in matches {
-      found.end < end and is_right_match(found, rows, query, min_size, unknown, kept)
-    }
-
-    invariant lists_longest_up_to(matches, rows, query, min_size, end - 1, unknown, kept)
-    invariant is_left_to_right(matches)
-
-    next_starts = search.advance(starts, query, end)
-    start = starts.min() else end
-    if start < end and end - start >= min_size and not next_starts.has(start) {
-      // The prover can do without these, but only after a long search for each type of symbol.
-      prove is_longest(rows, query, start, end, unknown, kept)
-      prove every i, number in search.numbers {
-        (starts[i] == start) == agrees_over(rows[number], rows, query, start, end, unknown, kept)
-      }
-
-      // An earlier match that started here or later would lie inside this one.
-      prove every found in matches { found.start < start } by {
-        longest_is_outermost(rows, query, found.start, found.end, start, end, unknown, kept)
-      }
-
-      matches.push(Match { start, end, rows: starting_at(start, starts, search.numbers) })
-    }
-
-    starts = next_starts
-  }
-
-  matches
-}
-
-// Returns the kept rows that have this start, in a list that has no room to spare.
-fn starting_at(start: Size, starts: [Size], listed: [Size]) -> List<Size> {
-  require starts.size == listed.size
-  claim are_starting_at(result, start, starts, listed, listed.size)
-
-  var numbers = List<Size>()
-  for i, number in listed {
-    // The rows so far are right, and still in ascending order.
-    invariant are_starting_at(numbers, start, starts, listed, i)
-
-    if starts[i] == start { numbers.push(number) }
-  }
-
-  numbers.shrink_to_fit()
-  numbers
-}
-
 // Covers the query from left to right with the fewest pieces possible. Where that leaves a choice,
 // each cut is as far to the left as it can be.
 pub fn Panel.explain(self, query: [Symbol]) -> List<Piece> fails WrongSize {
@@ -402,109 +292,9 @@ pub inline fn Selection.explain(self, query: [Symbol]) -> List<Piece> fails Wron
   claim if succeeds { searches() <= 3 * result.size }
 
   @panel.check_size(query)
-  search = @search()
-
-  // The index is sorted for looking backward, so this starts from the right.
-  var pieces = List<Piece>(), end = query.size
-  while end > 0 {
-    invariant end <= query.size
-      and end == if pieces.is_empty() { query.size } else { pieces[pieces.size - 1].start }
-    invariant pieces.is_empty() or pieces[0].end == query.size
-    invariant every i in 1..pieces.size { pieces[i].end == pieces[i - 1].start }
-    invariant every piece in pieces {
-      piece.start < piece.end <= query.size and has_true_source(piece, rows, query, unknown, kept)
-    }
-
-    // This is what makes the mosaic the smallest, and puts its cuts furthest to the left.
-    invariant start_early(pieces, rows, query, unknown, kept)
-    invariant searches() <= 3 * pieces.size
-    decreases end
-
-    piece = search.longest_piece_up_to(query, end) else @unshared_piece(query, end - 1)
-    end = piece.start
-    pieces.push(piece)
-  }
-
-  pieces.reverse()
-  prove every rival: List<Piece> {
-    if covers(rival, query.size) and are_allowed(rival, rows, query, unknown, kept) {
-      pieces.size <= rival.size
-    }
-  } by {
-    greed_is_best(pieces, query.size, rival, query.size, rows, query, unknown, kept)
-  }
-
-  prove every rival: List<Piece> {
-    if covers(rival, query.size)
-        and are_allowed(rival, rows, query, unknown, kept)
-        and rival.size == pieces.size {
-      cuts_no_later(pieces, rival)
-    }
-  } by {
-    greed_is_best(pieces, query.size, rival, query.size, rows, query, unknown, kept)
-  }
-
-  prove every at in 0..query.size { pieces.count(piece => piece.start <= at < piece.end) == 1 } by {
-    covered_once(pieces, query.size, at)
-  }
-
-  prove every piece in pieces {
-    every at in piece.start..piece.end {
-      (piece.source is :new) == is_new(rows, query, at, unknown)
-    }
-  } by {
-    new_means_unseen(piece, rows, query, at, unknown, kept)
-  }
-
+  pieces = @greedy_mosaic(query)
+  proof greedy_mosaic_is_right(pieces, rows, query, unknown, kept)
   pieces
-}
-
-// Returns the longest piece up to `end` that's copied from kept rows, or none if no kept row agrees
-// with the symbol before it.
-inline fn Search.longest_piece_up_to(self, query: [Symbol], end: Size) -> Piece? {
-  spec rows = @rows()
-  spec unknown = @unknown()
-  require fits(@rows(), query), 0 < end <= query.size
-  claim if result is some(piece) {
-    piece.start < piece.end == end
-      and has_true_source(piece, rows, query, unknown, @kept())
-      and not is_shared(rows, query, piece.start - 1, end, unknown, @kept())
-  } else {
-    not is_shared(rows, query, end - 1, end, unknown, @kept())
-  }
-
-  match self {
-    :exact(search) => {
-      start = search.earliest_start(query, end)
-      if start == end { return none }
-      Piece { start, end, source: :copied(search.rows_sharing(query, start, end)) }
-    }
-    :scanning(search) => {
-      (start, sharers) = search.longest_up_to(query, end)
-      if start == end { return none }
-      Piece { start, end, source: :copied(sharers) }
-    }
-  }
-}
-
-// Returns the piece for a symbol that no kept row agrees with.
-inline fn Selection.unshared_piece(self, query: [Symbol], at: Size) -> Piece {
-  only_left_out_rows_agree = @kept.may_leave_out() and @panel.any_row_agrees_at(query, at)
-  Piece {
-    start: at,
-    end: at + 1,
-    source: if only_left_out_rows_agree { :copied([]) } else { :new },
-  }
-}
-
-fn Panel.any_row_agrees_at(self, query: [Symbol], at: Size) -> Bool {
-  require fits(@rows(), query), at < query.size
-  claim result == is_shared(@rows(), query, at, at + 1, @unknown(), all_rows)
-
-  match @store {
-    :indexed(index) => index.any_row_agrees_at(query, at)
-    :scanned(table) => table.any_row_agrees_at(query, at)
-  }
 }
 
 fn Panel.check_size(self, query: [Symbol]) fails WrongSize {

@@ -30,6 +30,49 @@ spec fn start_early<Symbol: Equal>(
   }
 }
 
+// What `explain` claims follows from its pieces being true, and starting as early as they can.
+proof fn greedy_mosaic_is_right<Symbol: Equal>(
+  pieces: [Piece],
+  rows: [List<Symbol>],
+  query: [Symbol],
+  unknown: UnknownRule<Symbol>?,
+  kept: Kept,
+) {
+  require every row in rows { row.size == query.size }
+  require covers(pieces, query.size), start_early(pieces, rows, query, unknown, kept)
+  require every piece in pieces { has_true_source(piece, rows, query, unknown, kept) }
+
+  claim every rival: List<Piece> {
+    if covers(rival, query.size) and are_allowed(rival, rows, query, unknown, kept) {
+      pieces.size <= rival.size
+    }
+  } by {
+    greed_is_best(pieces, query.size, rival, query.size, rows, query, unknown, kept)
+  }
+
+  claim every rival: List<Piece> {
+    if covers(rival, query.size)
+        and are_allowed(rival, rows, query, unknown, kept)
+        and rival.size == pieces.size {
+      cuts_no_later(pieces, rival)
+    }
+  } by {
+    greed_is_best(pieces, query.size, rival, query.size, rows, query, unknown, kept)
+  }
+
+  claim every at in 0..query.size { pieces.count(piece => piece.start <= at < piece.end) == 1 } by {
+    covered_once(pieces, query.size, at)
+  }
+
+  claim every piece in pieces {
+    every at in piece.start..piece.end {
+      (piece.source is :new) == is_new(rows, query, at, unknown)
+    }
+  } by {
+    new_means_unseen(piece, rows, query, at, unknown, kept)
+  }
+}
+
 // Counting from the right, each greedy piece starts no later than the rival's does, so the greedy
 // pieces reach position 0 no later.
 proof fn greed_is_best<Symbol: Equal>(
