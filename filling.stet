@@ -2,87 +2,27 @@
 
 part of mosaic
 
-// Returns the query with each unknown replaced by the symbol that the rows of its covering matches
-// have there. Rows that are unknown there don't count, and nor do matches shorter than `min_size`.
-// The position stays unknown if no row is left, or if those that are left differ.
-pub fn Panel.fill(self, query: [Symbol], min_size: Size = 1) -> List<Symbol> fails WrongSize {
-  spec rows = @rows()
-  claim never panics
-  claim terminates
-  claim fails == any row in rows { row.size != query.size }
-  claim if fails WrongSize(refusal) { has_true_sizes(refusal, rows, query) }
-  claim if succeeds { result.size == query.size }
+// Fills in each unknown from the rows of the matches that cover it.
+fn fill_by_scan<Symbol: Key + Copy + Owned>(
+  search: Scan<Symbol>,
+  query: [Symbol],
+  min_size: Size,
+) -> List<Symbol> {
+  spec rows = search.table.rows
+  spec unknown = search.table.unknown.rule()
+  spec kept = search.kept
+  require fits(search.table.rows, query)
+  claim is_filled_up_to(result, rows, query, min_size, query.size, unknown, kept)
 
-  // No known symbol changes, and every symbol is known unless the panel has an unknown one.
-  claim if succeeds {
-    every at, symbol in query {
-      result[at] == symbol or (@unknown() is some(unknown) and symbol == unknown.symbol)
-    }
-  }
-
-  claim if succeeds and @unknown() is some(unknown) {
-    every at, symbol in query {
-      if symbol == unknown.symbol {
-        is_filled_rightly(result[at], rows, query, min_size, at, unknown, all_rows)
-      }
-    }
-  }
-
-  @whole().fill(query, min_size)
-}
-
-// Fills in the query from its matches with the rows that weren't left out.
-pub fn Selection.fill(self, query: [Symbol], min_size: Size = 1) -> List<Symbol> fails WrongSize {
-  spec rows = @panel.rows()
-  spec kept = @kept
-  claim never panics
-  claim terminates
-  claim fails == any row in rows { row.size != query.size }
-  claim if fails WrongSize(refusal) { has_true_sizes(refusal, rows, query) }
-  claim if succeeds { result.size == query.size }
-
-  // No known symbol changes, and every symbol is known unless the panel has an unknown one.
-  claim if succeeds {
-    every at, symbol in query {
-      result[at] == symbol or (@panel.unknown() is some(unknown) and symbol == unknown.symbol)
-    }
-  }
-
-  claim if succeeds and @panel.unknown() is some(unknown) {
-    every at, symbol in query {
-      if symbol == unknown.symbol {
-        is_filled_rightly(result[at], rows, query, min_size, at, unknown, kept)
-      }
-    }
-  }
-
-  // Whatever is written comes from a row that wasn't left out.
-  claim if succeeds {
-    every at, symbol in query {
-      result[at] == symbol
-        or any number, row in rows { is_kept(number, kept) and row[at] == result[at] }
-    }
-  }
-
-  @panel.check_size(query)
-  :scanning(search) = @search() else return copy query
-  table = search.table
   matches = scan_for_matches(search, query, min_size)
 
   var filled = copy query
   for at, symbol in query {
-    invariant filled.size == query.size
-    invariant every i, given in query {
-      if i < at and given == table.unknown.symbol {
-        is_filled_rightly(filled[i], rows, query, min_size, i, table.unknown.rule(), kept)
-      } else {
-        filled[i] == given
-      }
-    }
+    invariant is_filled_up_to(filled, rows, query, min_size, at, unknown, kept)
 
-    if symbol == table.unknown.symbol {
+    if symbol == search.table.unknown.symbol {
       around = covering(matches, at)
-      filled[at] = consensus(table.rows, around, at, symbol)
+      filled[at] = consensus(search.table.rows, around, at, symbol)
       proof consensus_fills_rightly(
         filled[at],
         around,
@@ -91,7 +31,7 @@ pub fn Selection.fill(self, query: [Symbol], min_size: Size = 1) -> List<Symbol>
         query,
         min_size,
         at,
-        table.unknown.rule(),
+        unknown,
         kept,
       )
     }

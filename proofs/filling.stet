@@ -2,6 +2,25 @@
 
 part of mosaic
 
+// Whether the query's unknowns before `end` are filled rightly, and the rest of it is unchanged.
+spec fn is_filled_up_to<Symbol: Equal>(
+  filled: [Symbol],
+  rows: [List<Symbol>],
+  query: [Symbol],
+  min_size: Int,
+  end: Int,
+  unknown: UnknownRule<Symbol>,
+  kept: Kept,
+) -> Bool {
+  filled.size == query.size and every at, given in query {
+    if at < end and given == unknown.symbol {
+      is_filled_rightly(filled[at], rows, query, min_size, at, unknown, kept)
+    } else {
+      filled[at] == given
+    }
+  }
+}
+
 // Whether `around` has those of the matches that cover the position, and nothing else.
 spec fn are_covering(around: [Match], matches: [Match], at: Int) -> Bool {
   (every found in around { matches.has(found) and found.start <= at < found.end })
