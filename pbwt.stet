@@ -79,7 +79,7 @@ pub inline fn Index.rows_sharing(
   claim searches() <= 2
 
   order = @order(end)
-  first = @rank(query, start, end, all_rows)
+  first = @rank_among_all(query, start, end)
   last = @rank_past(query, start, end, first)
 
   // The rows that share the stretch are one block of the order.
@@ -272,40 +272,40 @@ fn Index.order(self, end: Size) -> [u32] {
 }
 
 // Returns the place in the order that's just after the last kept row to sort before the query,
-// going by `start..end` alone.
-//
-// This never compares the query with a row that's left out. The query is often a copy of one, and
-// the comparison would then read back to the start of the row, for every piece.
+// going by `start..end` alone. The two binary searches would give the same answer if every row is
+// kept, but the first is then a little faster.
 inline fn Index.rank(self, query: [Symbol], start: Size, end: Size, kept: Kept) -> Size {
   require fits(@rows, query), start <= end <= query.size
-  claim result <= @order(end).size
-  claim result == 0 or is_kept(@order(end)[result - 1], kept)
-  claim every i, row in @order(end) {
-    if is_kept(row, kept) { sorts_before(@rows[row], query, start, end) == (i < result) }
-  }
+  claim is_rank(result, @order(end), @rows, query, start, end, kept)
 
+  if not kept.may_leave_out() { return @rank_among_all(query, start, end) }
+  @rank_among_kept(query, start, end, kept)
+}
+
+inline fn Index.rank_among_all(self, query: [Symbol], start: Size, end: Size) -> Size {
+  require fits(@rows, query), start <= end <= query.size
+  claim is_rank(result, @order(end), @rows, query, start, end, all_rows)
   claim precedes.calls.size <= halvings(@rows.size)
 
   order = @order(end)
-  prove every j in 0..order.size {
-    every i in 0..j {
-      if sorts_before(@rows[order[j]], query, start, end) {
-        sorts_before(@rows[order[i]], query, start, end)
-      }
-    }
-  } by {
-    window_keeps_order(@rows[order[i]], @rows[order[j]], query, start, end)
+  proof lower_rows_come_first(order, @rows, query, start, end)
+  prove every row in order {
+    precedes(@rows[row], query, start, end) == sorts_before(@rows[row], query, start, end)
   }
 
-  // The library's search is a little faster than the one below, but can't step over rows.
-  if not kept.may_leave_out() {
-    prove every row in order {
-      precedes(@rows[row], query, start, end) == sorts_before(@rows[row], query, start, end)
-    }
+  prove order.is_partitioned(row => precedes(@rows[row], query, start, end))
+  order.partition_point(row => precedes(@rows[row], query, start, end))
+}
 
-    prove order.is_partitioned(row => precedes(@rows[row], query, start, end))
-    return order.partition_point(row => precedes(@rows[row], query, start, end))
-  }
+// This never compares the query with a row that's left out. The query is often a copy of one, and
+// the comparison would then read back to the start of the row, for every piece.
+inline fn Index.rank_among_kept(self, query: [Symbol], start: Size, end: Size, kept: Kept) -> Size {
+  require fits(@rows, query), start <= end <= query.size
+  claim is_rank(result, @order(end), @rows, query, start, end, kept)
+  claim precedes.calls.size <= halvings(@rows.size)
+
+  order = @order(end)
+  proof lower_rows_come_first(order, @rows, query, start, end)
 
   // The rows that a pass steps over end up outside `low..high`, so none is stepped over twice.
   var low: Size = 0, high = order.size
@@ -406,7 +406,10 @@ fn shared_from<Symbol: Ordered + Key>(a: [Symbol], b: [Symbol], start: Size, end
 
 // How many searches of an index a call has made so far. A new kind has to be added here.
 pub spec fn searches() -> Int {
-  Index.rank.calls.size + Index.rank_past.calls.size + Index.any_row_agrees_at.calls.size
+  Index.rank_among_all.calls.size
+    + Index.rank_among_kept.calls.size
+    + Index.rank_past.calls.size
+    + Index.any_row_agrees_at.calls.size
 }
 
 // How many halvings take a number to 0. That's its base-2 logarithm, rounded down, plus 1.

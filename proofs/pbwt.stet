@@ -35,6 +35,25 @@ spec fn is_order<Symbol: Exact + Ordered>(order: [u32], rows: [List<Symbol>], en
   }
 }
 
+// Whether `rank` is the place just after the last kept row that sorts before the query.
+spec fn is_rank<Symbol: Exact + Ordered>(
+  rank: Int,
+  order: [u32],
+  rows: [List<Symbol>],
+  query: [Symbol],
+  start: Int,
+  end: Int,
+  kept: Kept,
+) -> Bool {
+  0 <= rank <= order.size
+    and (rank == 0 or is_kept(order[rank - 1], kept))
+    and every i, row in order {
+      if is_kept(row, kept) {
+        row < rows.size and sorts_before(rows[row], query, start, end) == (i < rank)
+      }
+    }
+}
+
 // Of any two sequences, one sorts first, or else they're equal.
 proof fn ties_are_equal<Symbol: Exact + Ordered>(a: [Symbol], b: [Symbol], start: Int, end: Int) {
   require 0 <= start <= end <= min(a.size, b.size)
@@ -63,6 +82,27 @@ proof fn window_keeps_order<Symbol: Exact + Ordered>(
 
   if start < end and low[end - 1] == high[end - 1] {
     window_keeps_order(low, high, query, start, end - 1)
+  }
+}
+
+// So the rows that sort before the query are at the start of the order.
+proof fn lower_rows_come_first<Symbol: Exact + Ordered>(
+  order: [u32],
+  rows: [List<Symbol>],
+  query: [Symbol],
+  start: Int,
+  end: Int,
+) {
+  require is_order(order, rows, end), 0 <= start <= end <= query.size
+  require every row in rows { row.size == query.size }
+  claim every j in 0..order.size {
+    every i in 0..j {
+      if sorts_before(rows[order[j]], query, start, end) {
+        sorts_before(rows[order[i]], query, start, end)
+      }
+    }
+  } by {
+    window_keeps_order(rows[order[i]], rows[order[j]], query, start, end)
   }
 }
 
