@@ -30,41 +30,19 @@ inline fn Selection.greedy_mosaic(self, query: [Symbol]) -> List<Piece> {
     invariant searches() <= 3 * pieces.size
     decreases end
 
-    piece = search.longest_piece_up_to(query, end) else @unshared_piece(query, end - 1)
+    (start, sharers) = search.longest_up_to(query, end)
+    piece = if start < end {
+      Piece { start, end, source: :copied(sharers) }
+    } else {
+      @unshared_piece(query, end - 1)
+    }
+
     end = piece.start
     pieces.push(piece)
   }
 
   pieces.reverse()
   pieces
-}
-
-// Returns the longest piece up to `end` that's copied from kept rows, or none if no kept row agrees
-// with the symbol before it.
-inline fn Search.longest_piece_up_to(self, query: [Symbol], end: Size) -> Piece? {
-  spec rows = @rows()
-  spec unknown = @unknown()
-  require fits(@rows(), query), 0 < end <= query.size
-  claim if result is some(piece) {
-    piece.start < piece.end == end
-      and has_true_source(piece, rows, query, unknown, @kept())
-      and not is_shared(rows, query, piece.start - 1, end, unknown, @kept())
-  } else {
-    not is_shared(rows, query, end - 1, end, unknown, @kept())
-  }
-
-  match self {
-    :exact(search) => {
-      start = search.earliest_start(query, end)
-      if start == end { return none }
-      Piece { start, end, source: :copied(search.rows_sharing(query, start, end)) }
-    }
-    :scanning(search) => {
-      (start, sharers) = search.longest_up_to(query, end)
-      if start == end { return none }
-      Piece { start, end, source: :copied(sharers) }
-    }
-  }
 }
 
 // Returns the piece for a symbol that no kept row agrees with.

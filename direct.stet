@@ -8,7 +8,7 @@ import ./sharing { is_shared, names_sharers }
 
 pub type Direct<Symbol: Key + Owned> {
   pub readonly rows: [List<Symbol>],
-  pub readonly kept: read Kept,
+  pub readonly kept: ProofOnly<Kept>,
   pub readonly numbers: [Size],
 }
   claim every row in @rows { row.size == @rows[0].size }
@@ -18,7 +18,7 @@ internal fn Direct.new(rows: [List<Symbol>], kept: Kept, numbers: [Size]) -> Dir
   proved require every row in rows { row.size == rows[0].size }
   proved require lists_kept(numbers, kept, rows.size)
 
-  Direct { rows, kept, numbers }
+  Direct { rows, kept: proof_only(kept), numbers }
 }
 
 // Returns the kept rows that agree with the query over `start..end`, in ascending order.

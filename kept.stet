@@ -14,7 +14,7 @@ pub const all_rows = Kept { is_left_out: [], few: none }
 pub data OutOfRange { number: Int }
 
 // Keeps `row_count` rows, except those with these numbers. Fails at the first that has no row.
-pub fn Kept.all_but(numbers: [Int], row_count: Size) -> Kept fails OutOfRange {
+pub inline fn Kept.all_but(numbers: [Int], row_count: Size) -> Kept fails OutOfRange {
   claim fails == any number in numbers { not (0 <= number < row_count) }
   claim if fails OutOfRange(refusal) {
     numbers.first_where(number => not (0 <= number < row_count)) == refusal.number

@@ -93,10 +93,29 @@ pub fn Table.any_row_agrees_at(self, query: [Symbol], at: Size) -> Bool {
   @rows.any(row => query[at] == @unknown.symbol or row[at] == query[at])
 }
 
+// Whether a kept row has the symbol at this position.
+fn Table.has_symbol(self, symbol: Symbol, at: Size, numbers: [Size]) -> Bool {
+  claim result == any number in numbers { @rows[number][at] == symbol }
+
+  numbers.any(number => @rows[number][at] == symbol)
+}
+
+// Whether a row can be the source of the query's symbol at one position. This is how a scan works
+// out `agrees_at`, so `is_seen` has to say whether a kept row has the symbol there.
+inline fn Table.row_accepts(self, number: Size, symbol: Symbol, at: Size, is_seen: Bool) -> Bool {
+  if symbol == @unknown.symbol { return true }
+  stored = @rows[number][at]
+  if stored == @unknown.symbol {
+    is_seen and @in_short_gap.is_marked(number, at)
+  } else {
+    stored == symbol
+  }
+}
+
 // A search of a table's kept rows. It lists them once, since it reads them at every position.
 pub type Scan<Symbol: Key + Copy + Owned> {
   pub readonly table: read Table<Symbol>,
-  pub readonly kept: read Kept,
+  pub readonly kept: ProofOnly<Kept>,
   pub readonly numbers: List<Size>,
 }
   claim lists_kept(@numbers, @kept, @table.rows.size)
@@ -104,26 +123,7 @@ pub type Scan<Symbol: Key + Copy + Owned> {
 internal fn Scan.new(table: Table<Symbol>, kept: Kept) -> Scan<Symbol> {
   proved require kept.is_for(table.rows.size)
 
-  Scan { table, kept, numbers: kept.list(table.rows.size) }
-}
-
-// Whether a kept row has the symbol at this position.
-fn Scan.has_symbol(self, symbol: Symbol, at: Size) -> Bool {
-  claim result == any number in @numbers { @table.rows[number][at] == symbol }
-
-  @numbers.any(number => @table.rows[number][at] == symbol)
-}
-
-// Whether a row can be the source of the query's symbol at one position. This is how a scan works
-// out `agrees_at`, so `is_seen` has to say whether a kept row has the symbol there.
-inline fn Scan.row_accepts(self, number: Size, symbol: Symbol, at: Size, is_seen: Bool) -> Bool {
-  if symbol == @table.unknown.symbol { return true }
-  stored = @table.rows[number][at]
-  if stored == @table.unknown.symbol {
-    is_seen and @table.in_short_gap.is_marked(number, at)
-  } else {
-    stored == symbol
-  }
+  Scan { table, kept: proof_only(kept), numbers: kept.list(table.rows.size) }
 }
 
 // Given where each kept row's stretch of agreement up to `end` starts, returns the same for
@@ -133,11 +133,13 @@ pub fn Scan.advance(self, starts: [Size], query: [Symbol], end: Size) -> List<Si
   claim result.size == @numbers.size
   claim if @are_starts(starts, query, end) { @are_starts(result, query, end + 1) }
 
+  table = @table
+  numbers = @numbers[..]
   symbol = query.get(end) else return List.filled(@numbers.size, Size(end + 1))
-  is_seen = @has_symbol(symbol, end)
+  is_seen = table.has_symbol(symbol, end, numbers)
 
   // In one pass this would branch on whether each row agrees, which is hard to predict.
-  agrees = @numbers.map(number => @row_accepts(number, symbol, end, is_seen))
+  agrees = numbers.map(number => table.row_accepts(number, symbol, end, is_seen))
   List.filled_by(starts.size, i => if agrees[i] { starts[i] } else { end + 1 })
 }
 
@@ -151,24 +153,27 @@ pub fn Scan.longest_up_to(self, query: [Symbol], end: Size) -> (Size, List<Size>
   claim result.0 == end or result.1.size > 0
   claim not is_shared(rows, query, result.0 - 1, end, unknown, @kept)
 
-  var start = end, sharers = copy @numbers
+  // With these in locals, the inner loop doesn't read them again for each row.
+  table = @table
+  numbers = @numbers[..]
+  var start = end, sharers = copy numbers
   while start > 0 {
     // These are just the rows that share the stretch so far.
     invariant start <= end and names_sharers(sharers, rows, query, start, end, unknown, @kept)
     decreases start
 
     symbol = query[start - 1]
-    is_seen = @has_symbol(symbol, start - 1)
-    remaining = sharers.filter(number => @row_accepts(number, symbol, start - 1, is_seen))
+    is_seen = table.has_symbol(symbol, start - 1, numbers)
+    remaining = sharers.filter(number => table.row_accepts(number, symbol, start - 1, is_seen))
 
     // The prover can do without these, but only after a long search for each type of symbol.
     prove is_ascending(remaining)
     prove every number in remaining {
-      sharers.has(number) and @row_accepts(number, symbol, start - 1, is_seen)
+      sharers.has(number) and table.row_accepts(number, symbol, start - 1, is_seen)
     }
 
     prove every number in sharers {
-      @row_accepts(number, symbol, start - 1, is_seen)
+      table.row_accepts(number, symbol, start - 1, is_seen)
         == agrees_at(rows[number], rows, query, start - 1, unknown, @kept)
     }
 

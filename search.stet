@@ -33,6 +33,27 @@ inline fn Selection.search(self) -> Search<Symbol> {
   }
 }
 
+// Returns the start of the longest stretch up to `end` that a kept row shares with the query. If
+// that's before `end`, the list has the kept rows that share it.
+inline fn Search.longest_up_to(self, query: [Symbol], end: Size) -> (Size, List<Size>) {
+  spec rows = @rows()
+  spec unknown = @unknown()
+  spec kept = @kept()
+  require fits(@rows(), query), end <= query.size
+  claim result.0 <= end and not is_shared(rows, query, result.0 - 1, end, unknown, kept)
+  claim if result.0 < end {
+    result.1.size > 0 and names_sharers(result.1, rows, query, result.0, end, unknown, kept)
+  }
+
+  match self {
+    :exact(search) => {
+      start = search.earliest_start(query, end)
+      (start, if start < end { search.rows_sharing(query, start, end) } else { [] })
+    }
+    :scanning(search) => search.longest_up_to(query, end)
+  }
+}
+
 inline fn Search.rows(self) -> [List<Symbol>] {
   match self {
     :exact(search) => search.rows()
