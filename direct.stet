@@ -4,7 +4,7 @@
 
 import ./fitting { fits }
 import ./kept { Kept, lists_kept }
-import ./sharing { is_shared, names_sharers }
+import ./sharing { is_equal_over, is_shared, names_sharers }
 
 pub type Direct<Symbol: Key + Owned> {
   pub readonly rows: [List<Symbol>],
@@ -39,7 +39,11 @@ pub fn Direct.earliest_start(self, query: [Symbol], end: Size) -> Size {
   claim not is_shared(@rows, query, result - 1, end, none, @kept)
 
   var start = end
-  for number in @numbers {
+  for i, number in @numbers {
+    // Some row shares the stretch, and none of those so far shares a longer one.
+    invariant start == end or is_shared(@rows, query, start, end, none, @kept)
+    invariant every j in 0..i { not is_equal_over(@rows[@numbers[j]], query, start - 1, end) }
+
     // One symbol rules out most rows that can't do better, however much they share.
     row = @rows[number]
     if start > 0 and row[start - 1] == query[start - 1] {
@@ -59,7 +63,11 @@ pub fn Direct.latest_end(self, query: [Symbol], start: Size, known_end: Size) ->
   claim not is_shared(@rows, query, start, result + 1, none, @kept)
 
   var end = known_end
-  for number in @numbers {
+  for i, number in @numbers {
+    // Some row shares the stretch, and none of those so far shares a longer one.
+    invariant end == known_end or is_shared(@rows, query, start, end, none, @kept)
+    invariant every j in 0..i { not is_equal_over(@rows[@numbers[j]], query, start, end + 1) }
+
     row = @rows[number]
     if end < query.size and row[end] == query[end] {
       end = max(end, start + row[start..].common_prefix(query[start..]).size)

@@ -262,7 +262,11 @@ pub fn Index.any_row_agrees_at(self, query: [Symbol], at: Size) -> Bool {
 }
 
 // A claim counts the calls of this, to limit a search's comparisons.
-fn Index.symbol_at(self, number: Size, at: Size) -> read Symbol { @rows[number][at] }
+fn Index.symbol_at(self, number: Size, at: Size) -> read Symbol {
+  require number < @rows.size, at < @rows[number].size
+
+  @rows[number][at]
+}
 
 fn Index.order(self, end: Size) -> [u32] {
   require @rows.is_empty() or end < @orders.size

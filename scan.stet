@@ -94,9 +94,7 @@ pub fn Table.any_row_agrees_at(self, query: [Symbol], at: Size) -> Bool {
 }
 
 // Whether a kept row has the symbol at this position.
-fn Table.has_symbol(self, symbol: Symbol, at: Size, numbers: [Size]) -> Bool {
-  claim result == any number in numbers { @rows[number][at] == symbol }
-
+inline fn Table.has_symbol(self, symbol: Symbol, at: Size, numbers: [Size]) -> Bool {
   numbers.any(number => @rows[number][at] == symbol)
 }
 
