@@ -47,8 +47,6 @@ fn next_order<Symbol: Ordered + Key + Copy + Owned>(
   order: [u32],
   position: Size,
 ) -> List<u32> {
-  // A `proved require` would save a quick pass over the rows, but every importer would have to
-  // prove it again for its own symbols, and the prover can't if those are lists of text.
   require every row in rows { position < row.size }
   require every row in order { row < rows.size }
   claim if is_order(order, rows, position) { is_order(result, rows, position + 1) }
