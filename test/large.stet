@@ -2,7 +2,7 @@
 // how long each job took.
 import mosaic { Match, Panel, Piece, Unknown }
 import random
-import ./varieties { Rows, hole, punch_holes, related, unrelated }
+import ./shared_inputs { Rows, all_but_first, hole, punch_holes, related, unrelated }
 
 // Each row but the last has one run of 0s, a step to the right of the one before. The last is all
 // 0s, so as a query it has thousands of long matches that overlap.
@@ -118,7 +118,7 @@ fn measure_each_row(name: Str, take rows: Rows) {
     check_without(panel.rows(), [number], query, matches, mosaics[number])
   }
 
-  most = List.filled_by(count - 10, i => i + 10)
+  most = all_but_first(10, count)
   query = panel.rows()[count - 1]
   started = Clock.monotonic()
   matches = panel.without(most).longest_matches(query)
@@ -219,7 +219,7 @@ fn measure_own_holes(take rows: Rows, edit rng: random.Rng) {
 // Asks rows 0 and 1 about every row in turn, and drops each answer at once.
 fn measure_two_parents(take rows: Rows, unknown_symbol: Unknown<u8>?) {
   panel = Panel<u8>.new(rows, unknown_symbol)
-  rest = List.filled_by(rows.size - 2, i => i + 2)
+  rest = all_but_first(2, rows.size)
   name = if unknown_symbol is none { "related" } else { "related with unknowns" }
   Console.print("{name}, each of {rows.size} rows by two parents")
   time_each_row("matches", rows, query => panel.without(rest).longest_matches(query).size)

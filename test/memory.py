@@ -42,11 +42,11 @@ def full_size_checks():
 
 
 def weigh(lines):
-    """Runs calls of held.stet, and yields each with its peak of heap and the number it returns."""
-    command = ["stet", "eval", "test/held.stet", "--cost", "--json", "--for", "5m", *lines]
+    """Runs calls of memory_samples.stet, and yields each with its peak of heap and the number it returns."""
+    command = ["stet", "eval", "test/memory_samples.stet", "--cost", "--json", "--for", "5m", *lines]
     run = subprocess.run(command, stdout=subprocess.PIPE, text=True)
     if run.returncode != 0:
-        sys.exit(f"couldn't run held.stet: {run.stdout}")
+        sys.exit(f"couldn't run memory_samples.stet: {run.stdout}")
 
     for line, report in zip(lines, json.loads(run.stdout)["lines"], strict=True):
         [case] = report["cases"]

@@ -19,7 +19,7 @@ class Cost(NamedTuple):
 
 
 def measure(sample, match_count, piece_count, baseline="query.size > 0"):
-    """Measures one of samples.stet's samples, which has to give the answers that it's made for."""
+    """Measures one of work_samples.stet's samples, which has to give the answers that it's made for."""
     calls = {
         baseline: "true",
         "match_count()": match_count,
@@ -27,7 +27,7 @@ def measure(sample, match_count, piece_count, baseline="query.size > 0"):
         "holes_left()": 0,
     }
     lines = [f"{sample}.{call}" for call in calls]
-    command = ["stet", "eval", "test/samples.stet", "--cost", "--json", "--for", "5m", *lines]
+    command = ["stet", "eval", "test/work_samples.stet", "--cost", "--json", "--for", "5m", *lines]
     run = subprocess.run(command, stdout=subprocess.PIPE, text=True)
     if run.returncode != 0:
         sys.exit(f"couldn't run {sample}: {run.stdout}")

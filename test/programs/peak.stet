@@ -1,17 +1,12 @@
 // Does the job that its argument names, so that memory.py can read the peak memory of each alone.
 import mosaic { Match, Panel, Piece, Unknown }
 import random
-import ../varieties { related }
-
-// The numbers of all the rows but the first few.
-fn all_but(kept: Size, panel: Panel<u8>) -> List<Int> {
-  List.filled_by(panel.rows().size - kept, i => kept + i)
-}
+import ../shared_inputs { all_but_first, related }
 
 // Every row shares each 0 of the query, but only row 0 is asked.
 fn keep_answers_from_one_row(as_mosaics: Bool) {
   panel = Panel<u8>.new(List.filled(2000, List.filled(10_000, u8(0))))
-  first = panel.without(all_but(1, panel))
+  first = panel.without(all_but_first(1, panel.rows().size))
   query = List.filled_by(10_000, at => u8(at % 2))
   if as_mosaics {
     mosaics = List.filled_by(20, _ => first.explain(query))
@@ -30,7 +25,7 @@ fn keep_answers_from_one_row(as_mosaics: Bool) {
 fn keep_mosaics_from_founders() {
   var rng = random.new(1)
   panel = Panel<u8>.new(related(2000, 10_000, edit rng))
-  founders = panel.without(all_but(10, panel))
+  founders = panel.without(all_but_first(10, panel.rows().size))
   mosaics = panel.rows()[1500..].map(row => founders.explain(row))
   Console.print("{mosaics.sum(pieces => pieces.size)} pieces")
 }

@@ -1,6 +1,7 @@
 // Panels of any size whose answers are known, for work.py to measure.
 import mosaic { Panel, Unknown }
 import random
+import ./shared_inputs { all_but_first }
 
 pub data Sample { panel: Panel<u8>, query: List<u8>, min_size: Size = 1, left_out: List<Int> = [] }
 
@@ -55,7 +56,7 @@ pub fn Sample.with_copies(self, copies: Size) -> Sample {
   Sample {
     panel: Panel<u8>.new(copy @panel.rows() + List.filled(copies, @query)),
     query: @query,
-    left_out: List.filled_by(copies, i => count + i),
+    left_out: all_but_first(count, count + copies),
   }
 }
 
@@ -79,7 +80,7 @@ pub fn parents(kept: Size, count: Size, has_unknown: Bool) -> Sample {
   Sample {
     panel: Panel<u8>.new(rows, if has_unknown { unknown } else { none }),
     query,
-    left_out: List.filled_by(count - kept, i => kept + i),
+    left_out: all_but_first(kept, count),
   }
 }
 

@@ -1,7 +1,7 @@
 // Panels and answers of many shapes, for memory.py to weigh.
 import mosaic { Match, Panel, Piece, Unknown }
 import random
-import ./varieties { hole, punch_holes, unrelated }
+import ./shared_inputs { hole, punch_holes, unrelated }
 
 // `stet eval --cost` only gives the peak of the heap. This outweighs all scratch space, so the peak
 // comes when it's made, and is its size plus what the caller holds then.

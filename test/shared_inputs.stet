@@ -1,4 +1,4 @@
-// Random rows of any size, for the scripts that time and measure the package.
+// Rows of any size, and choices of them, for all the scripts that time and measure the package.
 import random
 
 pub type Rows = List<List<u8>>
@@ -32,4 +32,9 @@ pub fn punch_holes(edit rows: Rows, edit rng: random.Rng) {
       if rng.below(50) == 0 { symbol = hole }
     }
   }
+}
+
+// The numbers to leave out, so that just the first few of `count` rows are kept.
+pub fn all_but_first(kept: Size, count: Size) -> List<Int> {
+  List.filled_by(count - kept, i => kept + i)
 }
