@@ -57,23 +57,6 @@ fn check_by_scan(rows: [List<u8>], query: [u8], matches: [Match], pieces: [Piece
   if end != 0 { panic("the mosaic leaves out the query's start") }
 }
 
-// The last row is the query.
-fn measure(name: Str, take rows: Rows) {
-  query = rows.pop() else panic("every sample has rows")
-  began = Clock.monotonic()
-  panel = Panel<u8>.new(rows)
-  built = Clock.monotonic()
-  matches = panel.longest_matches(query)
-  matched = Clock.monotonic()
-  pieces = panel.explain(query)
-  explained = Clock.monotonic()
-  check_by_scan(panel.rows(), query, matches, pieces)
-
-  Console.print("{name}, {panel.rows().size} rows of {query.size}: built in {built - began}")
-  Console.print("  {matches.size} matches in {matched - built}")
-  Console.print("  {pieces.size} pieces in {explained - matched}")
-}
-
 // Checks the answers for a stored row, which was left out with some others. Blanking those rows
 // makes a scan skip them, and leaves the numbers of the rest as they are.
 fn check_without(
@@ -95,39 +78,6 @@ fn check_without(
   })
 
   check_by_scan(others, query, matches, as_new)
-}
-
-// Explains each row by the others, and then the last row by just the first ten.
-fn measure_each_row(name: Str, take rows: Rows) {
-  began = Clock.monotonic()
-  panel = Panel<u8>.new(rows)
-  count = panel.rows().size
-  mosaics = List.filled_by(count, number => panel.without([number]).explain(panel.rows()[number]))
-  explained = Clock.monotonic()
-
-  shape = "{count} rows of {panel.rows()[0].size}"
-  Console.print(
-    "{name}, {shape}: built, and each row explained by the others, in {explained - began}"
-  )
-  Console.print("  {mosaics.sum(pieces => pieces.size)} pieces")
-  if shape == "2000 rows of 10000" and explained - began > 1m { panic("that took over a minute") }
-
-  for number in [0, count / 2, count - 1] {
-    query = panel.rows()[number]
-    matches = panel.without([number]).longest_matches(query)
-    check_without(panel.rows(), [number], query, matches, mosaics[number])
-  }
-
-  most = all_but_first(10, count)
-  query = panel.rows()[count - 1]
-  started = Clock.monotonic()
-  matches = panel.without(most).longest_matches(query)
-  matched = Clock.monotonic()
-  pieces = panel.without(most).explain(query)
-  finished = Clock.monotonic()
-  check_without(panel.rows(), most, query, matches, pieces)
-  Console.print("  from ten rows, {matches.size} matches in {matched - started}")
-  Console.print("  from ten rows, {pieces.size} pieces in {finished - matched}")
 }
 
 const unknown = Unknown<u8> { symbol: hole, gap_limit: 2 }
@@ -162,58 +112,81 @@ fn check_filling(rows: [List<u8>], query: [u8], matches: [Match], filled: [u8]) 
   if filled != expected { panic("the filled query differs from the matches' symbols") }
 }
 
-// The last row is the query, and it gets holes as the others do.
-fn measure_with_unknowns(name: Str, take rows: Rows, edit rng: random.Rng) {
-  punch_holes(edit rows, edit rng)
-  query = rows.pop() else panic("every sample has rows")
-  began = Clock.monotonic()
-  panel = Panel<u8>.new(rows, unknown)
-  built = Clock.monotonic()
-  matches = panel.longest_matches(query)
-  matched = Clock.monotonic()
-  pieces = panel.explain(query)
-  explained = Clock.monotonic()
-  filled = panel.fill(query)
-  finished = Clock.monotonic()
-  check_by_scan(resolved(panel.rows(), query), query, matches, pieces)
-  check_filling(panel.rows(), query, matches, filled)
+type Stopwatch { began: MonotonicTime }
 
-  shape = "{panel.rows().size} rows of {query.size}"
-  Console.print("{name} with unknowns, {shape}: built in {built - began}")
-  Console.print("  {matches.size} matches in {matched - built}")
-  Console.print("  {pieces.size} pieces in {explained - matched}")
-  Console.print("  filled in {finished - explained}")
+fn Stopwatch.new() -> Stopwatch { Stopwatch { began: Clock.monotonic() } }
 
-  // The limit of a second is for this shape.
-  slowest = max(matched - built, max(explained - matched, finished - explained))
-  if shape == "2000 rows of 10000" and slowest > 1s { panic("a call took over a second") }
+// Prints how long the last job took, fails if that's over the limit, and starts timing the next.
+fn Stopwatch.lap(edit self, what: Str, limit: Duration? = none) {
+  taken = Clock.monotonic() - @began
+  Console.print("  {what} in {taken}")
+  if limit is some(most) and taken > most { panic("that's over its limit") }
+  @began = Clock.monotonic()
 }
 
-// Asks about the last row, with it left out, and compares the answers with a second panel's.
-fn measure_own_holes(take rows: Rows, edit rng: random.Rng) {
-  punch_holes(edit rows, edit rng)
-  panel = Panel<u8>.new(rows, unknown)
-  query = rows.pop() else panic("every sample has rows")
-  others = panel.without([rows.size])
+// Makes each call once, with the last row as the query. If that row is stored too, it's left out.
+fn measure(
+  name: Str,
+  take rows: Rows,
+  unknown_symbol: Unknown<u8>? = none,
+  call_limit: Duration? = none,
+  is_query_stored: Bool = false,
+) {
+  last = rows.size - 1
+  query = copy rows[last]
+  if not is_query_stored { rows.truncate(last) }
+  kind = if unknown_symbol is none { "" } else { " with unknowns" }
+  Console.print("{name}{kind}, {rows.size} rows of {query.size}")
 
-  began = Clock.monotonic()
-  matches = others.longest_matches(query)
-  matched = Clock.monotonic()
-  pieces = others.explain(query)
-  explained = Clock.monotonic()
-  filled = others.fill(query)
-  finished = Clock.monotonic()
-  check_without(resolved(rows, query), [], query, matches, pieces)
-  if filled != Panel<u8>.new(rows, unknown).fill(query) {
-    panic("a second panel fills it differently")
+  var watch = Stopwatch()
+  panel = Panel<u8>.new(rows, unknown_symbol)
+  others = if is_query_stored { panel.without([last]) } else { none }
+  watch.lap("built")
+  matches = others?.longest_matches(query) else panel.longest_matches(query)
+  watch.lap("{matches.size} matches", call_limit)
+  pieces = others?.explain(query) else panel.explain(query)
+  watch.lap("{pieces.size} pieces", call_limit)
+  filled = others?.fill(query) else panel.fill(query)
+  watch.lap("filled", call_limit)
+
+  kept = panel.rows()[..last]
+  comparable = if unknown_symbol is none { copy kept } else { resolved(kept, query) }
+  if unknown_symbol is not none { check_filling(kept, query, matches, filled) }
+  if is_query_stored {
+    check_without(comparable, [], query, matches, pieces)
+    if filled != Panel<u8>.new(kept, unknown_symbol).fill(query) {
+      panic("a second panel fills it differently")
+    }
+  } else {
+    check_by_scan(comparable, query, matches, pieces)
+  }
+}
+
+// Explains each row by the others, within the limit, and then the last row by just the first ten.
+fn measure_each_row(name: Str, take rows: Rows, limit: Duration? = none) {
+  count = rows.size
+  Console.print("{name}, {count} rows of {rows[0].size}")
+
+  var watch = Stopwatch()
+  panel = Panel<u8>.new(rows)
+  mosaics = List.filled_by(count, number => panel.without([number]).explain(panel.rows()[number]))
+  total = mosaics.sum(pieces => pieces.size)
+  watch.lap("built, and each row explained by the others as {total} pieces,", limit)
+
+  for number in [0, count / 2, count - 1] {
+    query = panel.rows()[number]
+    matches = panel.without([number]).longest_matches(query)
+    check_without(panel.rows(), [number], query, matches, mosaics[number])
   }
 
-  Console.print("related with unknowns, one of {panel.rows().size} rows left out")
-  Console.print("  {matches.size} matches in {matched - began}")
-  Console.print("  {pieces.size} pieces in {explained - matched}")
-  Console.print("  filled in {finished - explained}")
-  slowest = max(matched - began, max(explained - matched, finished - explained))
-  if slowest > 1s { panic("a call took over a second") }
+  most = all_but_first(10, count)
+  query = panel.rows()[count - 1]
+  watch = Stopwatch()
+  matches = panel.without(most).longest_matches(query)
+  watch.lap("from ten rows, {matches.size} matches")
+  pieces = panel.without(most).explain(query)
+  watch.lap("from ten rows, {pieces.size} pieces")
+  check_without(panel.rows(), most, query, matches, pieces)
 }
 
 // Asks rows 0 and 1 about every row in turn, and drops each answer at once.
@@ -254,6 +227,11 @@ fn time_each_row<E>(what: Str, rows: [List<u8>], count: fn([u8]) -> Int fails E)
   Console.print("  {total} {what} in {Clock.monotonic() - began}")
 }
 
+fn holed(take rows: Rows, edit rng: random.Rng) -> Rows {
+  punch_holes(edit rows, edit rng)
+  rows
+}
+
 fn main() {
   var rng = random.new(1)
   measure("related", related(2001, 10_000, edit rng))
@@ -263,20 +241,23 @@ fn main() {
   measure("random bytes", unrelated(201, 100_000, 256, edit rng))
   measure("identical", unrelated(2001, 10_000, 1, edit rng))
   measure("staircase", staircase(3163))
-  measure_with_unknowns("related", related(2001, 10_000, edit rng), edit rng)
-  measure_with_unknowns("tall", related(100_001, 200, edit rng), edit rng)
-  measure_with_unknowns("wide", related(41, 500_000, edit rng), edit rng)
-  measure_with_unknowns("random bits", unrelated(2001, 10_000, 2, edit rng), edit rng)
-  measure_with_unknowns("random bytes", unrelated(2001, 10_000, 256, edit rng), edit rng)
-  measure_with_unknowns("identical", unrelated(2001, 10_000, 1, edit rng), edit rng)
-  measure_with_unknowns("staircase", staircase(3163), edit rng)
-  measure_each_row("related", related(2000, 10_000, edit rng))
+
+  // README.md's limits on time are for 2,000 rows of 10,000.
+  measure("related", holed(related(2001, 10_000, edit rng), edit rng), unknown, 1s)
+  measure("tall", holed(related(100_001, 200, edit rng), edit rng), unknown)
+  measure("wide", holed(related(41, 500_000, edit rng), edit rng), unknown)
+  measure("random bits", holed(unrelated(2001, 10_000, 2, edit rng), edit rng), unknown, 1s)
+  measure("random bytes", holed(unrelated(2001, 10_000, 256, edit rng), edit rng), unknown, 1s)
+  measure("identical", holed(unrelated(2001, 10_000, 1, edit rng), edit rng), unknown, 1s)
+  measure("staircase", holed(staircase(3163), edit rng), unknown)
+  measure_each_row("related", related(2000, 10_000, edit rng), 1m)
   measure_each_row("tall", related(20_000, 200, edit rng))
   measure_each_row("wide", related(40, 500_000, edit rng))
-  measure_own_holes(related(2000, 10_000, edit rng), edit rng)
 
-  var varieties = related(2000, 10_000, edit rng)
+  stored = holed(related(2000, 10_000, edit rng), edit rng)
+  measure("related, one left out,", stored, unknown, 1s, is_query_stored: true)
+
+  varieties = related(2000, 10_000, edit rng)
   measure_two_parents(varieties, none)
-  punch_holes(edit varieties, edit rng)
-  measure_two_parents(varieties, Unknown<u8> { symbol: hole, gap_limit: 3 })
+  measure_two_parents(holed(varieties, edit rng), Unknown<u8> { symbol: hole, gap_limit: 3 })
 }
