@@ -1,18 +1,13 @@
 #!/usr/bin/env python3
 """Checks the memory that panels and answers take."""
-import json
 import os
 import subprocess
 import sys
 import tempfile
 
+from measuring import Check, evaluate, exit_by
+
 MB = 1_000_000
-
-
-def is_within(what, value, limit):
-    is_ok = 0 <= value <= limit
-    print(f"{'ok' if is_ok else 'FAILED'}: {what}: {value:,} bytes, and the limit is {limit:,}")
-    return is_ok
 
 
 def peak(program, job):
@@ -34,29 +29,22 @@ def full_size_checks():
             ("matches from one row", 130 * MB),
             ("mosaics from ten founders", 200 * MB),
         ]:
-            yield job, peak(program, job), limit
+            yield f"the bytes for {job} are", peak(program, job), limit
 
         # That's within a quarter of 1 byte for each of 20 million symbols.
         added = peak(program, "short rows in a panel") - peak(program, "short rows")
-        yield "a panel of short rows, off its figure by", abs(added - 20 * MB), 5 * MB
+        yield Check("the bytes that a panel of short rows adds are", added, 25 * MB, floor=15 * MB)
 
 
-def weigh(lines):
-    """Runs calls of memory_samples.stet, and yields each with its peak of heap and the number it returns."""
-    command = ["stet", "eval", "test/memory_samples.stet", "--cost", "--json", "--for", "5m", *lines]
-    run = subprocess.run(command, stdout=subprocess.PIPE, text=True)
-    if run.returncode != 0:
-        sys.exit(f"couldn't run memory_samples.stet: {run.stdout}")
-
-    for line, report in zip(lines, json.loads(run.stdout)["lines"], strict=True):
-        [case] = report["cases"]
-        yield line, case["peak_bytes"], int(case["results"][0])
+def drawn_checks():
+    """Each of memory_samples.stet's calls returns the bytes that it's allowed."""
+    calls = [f"{call}({seed})" for call in ["hold_answers", "build_panel"] for seed in range(200)]
+    for call, run in zip(calls, evaluate("test/memory_samples.stet", calls)):
+        yield f"the bytes for {call} are", run.peak_bytes, run.result
 
 
 def main():
-    drawn = [f"{call}({seed})" for call in ["hold_answers", "build_panel"] for seed in range(200)]
-    checks = [*full_size_checks(), *weigh(drawn)]
-    sys.exit(0 if all([is_within(*check) for check in checks]) else 1)
+    exit_by([*full_size_checks(), *drawn_checks()])
 
 
 main()

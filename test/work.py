@@ -4,42 +4,33 @@
 The claims count searches, and can't see a loop that was added beside them. `stet eval --cost`
 counts all of a call's work, and gives the same count on every run, however busy the machine is.
 """
-import json
-import subprocess
 import sys
 from typing import NamedTuple
+
+from measuring import evaluate, exit_by
 
 
 class Cost(NamedTuple):
     build: int
+    without: int
     matches: int
     explain: int
     fill: int
     peak_bytes: int
 
 
-def measure(sample, match_count, piece_count, baseline="query.size > 0"):
-    """Measures one of work_samples.stet's samples, which has to give the answers that it's made for."""
-    calls = {
-        baseline: "true",
-        "match_count()": match_count,
-        "piece_count()": piece_count,
-        "holes_left()": 0,
-    }
-    lines = [f"{sample}.{call}" for call in calls]
-    command = ["stet", "eval", "test/work_samples.stet", "--cost", "--json", "--for", "5m", *lines]
-    run = subprocess.run(command, stdout=subprocess.PIPE, text=True)
-    if run.returncode != 0:
-        sys.exit(f"couldn't run {sample}: {run.stdout}")
+def measure(sample, match_count, piece_count):
+    """Measures one of work_samples.stet's samples, which has to give the answers it's made for."""
+    counts = {"build": 0, "without": 0, "matches": match_count, "explain": piece_count, "fill": 0}
+    calls = [f"{sample}.do(:{job})" for job in counts]
+    runs = evaluate("test/work_samples.stet", calls)
+    for call, run, expected in zip(calls, runs, counts.values()):
+        if run.result != expected:
+            sys.exit(f"{call} gave {run.result}, and not {expected}")
 
-    cases = [line["cases"][0] for line in json.loads(run.stdout)["lines"]]
-    for line, case, expected in zip(lines, cases, calls.values(), strict=True):
-        if case["results"] != [str(expected)]:
-            sys.exit(f"{line} gave {case['results']}, and not {expected}")
-
-    # Every line builds the sample, so a query's work is what it adds to the first line's.
-    build, matches, explain, fill = (case["work"] for case in cases)
-    return Cost(build, matches - build, explain - build, fill - build, cases[0]["peak_bytes"])
+    # Every call builds the sample, so a job's work is what it adds to that.
+    baseline, *jobs = runs
+    return Cost(baseline.work, *(job.work - baseline.work for job in jobs), baseline.peak_bytes)
 
 
 def relatives(rows, blocks):
@@ -67,9 +58,7 @@ def stored_relatives(rows):
 
 
 def parents(kept, rows, has_unknown):
-    """Leaves out the work of `without`, which is in step with the rows."""
-    sample = f"parents({kept}, {rows}, {str(has_unknown).lower()})"
-    return measure(sample, 32 if kept else 0, 64, baseline="is_ready()")
+    return measure(f"parents({kept}, {rows}, {str(has_unknown).lower()})", 32 if kept else 0, 64)
 
 
 def holed_staircase(rows):
@@ -78,12 +67,6 @@ def holed_staircase(rows):
 
 def holed_speckles(count):
     return measure(f"holed_speckles({count})", count, 2 * count)
-
-
-def is_within(what, value, limit):
-    is_ok = 0 < value <= limit
-    print(f"{'ok' if is_ok else 'FAILED'}: {what} {value:.1f}, and the limit is {limit}")
-    return is_ok
 
 
 def main():
@@ -129,13 +112,14 @@ def main():
             growth = getattr(more, job) / getattr(less, job)
             checks.append((f"with rows left out, {what} multiply {job} by", growth, limit))
 
-    # With a few rows kept, the others should cost a query no more than a binary search does.
+    # With a few rows kept, the others should cost a query no more than a binary search does. That
+    # doesn't count the work of `without`, which is in step with the rows.
     for has_unknown in [False, True]:
         for kept in [0, 1, 2, 7]:
             less, more = parents(kept, 64, has_unknown), parents(kept, 64 * 128, has_unknown)
             for job in ["matches", "explain", "fill"]:
                 what = f"with {kept} kept{' and unknowns' * has_unknown}, 128 times the rows"
-                growth = getattr(more, job) / getattr(less, job)
+                growth = (getattr(more, job) - more.without) / (getattr(less, job) - less.without)
                 checks.append((f"{what} multiply {job} by", growth, 3))
 
     # With an unknown symbol, every job's work is in step with the number of stored symbols.
@@ -150,7 +134,7 @@ def main():
     per_symbol = high.peak_bytes / (512 * 1024)
     checks.append(("with unknowns, the bytes for each stored symbol are", per_symbol, 2.2))
 
-    sys.exit(0 if all([is_within(*check) for check in checks]) else 1)
+    exit_by(checks)
 
 
 main()

@@ -101,28 +101,24 @@ pub fn holed_speckles(count: Size) -> Sample {
   Sample { panel: Panel<u8>.new(rows, unknown), query: [u8(0), unknown.symbol, 1].repeat(count) }
 }
 
-pub fn Sample.match_count(self) -> Size {
-  if @left_out.is_empty() { return @panel.longest_matches(@query, @min_size).size }
-  @panel.without(@left_out).longest_matches(@query, @min_size).size
-}
+// The first only builds the sample, as all of them do. The second only leaves its rows out, as the
+// three queries do.
+pub type Job = build | without | matches | explain | fill
 
-pub fn Sample.piece_count(self) -> Size {
-  if @left_out.is_empty() { return @panel.explain(@query).size }
-  @panel.without(@left_out).explain(@query).size
-}
-
-pub fn Sample.holes_left(self) -> Size {
-  filled = if @left_out.is_empty() {
-    @panel.fill(@query, @min_size)
-  } else {
-    @panel.without(@left_out).fill(@query, @min_size)
+// Returns how many matches or pieces the job finds, or how many unknowns it leaves.
+pub fn Sample.do(self, job: Job) -> Size {
+  others = if job is :build or @left_out.is_empty() { none } else { @panel.without(@left_out) }
+  match job {
+    :build | :without => 0
+    :matches => {
+      matches =
+        others?.longest_matches(@query, @min_size) else @panel.longest_matches(@query, @min_size)
+      matches.size
+    }
+    :explain => (others?.explain(@query) else @panel.explain(@query)).size
+    :fill => {
+      filled = others?.fill(@query, @min_size) else @panel.fill(@query, @min_size)
+      filled.count(symbol => symbol == unknown.symbol)
+    }
   }
-
-  filled.count(symbol => symbol == unknown.symbol)
-}
-
-// Does what each of those does before it asks its query.
-pub fn Sample.is_ready(self) -> Bool {
-  if not @left_out.is_empty() { _ = @panel.without(@left_out) }
-  true
 }
