@@ -1,7 +1,4 @@
-import random
-import ./model
-
-fn panel_of(rows: [Str]) -> Panel<u8> { Panel<u8>.new(rows.map(row => copy row.bytes)) }
+import ./shorthand { copied, filled, new_at, panel_of, stretch, with_gaps }
 
 test "a panel keeps its rows in order, with any repeats" {
   expect panel_of(["ba", "ab", "ba"]).rows() == [['b', 'a'], ['a', 'b'], ['b', 'a']]
@@ -17,12 +14,6 @@ test "a refusal of rows is printed with each number in its place" {
   expect "{RowsError.uneven(7, 2, 3)}" == "row 7 has 2 symbols, but row 0 has 3"
   expect "{RowsError.too_many}" == "a panel can't hold more than 4294967296 rows"
 }
-
-fn copied(start: Size, end: Size, take rows: List<Size>) -> Piece {
-  Piece { start, end, source: :copied(rows) }
-}
-
-fn new_at(position: Size) -> Piece { Piece { start: position, end: position + 1, source: :new } }
 
 test "a stored row is one piece, which names its duplicates too" {
   expect panel_of(["abc", "abd", "abc"]).explain("abc") == [copied(0, 3, [0, 2])]
@@ -69,26 +60,6 @@ test "a query of another length is refused" {
   expect "{WrongSize { size: 1, expected: 3 }}" == "the query has 1 symbol, but each row has 3"
 }
 
-test "symbols can be text" {
-  panel = Panel<Text>.new([["debug", "ipv4", "utc"], ["quiet", "ipv6", "local"]])
-  expect panel.explain(["debug", "ipv6", "local"]) == [copied(0, 1, [0]), copied(1, 3, [1])]
-}
-
-data Version { major: Int, minor: Int }
-Version is Ordered
-
-test "symbols can be records" {
-  first = Version { major: 1, minor: 9 }
-  second = Version { major: 2, minor: 0 }
-  panel = Panel<Version>.new([[second, second, first], [first, first, first]])
-  expect panel.explain([second, first, second]) == [copied(0, 1, [0]), copied(1, 2, [1]), new_at(2)]
-}
-
-test "symbols can be lists" {
-  panel = Panel<List<Text>>.new([[["a", "b"], []], [["a"], ["b"]]])
-  expect panel.explain([["a"], []]) == [copied(0, 1, [1]), copied(1, 2, [0])]
-}
-
 test "matches and pieces can be printed" {
   panel = panel_of(["abc", "abd"])
   expect "{panel.longest_matches("abx")}" == "[0..2 shared with [0, 1]]"
@@ -106,8 +77,6 @@ test "README's example prints what it shows" {
   expect "{panel.longest_matches(query)}" == "[0..2 shared with [2], 1..3 shared with [1]]"
   expect "{panel.explain(query)}" == "[0..1 copied from [0, 2], 1..3 copied from [1], 3..4 new]"
 }
-
-fn stretch(start: Size, end: Size, take rows: List<Size>) -> Match { Match { start, end, rows } }
 
 test "matches overlap, and one that lies inside another isn't listed" {
   panel = panel_of(["abcd..", "..cdef", "ab....", "..cdef"])
@@ -137,10 +106,6 @@ test "the longest match is found when rows drop out one at a time" {
   rows = List.filled_by(100, row => List.filled_by(120, position => Int(position == row + 1)))
   matches = Panel<Int>.new(rows).longest_matches(List.filled(120, 0))
   expect matches == [stretch(0, 100, [99]), stretch(2, 120, [0])]
-}
-
-fn with_gaps(rows: [Str], gap_limit: Size = 1) -> Panel<u8> {
-  Panel<u8>.new(rows.map(row => copy row.bytes), Unknown { symbol: '?', gap_limit })
 }
 
 test "a panel with an unknown symbol gives its rows back as they were given" {
@@ -204,10 +169,6 @@ test "an unknown is only new if there are no rows" {
   expect with_gaps(["ab", "ac"]).explain("??") == [copied(0, 2, [0, 1])]
   expect with_gaps([]).explain("a?") == [new_at(0), new_at(1)]
   expect with_gaps([]).longest_matches("a?") == []
-}
-
-fn filled(panel: Panel<u8>, query: Str, min_size: Size = 1) -> Text {
-  panel.fill(query, min_size).utf8_lossy()
 }
 
 test "an unknown is filled from the row that matches around it" {
@@ -405,255 +366,6 @@ test "a query of another length is refused, even if every row is left out" {
   expect others.longest_matches("abc") fails WrongSize { size: 3, expected: 2 }
   expect others.explain("abc") fails WrongSize { size: 3, expected: 2 }
   expect others.fill("abc") fails WrongSize { size: 3, expected: 2 }
-}
-
-fn expect_same_as_model(rows: [List<Int>], query: [Int], unknown: Unknown<Int>? = none) {
-  panel = Panel<Int>.new(rows, unknown)
-  expect panel.explain(query) == model.mosaic(rows, query, unknown)
-
-  matches = model.longest_matches(rows, query, unknown)
-  expect panel.longest_matches(query) == matches
-  expect panel.longest_matches(query, 3) == matches.filter(found => found.end - found.start >= 3)
-  expect panel.fill(query) == model.fill(rows, query, unknown)
-  expect panel.fill(query, 3) == model.fill(rows, query, unknown, 3)
-}
-
-fn bits(number: Int, count: Size) -> List<Int> { List.filled_by(count, at => (number >> at) & 1) }
-
-test "every set of three-bit rows agrees with the model on every query" {
-  for set in 0..256 {
-    var rows = List<List<Int>>()
-    for number, is_chosen in bits(set, 8) {
-      if is_chosen == 1 { rows.push(bits(number, 3)) }
-    }
-
-    for number in 0..8 { expect_same_as_model(rows, bits(number, 3)) }
-  }
-}
-
-// The digits of a number in base 3.
-fn trits(number: Int) -> List<Int> { [number % 3, number / 3 % 3, number / 9] }
-
-test "every two rows of three bits or unknowns agree with the model on every query" {
-  unknown = Unknown { symbol: 2, gap_limit: each(0..4) }
-  for first in 0..27 {
-    for second in first..27 {
-      for query in 0..27 {
-        expect_same_as_model([trits(first), trits(second)], trits(query), unknown)
-      }
-    }
-  }
-}
-
-test "any symbols agree with the model" (rows: [[Int; 4]], query: [Int; 4]) {
-  expect_same_as_model(rows.map(row => row.list()), query)
-}
-
-// Unrelated rows would only share short stretches, so each is made from those before it.
-fn descendant(rows: [List<Int>], width: Size, symbols: Int, edit rng: random.Rng) -> List<Int> {
-  if rows.is_empty() { return List.filled_by(width, _ => rng.below(symbols)) }
-  var parent = rng.below(rows.size)
-  List.filled_by(width, position => {
-    if rng.below(8) == 0 { parent = rng.below(rows.size) }
-    if rng.below(12) == 0 { rng.below(symbols) } else { rows[parent][position] }
-  })
-}
-
-test "related rows agree with the model" (seed: u32) {
-  var rng = random.new(seed), rows = List<List<Int>>()
-  width = rng.below(50)
-  symbols = 2 + rng.below(4)
-  for _ in 0..rng.below(50) { rows.push(descendant(rows, width, symbols, edit rng)) }
-  expect_same_as_model(rows, descendant(rows, width, symbols, edit rng))
-}
-
-// Replaces some runs of symbols, of any length, with 0.
-fn with_holes(row: [Int], edit rng: random.Rng) -> List<Int> {
-  var is_hole = false
-  row.map(symbol => {
-    is_hole = rng.below(10) < if is_hole { 6 } else { 1 }
-    if is_hole { 0 } else { symbol }
-  })
-}
-
-test "related rows with gaps agree with the model" (seed: u32) {
-  var rng = random.new(seed), rows = List<List<Int>>()
-  width = rng.below(40)
-  symbols = 3 + rng.below(4)
-  for _ in 0..1 + rng.below(20) { rows.push(descendant(rows, width, symbols, edit rng)) }
-  rows = rows.map(row => with_holes(row, edit rng))
-  query = rows.pop() else panic("there's at least one")
-  expect_same_as_model(rows, query, Unknown { symbol: 0, gap_limit: rng.below(6) })
-}
-
-fn expect_others_same_as_model(
-  rows: [List<Int>],
-  left_out: [Int],
-  query: [Int],
-  unknown: Unknown<Int>?,
-) {
-  panel = Panel<Int>.new(rows, unknown)
-  others = panel.without(left_out)
-
-  matches = model.matches_without(rows, left_out, query, unknown)
-  expect others.longest_matches(query) == matches
-  expect others.longest_matches(query, 3) == matches.filter(found => found.end - found.start >= 3)
-  expect others.explain(query) == model.mosaic_without(rows, left_out, query, unknown)
-  expect others.fill(query) == model.fill_without(rows, left_out, query, unknown)
-  expect others.fill(query, 3) == model.fill_without(rows, left_out, query, unknown, 3)
-
-  // The panel's own answers haven't changed, and leaving out no rows gives the same ones.
-  expect panel.rows() == rows
-  expect panel.longest_matches(query) == model.longest_matches(rows, query, unknown)
-  expect panel.without([]).longest_matches(query) == panel.longest_matches(query)
-  expect panel.without([]).explain(query) == panel.explain(query)
-  expect panel.without([]).fill(query) == panel.fill(query)
-}
-
-test "every choice among three short rows agrees with the model" {
-  unknown: Unknown<Int>? = if each(false, true) {
-    Unknown { symbol: 2, gap_limit: 1 }
-  } else {
-    none
-  }
-
-  left_out = [0, 1, 2].filter(row => each(false, true))
-  for cells in 0..27 * 27 {
-    first = trits(cells % 27)
-    second = trits(cells / 27)
-    rows = List.filled_by(3, row => [first[row], second[row]].list())
-    for query in 0..9 {
-      expect_others_same_as_model(rows, left_out, trits(query)[..2], unknown)
-    }
-  }
-}
-
-// There may be none, a few or nearly all, in any order and with repeats.
-fn some_numbers(count: Size, edit rng: random.Rng) -> List<Int> {
-  List.filled_by(rng.below(1 + rng.below(3 * count + 1)), _ => rng.below(count))
-}
-
-test "related rows agree with the model when some are left out" (seed: u32, has_gaps: Bool) {
-  var rng = random.new(seed), rows = List<List<Int>>()
-  width = rng.below(30)
-  symbols = 2 + rng.below(4)
-  for _ in 0..1 + rng.below(30) { rows.push(descendant(rows, width, symbols, edit rng)) }
-  if has_gaps { rows = rows.map(row => with_holes(row, edit rng)) }
-  unknown: Unknown<Int>? = if has_gaps {
-    Unknown { symbol: 0, gap_limit: rng.below(6) }
-  } else {
-    none
-  }
-
-  left_out = some_numbers(rows.size, edit rng)
-  expect_others_same_as_model(rows, left_out, descendant(rows, width, symbols, edit rng), unknown)
-
-  own = rng.below(rows.size)
-  expect_others_same_as_model(rows, left_out + [own], rows[own], unknown)
-}
-
-// Spells related rows in an alphabet of distinct symbols. The model only sees the symbols' numbers,
-// so it doesn't depend on how they're compared or sorted.
-fn expect_alphabet_works<Symbol: Ordered + Key + Copy + Owned>(alphabet: [Symbol], seed: u32) {
-  var rng = random.new(seed), rows = List<List<Int>>()
-  width = rng.below(40)
-  for _ in 0..rng.below(50) { rows.push(descendant(rows, width, alphabet.size, edit rng)) }
-  query = descendant(rows, width, alphabet.size, edit rng)
-
-  panel = Panel<Symbol>.new(rows.map(row => row.map(number => alphabet[number])))
-  spelled = query.map(number => alphabet[number])
-  expect panel.explain(spelled) == model.mosaic(rows, query)
-  expect panel.longest_matches(spelled) == model.longest_matches(rows, query)
-
-  unknown = Unknown { symbol: rng.below(alphabet.size), gap_limit: rng.below(4) }
-  gappy = Panel<Symbol>.new(panel.rows(), Unknown {
-    symbol: alphabet[unknown.symbol],
-    gap_limit: unknown.gap_limit,
-  })
-
-  expect gappy.explain(spelled) == model.mosaic(rows, query, unknown)
-  expect gappy.longest_matches(spelled) == model.longest_matches(rows, query, unknown)
-  expect gappy.fill(spelled) == model.fill(rows, query, unknown).map(number => alphabet[number])
-
-  left_out = some_numbers(rows.size, edit rng)
-  expect panel.without(left_out).explain(spelled)
-    == model.mosaic_without(rows, left_out, query, none)
-  expect gappy.without(left_out).explain(spelled)
-    == model.mosaic_without(rows, left_out, query, unknown)
-  expect panel.without(left_out).longest_matches(spelled)
-    == model.matches_without(rows, left_out, query, none)
-  expect gappy.without(left_out).longest_matches(spelled)
-    == model.matches_without(rows, left_out, query, unknown)
-  expect gappy.without(left_out).fill(spelled)
-    == model.fill_without(rows, left_out, query, unknown).map(number => alphabet[number])
-}
-
-test "Bool symbols agree with the model" (seed: u32) {
-  expect_alphabet_works<Bool>([true, false], seed)
-}
-
-test "Char symbols agree with the model" (seed: u32) {
-  expect_alphabet_works<Char>(['a', 'A', '\u{0}', 'é', '\u{161}', '\u{10FFFF}'], seed)
-}
-
-test "integer symbols at the ends of their ranges agree with the model" (seed: u32) {
-  expect_alphabet_works<u8>([255, 0, 128, 127], seed)
-  expect_alphabet_works<i16>([-1, 255, 256, -32768, 32767], seed)
-  expect_alphabet_works<u64>([1 << 63, 0, 1 << 32, 0xffff_ffff_ffff_ffff], seed)
-  expect_alphabet_works<Int>([Int.max_value(), 0, -1, Int.min_value()], seed)
-}
-
-test "text symbols agree with the model" (seed: u32) {
-  long = "a".repeat(40)
-  expect_alphabet_works<Text>(["a", "", "a\u{0}", "é", "e\u{301}", long + "b", long + "a"], seed)
-}
-
-test "tuple symbols agree with the model" (seed: u32) {
-  expect_alphabet_works<(Int, Text)>([(1, "a"), (0, "b"), (1, ""), (0, "a"), (-1, "b")], seed)
-
-  // These have padding between their parts, which mustn't be compared.
-  expect_alphabet_works<(Bool, Int)>([(true, 0), (false, 1), (true, 1), (false, -1)], seed)
-}
-
-data Allele { name: Text, copies: u8 }
-Allele is Ordered
-
-test "record symbols agree with the model" (seed: u32) {
-  versions = [(2, 0), (1, 9), (1, 0), (0, 1)].map(((major, minor)) => Version { major, minor })
-  expect_alphabet_works(versions, seed)
-
-  alleles = [("b", 1), ("a", 2), ("b", 0), ("", 2)].map(((name, copies)) => {
-    Allele { name, copies: u8(copies) }
-  })
-
-  expect_alphabet_works(alleles, seed)
-}
-
-test "list symbols agree with the model" (seed: u32) {
-  expect_alphabet_works<List<Int>>([[1], [], [0, 2], [0], [1, 0], [-1]], seed)
-  expect_alphabet_works<List<Text>>([["ab"], ["a", "b"], [""], [], ["a"], ["", "ab"]], seed)
-}
-
-type Price = Decimal(2)
-
-test "wide integers, decimals and arrays agree with the model" (seed: u32) {
-  expect_alphabet_works<i128>([i128(1) << 100, 0, -1, i128(1) << 64], seed)
-  expect_alphabet_works<Price>([1.00, 0.01, -1.00], seed)
-  expect_alphabet_works<[u8; 3]>([[0, 0, 1], [1, 0, 0], [0, 1, 0], [255, 0, 0]], seed)
-}
-
-data Tree { value: Int, branches: List<Tree> }
-Tree is Ordered
-
-fn tree(value: Int, take branches: List<Tree> = []) -> Tree { Tree { value, branches } }
-
-test "symbols behind pointers are compared by what they hold" (seed: u32) {
-  expect_alphabet_works<Box<Int>>([Box.of(1), Box.of(0), Box.of(-1)], seed)
-  expect_alphabet_works<Frozen<Int>>([Frozen.of(1), Frozen.of(0), Frozen.of(-1)], seed)
-  expect_alphabet_works<Tree>([tree(1), tree(1, [tree(0)]), tree(0), tree(1, [tree(1)])], seed)
-
-  // Copies of a Frozen share one pointer, but these two don't.
-  expect Panel<Frozen<Int>>.new([[Frozen.of(1)]]).explain([Frozen.of(1)]) == [copied(0, 1, [0])]
 }
 
 const relatives: [Str] = [
