@@ -14,8 +14,8 @@ import ./kept { Kept, all_rows, is_ascending, is_kept }
 import ./pbwt
 import ./scan { Scan }
 import ./sharing {
-  UnknownRule, is_longest, is_shared, longest_is_outermost, names_sharers, parts_are_shared,
-  agrees_over,
+  UnknownRule, agrees_over, is_longest, is_shared, longest_is_outermost, names_sharers,
+  parts_are_shared,
 }
 
 // Stored rows of one length, ready for searching. Rows and positions are numbered from 0.

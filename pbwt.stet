@@ -2,8 +2,8 @@
 //
 // At each position, the rows are sorted by the symbols before it, read from right to left. Rows
 // that share a stretch which ends at that position are then side by side. A search can be
-// told to leave some rows out, which it steps over. The searches are inlined, so that a caller who
-// leaves none out doesn't pay for that.
+// told to leave some rows out, which it steps over. The searches are inlined, since a mosaic may
+// make several for each symbol.
 
 part proofs/pbwt
 

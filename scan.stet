@@ -133,7 +133,7 @@ pub fn Scan.advance(self, starts: [Size], query: [Symbol], end: Size) -> List<Si
 
   table = @table
   numbers = @numbers[..]
-  symbol = query.get(end) else return List.filled(@numbers.size, Size(end + 1))
+  symbol = query.get(end) else return List.filled(numbers.size, Size(end + 1))
   is_seen = table.has_symbol(symbol, end, numbers)
 
   // In one pass this would branch on whether each row agrees, which is hard to predict.

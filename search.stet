@@ -1,7 +1,7 @@
 // Chooses how a query's kept rows are searched.
 //
-// All of this is inlined. A mosaic may have a piece for each symbol, and a panel's own calls then
-// don't pay for the choice, or for tests of rows that are left out.
+// A panel with an unknown symbol is scanned. Any other is searched by its index, or directly if few
+// rows are kept. All of this is inlined, since a mosaic may make a search for each symbol.
 
 part of mosaic
 

@@ -142,9 +142,13 @@ pub fn Selection.fill(self, query: [Symbol], min_size: Size = 1) -> List<Symbol>
   fill_by_scan(search, query, min_size)
 }
 
-// A panel's own calls are those of a selection that leaves nothing out. Its searches of the index
-// are inlined, which drops their tests for rows that are left out.
-fn Panel.whole(self) -> Selection<Symbol> { Selection { panel: self, kept: all_rows } }
+// A panel's own calls are those of a selection that leaves nothing out.
+fn Panel.whole(self) -> Selection<Symbol> {
+  // Their claims are about `all_rows` too, so they wouldn't notice if it left a row out.
+  claim every number: Int { is_kept(number, result.kept) }
+
+  Selection { panel: self, kept: all_rows }
+}
 
 fn Panel.check_size(self, query: [Symbol]) fails WrongSize {
   if not fits(@rows(), query) {
