@@ -57,6 +57,7 @@ proof fn greedy_mosaic_is_right<Symbol: Equal>(
       cuts_no_later(pieces, rival)
     }
   } by {
+    // The prover can do without this, but it's the reason for the cuts as well as for the count.
     greed_is_best(pieces, query.size, rival, query.size, rows, query, unknown, kept)
   }
 
